@@ -1,0 +1,93 @@
+// A chain is a row of pairs of crossed bars. All of its bars are equally long, which lets it fold
+// flat, and each pair's pivot is set off center by its own amount, which makes it curve.
+//
+// Lengths here are whole tenths of a millimeter, so the model and its printed strips agree exactly.
+// How far a chain is open is its *reach*: the length that a pair with a central pivot adds to it.
+
+pub const strip_width = 100
+pub const shortest_bar = 500  // A shorter strip has no room for its numbers.
+pub const longest_bar = 2400  // A longer strip wouldn't fit on the paper.
+pub const most_pairs = 32     // A rib's joints have to be numbered with two digits.
+
+// How far off center a pivot may be, as a percentage of its bar.
+pub const most_offset_percent = 21
+
+pub type BarLength = Int where shortest_bar <= it <= longest_bar
+pub type Tenths = Int where 0 <= it <= longest_bar
+
+// Each of the two bars has one arm from the pivot to the chain's left edge, and one to its right.
+pub data Pair { left_arm: Tenths, right_arm: Tenths }
+
+// Why a joint can't go to some reach.
+pub type Trouble = lock | flip
+
+pub fn millimeters(tenths: Int) -> F64 { F64(tenths) / 10.0 }
+
+// The reach at which a chain takes the shape that was drawn.
+pub fn drawn_reach(bar: BarLength) -> Tenths { bar * 4 / 5 }
+
+// If the bars cross at an angle t, then cos²(t/2) is reach² / (4 × left arm × right arm). Both
+// tests follow from that, and are multiplied out so that nothing is rounded.
+pub fn Pair.trouble_at(self, reach: Tenths) -> Trouble? {
+  in_line = 4 * @left_arm * @right_arm
+  spread = reach * reach
+
+  // Within 30° of lying in line, bars on loose fasteners can snap through to the other side.
+  if 1000 * spread > 933 * in_line { return :flip }
+
+  // The next strip is pinned to the short arm's end, so that must clear the other bar by a width.
+  clearance = 2 * max(@left_arm, @right_arm) * strip_width
+  if spread * (in_line - spread) < clearance * clearance { return :lock }
+
+  none
+}
+
+pub fn Pair.is_free_at(self, reach: Tenths) -> Bool { @trouble_at(reach) is none }
+
+pub type Chain { pub readonly bar: BarLength, pub readonly pairs: List<Pair> }
+  claim 1 <= @pairs.size <= most_pairs
+  claim every pair in @pairs { is_sound(pair, @bar) }
+
+// The pair is made of such bars, its holes are well apart, and it can take the drawn shape.
+pub spec fn is_sound(pair: Pair, bar: BarLength) -> Bool {
+  pair.left_arm + pair.right_arm == bar
+    and min(pair.left_arm, pair.right_arm) >= 140
+    and pair.is_free_at(drawn_reach(bar))
+}
+
+// A positive offset lengthens the left arms, so the chain turns right there. One that's too large
+// is brought back to the limit.
+pub fn Chain.new(bar: BarLength, offsets: [Int]) -> Chain {
+  require 1 <= offsets.size <= most_pairs
+  claim result.bar == bar and result.pairs.size == offsets.size
+
+  Chain { bar, pairs: offsets.map(offset => offset_pair(bar, offset)) }
+}
+
+fn offset_pair(bar: BarLength, offset: Int) -> Pair {
+  claim is_sound(result, bar)
+
+  limit = bar * most_offset_percent / 100
+  left_arm = bar / 2 + offset.clamp(-limit, limit)
+  pair = Pair { left_arm, right_arm: bar - left_arm }
+  proof takes_the_drawn_shape(pair, bar)
+  pair
+}
+
+pub fn Chain.is_free_at(self, reach: Tenths) -> Bool { @pairs.all(pair => pair.is_free_at(reach)) }
+
+// However its pivot is set within the limit, a pair neither locks nor flips at the drawn reach.
+proof fn takes_the_drawn_shape(pair: Pair, bar: BarLength) {
+  require pair.left_arm + pair.right_arm == bar
+  require 1000 * max(pair.left_arm, pair.right_arm) <= 711 * bar
+  claim pair.is_free_at(drawn_reach(bar))
+
+  in_line = 4 * pair.left_arm * pair.right_arm
+  spread = drawn_reach(bar) * drawn_reach(bar)
+  clearance = 2 * max(pair.left_arm, pair.right_arm) * strip_width
+  prove 100 * in_line >= 82 * bar * bar
+  prove 63 * bar * bar <= 100 * spread <= 64 * bar * bar
+  prove clearance * clearance <= 21_000 * bar * bar
+  prove in_line - spread >= 45_000
+  mul_monotonic(45_000, in_line - spread, spread)
+}
