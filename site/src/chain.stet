@@ -13,10 +13,11 @@ pub const most_pairs = 32     // A rib's joints have to be numbered with two dig
 pub const most_offset_percent = 21
 
 pub type BarLength = Int where shortest_bar <= it <= longest_bar
+pub type Arm = Int where 140 <= it <= longest_bar  // Two holes are never closer than this.
 pub type Tenths = Int where 0 <= it <= longest_bar
 
 // Each of the two bars has one arm from the pivot to the chain's left edge, and one to its right.
-pub data Pair { left_arm: Tenths, right_arm: Tenths }
+pub data Pair { left_arm: Arm, right_arm: Arm }
 
 // Why a joint can't go to some reach.
 pub type Trouble = lock | flip
@@ -29,6 +30,8 @@ pub fn drawn_reach(bar: BarLength) -> Tenths { bar * 4 / 5 }
 // If the bars cross at an angle t, then cos²(t/2) is reach² / (4 × left arm × right arm). Both
 // tests follow from that, and are multiplied out so that nothing is rounded.
 pub fn Pair.trouble_at(self, reach: Tenths) -> Trouble? {
+  claim if result is none { 0 < reach < @left_arm + @right_arm }
+
   in_line = 4 * @left_arm * @right_arm
   spread = reach * reach
 
@@ -48,11 +51,9 @@ pub type Chain { pub readonly bar: BarLength, pub readonly pairs: List<Pair> }
   claim 1 <= @pairs.size <= most_pairs
   claim every pair in @pairs { is_sound(pair, @bar) }
 
-// The pair is made of such bars, its holes are well apart, and it can take the drawn shape.
+// The pair is made of such bars, and it can take the drawn shape.
 pub spec fn is_sound(pair: Pair, bar: BarLength) -> Bool {
-  pair.left_arm + pair.right_arm == bar
-    and min(pair.left_arm, pair.right_arm) >= 140
-    and pair.is_free_at(drawn_reach(bar))
+  pair.left_arm + pair.right_arm == bar and pair.is_free_at(drawn_reach(bar))
 }
 
 // A positive offset lengthens the left arms, so the chain turns right there. One that's too large

@@ -1,0 +1,86 @@
+// How far a chain can move. It starts in the drawn shape, and goes each way until a joint objects.
+import ./chain { Chain, Tenths, Trouble, drawn_reach }
+
+// The last reach that's possible, and the first pair that would be in trouble one step further.
+pub data Stop { reach: Tenths, pair: Int, trouble: Trouble }
+
+pub type Travel {
+  pub readonly chain: Chain,
+  pub readonly folded: Stop,
+  pub readonly stretched: Stop,
+}
+  claim 0 < @folded.reach <= drawn_reach(@chain.bar) <= @stretched.reach < @chain.bar
+  // The motion never passes a joint that would lock or flip, and never stops short of one.
+  claim every reach in @folded.reach..=@stretched.reach { @chain.is_free_at(reach) }
+  claim is_stopped_by(@chain, @folded, @folded.reach - 1)
+  claim is_stopped_by(@chain, @stretched, @stretched.reach + 1)
+
+spec fn is_stopped_by(chain: Chain, stop: Stop, next: Tenths) -> Bool {
+  0 <= stop.pair < chain.pairs.size
+    and chain.pairs[stop.pair].trouble_at(next) == stop.trouble
+    and every earlier in 0..stop.pair { chain.pairs[earlier].is_free_at(next) }
+}
+
+pub fn Travel.new(take chain: Chain) -> Travel {
+  claim result.chain == chain
+
+  (folded, stretched) = (move_until_stopped(chain, -1), move_until_stopped(chain, 1))
+  Travel { chain, folded, stretched }
+}
+
+fn move_until_stopped(chain: Chain, step: Int) -> Stop {
+  proved require step == -1 or step == 1
+  spec start = drawn_reach(chain.bar)
+  claim if step < 0 { 0 < result.reach <= start } else { start <= result.reach < chain.bar }
+  claim every passed in min(start, result.reach)..=max(start, result.reach) {
+    chain.is_free_at(passed)
+  }
+
+  claim is_stopped_by(chain, result, result.reach + step)
+
+  var reach = drawn_reach(chain.bar)
+  loop {
+    invariant if step < 0 { 0 < reach <= start } else { start <= reach < chain.bar }
+    invariant every passed in min(start, reach)..=max(start, reach) { chain.is_free_at(passed) }
+
+    if first_trouble(chain, reach + step) is some((pair, trouble)) {
+      return Stop { reach, pair, trouble }
+    }
+
+    reach += step
+  }
+}
+
+fn first_trouble(chain: Chain, reach: Tenths) -> (Int, Trouble)? {
+  claim (result is none) == chain.is_free_at(reach)
+  claim if result is none { 0 < reach < chain.bar }
+
+  for index, pair in chain.pairs {
+    if pair.trouble_at(reach) is some(trouble) { return (index, trouble) }
+  }
+
+  prove chain.pairs[0].is_free_at(reach)
+  none
+}
+
+// A handle's *pull* is 0 when its chain is folded, and 1 in the drawn shape. It can go a bit
+// beyond.
+pub fn Travel.reach_at(self, pull: F64) -> Tenths {
+  claim @folded.reach <= result <= @stretched.reach
+
+  // However hard or oddly the handle is pulled, no joint ends up locked or flipped.
+  claim @chain.is_free_at(result)
+
+  reach = F64(@folded.reach) + pull * @span()
+  reach.round().to_int_clamped(@folded.reach, @stretched.reach)
+}
+
+pub fn Travel.most_pull(self) -> F64 { F64(@stretched.reach - @folded.reach) / @span() }
+
+// The stop that the chain is resting against, if any.
+pub fn Travel.stop_at(self, pull: F64) -> Stop? {
+  reach = @reach_at(pull)
+  [@folded, @stretched].first_where(stop => stop.reach == reach)
+}
+
+fn Travel.span(self) -> F64 { F64(drawn_reach(@chain.bar) - @folded.reach) }
