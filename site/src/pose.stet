@@ -1,0 +1,94 @@
+// Where every joint of a chain is, at some reach. The chain starts at the origin, heading along x.
+import ./chain { Chain, Pair, Tenths, millimeters }
+import ./plane { Point, is_within, point }
+
+// The two joints between one pair and the next. No bar runs between them.
+pub data Rung { left: Point, right: Point }
+
+// The front bar runs from `near.left` to `far.right`, and the back bar crosses it at the pivot.
+pub data Crossing { near: Rung, pivot: Point, far: Rung }
+
+pub fn Rung.middle(self) -> Point { @left.toward(@right, 0.5) }
+
+// Lengths are compared by their squares. For the shortest arm, this slack is under 0.00001 mm.
+spec fn are_apart_by(from: Point, to: Point, length: F64) -> Bool {
+  ((to - from).squared() - length * length).abs() <= 1e-4
+}
+
+spec fn has_bars_of(crossing: Crossing, length: F64) -> Bool {
+  are_apart_by(crossing.near.left, crossing.far.right, length)
+    and are_apart_by(crossing.near.right, crossing.far.left, length)
+}
+
+spec fn is_pinned_as(crossing: Crossing, pair: Pair) -> Bool {
+  every rung in [crossing.near, crossing.far] {
+    are_apart_by(rung.left, crossing.pivot, millimeters(pair.left_arm))
+      and are_apart_by(rung.right, crossing.pivot, millimeters(pair.right_arm))
+  }
+}
+
+pub fn crossings(chain: Chain, reach: Tenths) -> List<Crossing> {
+  require chain.is_free_at(reach)
+  claim result.size == chain.pairs.size
+
+  // No bar changes length, and the chain never comes apart.
+  claim every crossing in result { has_bars_of(crossing, millimeters(chain.bar)) }
+  claim every i in 1..result.size { identical(result[i].near, result[i - 1].far) }
+  tested claim every i in 0..result.size { is_pinned_as(result[i], chain.pairs[i]) }
+
+  var placed = List<Crossing>(), rung = first_rung(chain.bar, reach)
+  for index, pair in chain.pairs {
+    invariant placed.size == index
+    invariant is_within(rung.left, 250.0 * F64(index + 1))
+    invariant is_within(rung.right, 250.0 * F64(index + 1))
+    invariant every crossing in placed { has_bars_of(crossing, millimeters(chain.bar)) }
+    invariant every i in 1..index { identical(placed[i].near, placed[i - 1].far) }
+    invariant if index > 0 { identical(rung, placed[index - 1].far) }
+
+    crossing = cross_bars(rung, pair, millimeters(chain.bar))
+    placed.push(crossing)
+    rung = crossing.far
+  }
+
+  placed
+}
+
+// The line down the middle of a chain, from its root to its tip.
+pub fn spine(placed: [Crossing]) -> List<Point> {
+  [placed[0].near.middle()] + placed.map(crossing => crossing.far.middle())
+}
+
+fn first_rung(bar: Tenths, reach: Tenths) -> Rung {
+  require reach < bar
+  claim is_within(result.left, 250.0) and is_within(result.right, 250.0)
+
+  half = F64(bar * bar - reach * reach).sqrt() / 20.0
+  Rung { left: point(0.0, -half), right: point(0.0, half) }
+}
+
+fn cross_bars(near: Rung, pair: Pair, length: F64) -> Crossing {
+  proved require 50.0 <= length <= 240.0, is_within(near.left, 1e4), is_within(near.right, 1e4)
+  claim identical(result.near, near) and has_bars_of(result, length)
+  claim is_within(result.far.right - near.left, 245.0)
+    and is_within(result.far.left - near.right, 245.0)
+
+  pivot = where_arms_meet(near, millimeters(pair.left_arm), millimeters(pair.right_arm))
+  far = Rung { left: far_end(near.right, pivot, length), right: far_end(near.left, pivot, length) }
+  Crossing { near, pivot, far }
+}
+
+// Two arms can meet on either side of their rung. This is always the place ahead of it.
+fn where_arms_meet(rung: Rung, left_arm: F64, right_arm: F64) -> Point {
+  gap = rung.left.distance_to(rung.right)
+  across = (rung.right - rung.left) / gap
+  along = (left_arm * left_arm - right_arm * right_arm + gap * gap) / (2.0 * gap)
+  ahead = (left_arm * left_arm - along * along).sqrt()
+  rung.left + across * along + point(across.y, -across.x) * ahead
+}
+
+fn far_end(start: Point, through: Point, length: F64) -> Point {
+  proved require 50.0 <= length <= 240.0, is_within(start, 1e4)
+  claim are_apart_by(start, result, length) and is_within(result - start, 245.0)
+
+  start + (through - start).unit() * length
+}
