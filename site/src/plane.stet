@@ -15,6 +15,11 @@ pub fn Point.distance_to(self, other: Point) -> F64 { (other - self).squared().s
 pub fn Point.angle(self) -> F64 { @y.atan2(@x) }
 pub fn Point.toward(self, other: Point, share: F64) -> Point { self + (other - self) * share }
 
+// Turns about the origin, by the angle of the unit vector `turn`.
+pub fn Point.turned(self, turn: Point) -> Point {
+  point(@x * turn.x - @y * turn.y, @x * turn.y + @y * turn.x)
+}
+
 pub spec fn is_within(p: Point, limit: F64) -> Bool { p.x.abs() <= limit and p.y.abs() <= limit }
 
 // The same direction, with a length of 1.
@@ -25,4 +30,41 @@ pub fn Point.unit(self) -> Point {
   length = @squared().sqrt()
   if length < 1e-6 { panic("a point has no direction") }
   point(@x / length, @y / length)
+}
+
+pub fn length_of(line: [Point]) -> F64 {
+  var length = 0.0
+  for i in 1..line.size { length += line[i - 1].distance_to(line[i]) }
+  length
+}
+
+// The points that cut a line into equally long parts, with both of its ends.
+pub fn divide(line: [Point], parts: Size) -> List<Point> {
+  require line.size >= 2, parts >= 1
+
+  step = length_of(line) / F64(parts)
+  var points: List<Point> = [line[0]], walked = 0.0
+  for i in 1..line.size {
+    length = line[i - 1].distance_to(line[i])
+    while points.size < parts and F64(points.size) * step < walked + length {
+      points.push(line[i - 1].toward(line[i], (F64(points.size) * step - walked) / length))
+    }
+
+    walked += length
+  }
+
+  while points.size <= parts { points.push(line[line.size - 1]) }
+  points
+}
+
+// The distance to the nearest place on a line.
+pub fn Point.distance_from(self, line: [Point]) -> F64 {
+  var nearest = F64.infinity()
+  for i in 1..line.size {
+    (along, offset) = (line[i] - line[i - 1], self - line[i - 1])
+    share = (offset.dot(along) / max(along.squared(), 1e-9)).clamp(0.0, 1.0)
+    nearest = min(nearest, (offset - along * share).squared())
+  }
+
+  nearest.sqrt()
 }

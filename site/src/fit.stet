@@ -1,0 +1,105 @@
+// Finds the chain of a given number of pairs that best follows a line. This only proposes numbers.
+// Whatever they are, `Chain` makes a working linkage of them.
+import ./chain { BarLength, Chain, drawn_reach, millimeters }
+import ./least_squares { minimize }
+import ./plane { Point, direction, point }
+import ./pose
+
+// The drawn reach, and the gap across a rung there, as shares of a bar's length.
+const reach_share = 0.8
+const rung_share = 0.6
+
+// A pair's *skew* is the difference between its arms, as a share of the bar.
+const most_skew = F64(chain.most_offset_percent) / 50.0
+
+// Sliding along the line matters less than leaving it. Skew costs a little, so that a straight
+// stretch isn't made of pairs that turn left and right by turns.
+const slide_weight = 0.4
+const skew_weight = 0.12
+
+// The chain starts at `root`, toward the angle `heading`. `stray` is the furthest that the middle
+// of the chain and the line get from each other, in millimeters.
+pub data Fit { chain: Chain, root: Point, heading: F64, stray: F64 }
+
+pub fn fit(line: [Point], pairs: Size) -> Fit {
+  require line.size >= 2, 1 <= pairs <= chain.most_pairs
+
+  targets = plane.divide(line, pairs)
+  tangents =
+    List.filled_by(pairs, i => direction((targets[min(i + 2, pairs)] - targets[i]).angle()))
+  rough = minimize(first_guess(targets), v => errors(v, possible_bar(v[1]), targets, tangents))
+
+  // The bar is rounded to a whole millimeter, and then the rest is tuned again to suit it.
+  bar = possible_bar(rough[1]).round()
+  values = minimize(rough, v => errors(v, bar, targets, tangents))
+  found = to_chain(bar.to_int_clamped() * 10, values[2..].map(skew_of))
+  (root, heading) = (line[0], values[0])
+  spine = pose.spine(pose.crossings(found, drawn_reach(found.bar)))
+  stray = furthest_apart(line, spine.map(p => root + p.turned(direction(heading))))
+  Fit { chain: found, root, heading, stray }
+}
+
+// The values being tuned are the heading, the bar's length, and then one for each pair's skew.
+fn first_guess(targets: [Point]) -> List<F64> {
+  chords = List.filled_by(targets.size - 1, i => targets[i + 1] - targets[i])
+  turns = List.filled_by(chords.size, i => (bend(chords, i) + bend(chords, i + 1)) / 2.0)
+  bar = plane.length_of(targets) / F64(chords.size) / reach_share
+  slope = rung_share / reach_share / most_skew / 2.0
+  [chords[0].angle() - turns[0] / 2.0, bar] + turns.map(turn => turn * slope)
+}
+
+// The angle by which a chord turns from the one before it.
+fn bend(chords: [Point], index: Int) -> F64 {
+  if not (0 < index < chords.size) { return 0.0 }
+  chords[index - 1].cross(chords[index]).atan2(chords[index - 1].dot(chords[index]))
+}
+
+// Any value gives a skew within the limit, so the search needs no walls.
+fn skew_of(value: F64) -> F64 {
+  most_skew * value / (1.0 + value * value * value * value).sqrt().sqrt()
+}
+
+// A pair's outer joints make an isosceles trapezoid, so the chain's middle turns by half of the
+// pair's angle, goes straight to the next rung, and turns by the other half.
+fn errors(values: [F64], bar: F64, targets: [Point], tangents: [Point]) -> List<F64> {
+  var found = List<F64>(), at = targets[0], heading = direction(values[0])
+  for i, tangent in tangents {
+    skew = skew_of(values[i + 2])
+    advance = reach_share / (1.0 - skew * skew).sqrt()
+    sine = skew * advance / rung_share
+    half_turn = point((1.0 - sine * sine).sqrt(), sine)
+    heading = heading.turned(half_turn)
+    at += heading * (advance * bar)
+    heading = heading.turned(half_turn)
+
+    miss = at - targets[i + 1]
+    found.push(miss.cross(tangent))
+    found.push(miss.dot(tangent) * (if i == tangents.size - 1 { 1.0 } else { slide_weight }))
+    found.push(skew * bar * skew_weight)
+  }
+
+  found
+}
+
+// What's lost in rounding one pivot's place is carried to the next, or an arc would drift.
+fn to_chain(bar: BarLength, skews: [F64]) -> Chain {
+  var offsets = List<Int>(), carried = 0.0
+  for skew in skews {
+    wanted = skew * F64(bar) / 2.0 + carried
+    offsets.push(wanted.round().to_int_clamped())
+    carried = wanted - wanted.round()
+  }
+
+  Chain(bar, offsets)
+}
+
+fn possible_bar(length: F64) -> F64 {
+  length.clamp(millimeters(chain.shortest_bar), millimeters(chain.longest_bar))
+}
+
+fn furthest_apart(a: [Point], b: [Point]) -> F64 {
+  var furthest = 0.0
+  for p in a { furthest = max(furthest, p.distance_from(b)) }
+  for p in b { furthest = max(furthest, p.distance_from(a)) }
+  furthest
+}

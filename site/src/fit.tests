@@ -1,0 +1,35 @@
+fn arc(radius: F64, sweep: F64) -> List<Point> {
+  List.filled_by(101, i => direction(sweep * F64(i) / 100.0) * radius)
+}
+
+test "a straight line gets central pivots" {
+  found = fit([point(100.0, 900.0), point(100.0, 100.0)], 10)
+  expect found.chain == Chain(1000, [0; 10])
+  expect found.heading.to_degrees().is_near(-90.0, 0.01) and found.stray < 0.1
+}
+
+test "an arc's pivots are all set toward its inside" {
+  (clockwise, other_way) = (fit(arc(400.0, 3.0), 12), fit(arc(400.0, -3.0), 12))
+  expect clockwise.chain.pairs.all(pair => pair.left_arm > pair.right_arm)
+  expect other_way.chain.pairs.all(pair => pair.left_arm < pair.right_arm)
+
+  // A chord of 100 mm on this circle is itself 3.1 mm from the arc.
+  expect 2.0 < clockwise.stray < 4.0 and 2.0 < other_way.stray < 4.0
+}
+
+test "a wave is followed more closely by more pairs" {
+  wave = List.filled_by(101, i => point(F64(i) * 12.0, 150.0 * (F64(i) / 10.0).sin()))
+  expect fit(wave, 24).stray < 8.0 < fit(wave, 8).stray
+}
+
+test "a sharp corner is rounded off" {
+  corner = plane.divide([point(0.0, 0.0), point(600.0, 0.0), point(600.0, 600.0)], 100)
+  expect fit(corner, 24).stray < 20.0
+}
+
+test "any scribble gets a chain" (corners: [(u8, u8); 6], pairs: u8) {
+  line = corners.map(((x, y)) => point(F64(x), F64(y)) * 6.0)
+  count = Int(pairs) % chain.most_pairs + 1
+  found = fit(line, count)
+  expect found.chain.pairs.size == count and found.stray.is_finite()
+}
