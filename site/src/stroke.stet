@@ -1,0 +1,68 @@
+// A line that someone drew, as it's kept between visits.
+import json { Json }
+import ./plane { Point, point }
+
+// The drawing board, in millimeters of the finished model.
+pub const board_width = 2400
+pub const board_height = 1600
+
+pub const most_strokes = 9  // A hole's number begins with its rib's, which has to be one digit.
+pub const shortest = 150.0
+pub const longest = 5000.0
+
+const most_parts = 160
+const dot_spacing = 20.0
+
+// The suitcase stands here, and the ribs grow away from it.
+pub const hub = point(1200.0, 1560.0)
+
+pub data Dot { x: Int, y: Int } where 0 <= x <= board_width and 0 <= y <= board_height
+pub Dot is Json
+
+pub data Stroke { dots: List<Dot> } where 2 <= dots.size <= most_parts + 1
+pub Stroke is Json
+
+pub type Strokes = List<Stroke> where it.size <= most_strokes
+
+pub type Refusal = too_short | too_long | too_many
+
+// The stroke starts at whichever end is nearer the suitcase.
+pub fn Stroke.new(drawn: [Point]) -> Stroke {
+  require drawn.size >= 2
+
+  parts = (plane.length_of(drawn) / dot_spacing).to_int_clamped(1, most_parts)
+  var points = plane.divide(drawn, parts)
+  if points[parts].distance_to(hub) < points[0].distance_to(hub) { points.reverse() }
+  Stroke { dots: points.map(nearest_dot) }
+}
+
+pub fn Stroke.line(self) -> List<Point> { @dots.map(dot => dot.point()) }
+
+pub fn Dot.point(self) -> Point { point(F64(@x), F64(@y)) }
+
+pub fn nearest_dot(p: Point) -> Dot {
+  Dot {
+    x: p.x.round().to_int_clamped(0, board_width),
+    y: p.y.round().to_int_clamped(0, board_height),
+  }
+}
+
+// Strokes are kept in order from left to right round the suitcase, as foil joins each to the next.
+// Returns the new one's place.
+pub fn add(edit strokes: Strokes, drawn: [Point]) -> Int fails Refusal {
+  claim if fails { strokes == old strokes } else { strokes.size == old strokes.size + 1 }
+
+  if strokes.size == most_strokes { fail Refusal.too_many }
+  if drawn.size < 2 or plane.length_of(drawn) < shortest { fail Refusal.too_short }
+  if plane.length_of(drawn) > longest { fail Refusal.too_long }
+
+  stroke = Stroke(drawn)
+  place = strokes.find_where(other => bearing(other) > bearing(stroke)) else strokes.size
+  strokes = strokes[..place] + [stroke] + strokes[place..]
+  place
+}
+
+fn bearing(stroke: Stroke) -> F64 {
+  away = stroke.dots[stroke.dots.size / 2].point() - hub
+  away.x.atan2(-away.y)
+}

@@ -1,0 +1,18 @@
+fn upright(x: F64) -> List<Point> { [point(x, 200.0), point(x, 1000.0)] }
+
+test "strokes go from left to right, and start near the suitcase" {
+  var strokes: Strokes = []
+  for (x, place) in [(1500.0, 0), (400.0, 0), (900.0, 1)] {
+    expect add(edit strokes, upright(x)) == place
+  }
+
+  expect strokes.map(s => (s.dots[0].x, s.dots[0].y)) == [(400, 1000), (900, 1000), (1500, 1000)]
+}
+
+test "a tap, a scribble without end and a tenth stroke are refused" {
+  var strokes: Strokes = []
+  expect add(edit strokes, [point(5.0, 5.0)]) fails Refusal.too_short
+  expect add(edit strokes, upright(0.0) + upright(2000.0) + upright(0.0)) fails Refusal.too_long
+  for i in 0..9 { _ = add(edit strokes, upright(F64(i))) }
+  expect add(edit strokes, upright(50.0)) fails Refusal.too_many
+}
