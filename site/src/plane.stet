@@ -68,3 +68,14 @@ pub fn Point.distance_from(self, line: [Point]) -> F64 {
 
   nearest.sqrt()
 }
+
+// The top left and bottom right corners of the smallest box round some points.
+pub fn bounds(points: [Point]) -> (Point, Point) {
+  var low = points[0], high = points[0]
+  for p in points {
+    low = point(min(low.x, p.x), min(low.y, p.y))
+    high = point(max(high.x, p.x), max(high.y, p.y))
+  }
+
+  (low, high)
+}

@@ -92,3 +92,23 @@ fn far_end(start: Point, through: Point, length: F64) -> Point {
 
   start + (through - start).unit() * length
 }
+
+// Every joint once, from root to tip: a rung's left and right, then a pivot, and so on.
+pub fn joints(placed: [Crossing]) -> List<Point> {
+  first = placed[0].near
+  [first.left, first.right] + placed.flat_map(c => [c.pivot, c.far.left, c.far.right])
+}
+
+// Turns a chain about its root as one piece, and puts the root somewhere else.
+pub fn carried(placed: [Crossing], root: Point, heading: F64) -> List<Crossing> {
+  turn = plane.direction(heading)
+  placed.map(c => Crossing {
+    near: c.near.carried(root, turn),
+    pivot: root + c.pivot.turned(turn),
+    far: c.far.carried(root, turn),
+  })
+}
+
+fn Rung.carried(self, root: Point, turn: Point) -> Rung {
+  Rung { left: root + @left.turned(turn), right: root + @right.turned(turn) }
+}

@@ -1,0 +1,102 @@
+// The ways to build a stroke as a chain, and the rib that one of them becomes on the board.
+import ./chain { millimeters }
+import ./fit
+import ./packing { Bundle, Choices, Suitcase }
+import ./plane { Point, point }
+import ./pose { Crossing }
+import ./stroke { Stroke }
+import ./travel { Travel }
+
+// Where a chain's root is, and the angle at which it sets out.
+pub data Placement { root: Point, heading: F64 }
+
+// `folded` is measured from the top left corner of the bundle.
+pub data Build { travel: Travel, drawn: Placement, folded: Placement, bundle: Bundle }
+
+pub data Rib {
+  key number: Int,
+  travel: Travel,
+  bundle: Bundle,
+  drawn: Placement,
+  stowed: Placement,
+}
+
+// One build for each number of pairs, leaving out those whose bars would be too long or too short.
+pub fn builds_for(drawn: Stroke) -> List<Build> {
+  line = drawn.line()
+  length = plane.length_of(line)
+  fewest = pairs_to_cover(length, chain.longest_bar).ceil().to_int_clamped(2, chain.most_pairs)
+  most = pairs_to_cover(length, chain.shortest_bar).to_int_clamped(fewest, chain.most_pairs)
+  List.filled_by(most - fewest + 1, extra => build(line, fewest + extra))
+}
+
+fn pairs_to_cover(length: F64, bar: chain.BarLength) -> F64 {
+  length / millimeters(chain.drawn_reach(bar))
+}
+
+// A folded chain still curves a little, so it's turned until its tip is straight above its root.
+fn build(line: [Point], pairs: Size) -> Build {
+  found = fit.fit(line, pairs)
+  travel = Travel(found.chain)
+  folded = pose.crossings(travel.chain, travel.folded.reach)
+  heading = point(0.0, -1.0).angle() - pose.spine(folded)[pairs].angle()
+  (low, high) = plane.bounds(pose.joints(pose.carried(folded, point(0.0, 0.0), heading)))
+  rim = millimeters(chain.strip_width) / 2.0
+  size = high - low + 2.0 * rim
+  Build {
+    travel,
+    drawn: Placement { root: found.root, heading: found.heading },
+    folded: Placement { root: -low + rim, heading },
+    bundle: Bundle {
+      width: round_up(size.x),
+      depth: round_up(size.y),
+      stray: round_up(found.stray),
+    },
+  }
+}
+
+// A speck of rounding error mustn't cost a whole millimeter.
+fn round_up(length: F64) -> u16 {
+  u16((length - 1e-6).ceil().to_int() else panic("a length isn't a number"))
+}
+
+// Chooses a build for each stroke, and spreads them across the suitcase. If they don't fit, they're
+// folded as tightly as they can be, and stick out.
+pub fn pack(strokes: [List<Build>], suitcase: Suitcase) -> List<Rib> {
+  var choices = List<Choices>()
+  for builds in strokes { choices.push(builds.map(one => one.bundle)) }
+  lane = packing.lane_width(choices, suitcase)
+  chosen =
+    List.filled_by(strokes.size, i => strokes[i][packing.choose(choices[i], lane, suitcase.depth)])
+
+  filled = F64(packing.total_width(chosen.map(one => one.bundle)))
+  spare = max(F64(suitcase.width) - filled, 0.0)
+  var ribs = List<Rib>(), left = stroke.hub.x - (filled + spare) / 2.0
+  for index, one in chosen {
+    left += spare / F64(chosen.size + 1)
+    depth = F64(one.bundle.depth)
+    top = stroke.hub.y - max(depth, (F64(suitcase.depth) + depth) / 2.0)
+    stowed = Placement { ..one.folded, root: point(left, top) + one.folded.root }
+    ribs.push(Rib {
+      number: index + 1,
+      travel: one.travel,
+      bundle: one.bundle,
+      drawn: one.drawn,
+      stowed,
+    })
+
+    left += F64(one.bundle.width)
+  }
+
+  ribs
+}
+
+// As a rib opens, it's also lifted out of the suitcase and over to its line.
+pub fn Rib.crossings(self, pull: F64) -> List<Crossing> {
+  share = pull.clamp(0.0, 1.0)
+  swing = plane.direction(@drawn.heading - @stowed.heading).angle()
+  placed = pose.crossings(@travel.chain, @travel.reach_at(pull))
+  pose.carried(placed, @stowed.root.toward(@drawn.root, share), @stowed.heading + swing * share)
+}
+
+pub fn Rib.pairs(self) -> Size { @travel.chain.pairs.size }

@@ -1,0 +1,33 @@
+import ./sketches { Sketch }
+
+const cabin_bag = Suitcase { width: 550, depth: 350 }
+
+fn ribs_of(sketch: Sketch) -> List<Rib> { pack(sketch.strokes().map(builds_for), cabin_bag) }
+
+test "a straight rib takes more pairs as the suitcase narrows" {
+  builds = [builds_for(Stroke([point(500.0, 1000.0), point(500.0, 200.0)]))]
+  expect pack(builds, cabin_bag)[0].bundle == Bundle { width: 210, depth: 61, stray: 0 }
+  expect pack(builds, Suitcase { width: 110, depth: 111 })[0].travel.chain
+    == chain.Chain(1000, [0; 10])
+}
+
+test "folded ribs lie inside the suitcase, and clear of each other" {
+  var edge = 1200.0 - 275.0
+  for rib in ribs_of(each(Sketch.lily, Sketch.moth, Sketch.comet, Sketch.fern)) {
+    (low, high) = plane.bounds(pose.joints(rib.crossings(0.0)))
+    expect low.x - 5.0 >= edge - 1e-6 and low.y - 5.0 >= 1210.0 - 1e-6 and high.y + 5.0 <= 1560.0
+    edge = high.x + 5.0
+  }
+
+  expect edge <= 1200.0 + 275.0
+}
+
+test "an open rib is as near its line as it says" {
+  // The fern's closer builds are too deep for this suitcase.
+  (sketch, limit) = each((Sketch.lily, 12), (Sketch.fern, 16))
+  for index, rib in ribs_of(sketch) {
+    spine = pose.spine(rib.crossings(1.0))
+    expect sketch.strokes()[index].line().all(p => p.distance_from(spine) <= F64(rib.bundle.stray))
+    expect rib.bundle.stray <= limit
+  }
+}
