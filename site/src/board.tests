@@ -1,0 +1,62 @@
+import test_tabs { css, open_tab, wait }
+import ./helpers { bars, drag, open_straight_rib, point_at }
+import ./plane { point }
+
+with test_tabs
+
+test "a straight line is drawn as five crossed pairs along it" {
+  tab = open_straight_rib()
+  ys = [1000.0, 840.0, 680.0, 520.0, 360.0]
+  expect bars(tab, ".board .front") == ys.map(y => (point(440.0, y), point(560.0, y - 160.0)))
+  expect bars(tab, ".board .back") == ys.map(y => (point(560.0, y), point(440.0, y - 160.0)))
+}
+
+test "a stroke becomes a rib where it was drawn, and outlasts a reload" {
+  tab = open_tab("/")
+  tab.click("Clear")
+  expect tab.is_visible("Draw a curve anywhere in the sky")
+  drag(tab, point(2000.0, 300.0), point(1400.0, 900.0))
+  tab.reload()
+  wait(4s)
+  root = bars(tab, ".board .front")[0].0.toward(bars(tab, ".board .back")[0].0, 0.5)
+  expect root.distance_to(point(1400.0, 900.0)) < 5.0
+}
+
+test "a tap draws nothing, and says why" {
+  tab = open_straight_rib()
+  drag(tab, point(2000.0, 300.0), point(2010.0, 300.0))
+  expect tab.count(css(".board .lattice")) == 1
+  expect tab.is_visible("Press and drag to draw a rib. It has to be at least 15 cm long.")
+}
+
+test "Escape drops a line that's half drawn" {
+  tab = open_straight_rib()
+  point_at(tab, 2000.0, 300.0)
+  tab.pointer_down()
+  point_at(tab, 1400.0, 900.0)
+  expect tab.count(css(".ink")) == 1
+  tab.press("escape")
+  tab.pointer_up()
+  expect tab.count(css(".ink")) == 0 and tab.count(css(".board .lattice")) == 1
+}
+
+test "a second finger doesn't end a line, and an interrupted line is dropped" {
+  tab = open_straight_rib()
+  tab.finger_down(css(".board"), 500.0, 100.0)
+  tab.finger_move(css(".board"), 600.0, 300.0)
+  tab.finger_down(css(".board"), 700.0, 100.0, finger: 2)
+  tab.finger_up(finger: 2)
+  expect tab.count(css(".ink")) == 1
+  tab.cancel_touch()
+  expect tab.count(css(".ink")) == 0 and tab.count(css(".board .lattice")) == 1
+}
+
+test "choosing a sketch twice is one step to undo" {
+  tab = open_straight_rib()
+  tab.click("Lily")
+  tab.click("Lily")
+  tab.click("Undo")
+  expect tab.count(css(".board .lattice")) == 1 and tab.is_disabled("Undo")
+  tab.press("ctrl+shift+z")
+  expect tab.count(css(".board .lattice")) == 5
+}
