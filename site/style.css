@@ -70,9 +70,69 @@ h1 { font-size: 1.7rem; font-weight: 500; color: var(--gold); }
 .lattice .front { stroke: #fffaf0; }
 .lattice .fasteners { stroke: #8a5a00; stroke-width: 6; }
 
+.track { fill: none; stroke: #fff; stroke-width: 6; stroke-dasharray: 0 18; stroke-linecap: round; }
+.handle { cursor: grab; outline: none; }
+.handle .reach { fill: transparent; }
+.handle .knob { fill: var(--night); stroke: var(--pencil); stroke-width: 7; }
+.handle text { fill: #fff; font-size: 34px; font-weight: 600; text-anchor: middle; }
+.handle:is(:hover, :focus-visible) .reach { fill: #8fe3ff66; }
+.board:has(.track) { cursor: grabbing; }
+
+.stop { pointer-events: none; }
+.stop circle { fill: none; stroke: var(--alarm); stroke-width: 5; }
+.stop text { display: none; fill: #fff; stroke: #a3190c; stroke-width: 12; paint-order: stroke; font-size: 38px; }
+.stop.stretched circle { stroke: #ff2d1a; stroke-width: 12; }
+.stop.stretched text { display: block; }
+
+.pull-bar {
+  display: grid;
+  grid-template-columns: 8.5rem 1fr 3rem;
+  align-items: center;
+  gap: 0.25rem 1rem;
+  width: min(100%, 46rem);
+  margin-inline: auto;
+  padding: 0.5rem 1.25rem;
+}
+.pull-bar .stops { grid-column: 1 / -1; min-height: 2lh; color: #b9c3e6; font-size: 0.85rem; text-align: center; }
+
+/* The workshop is below the studio, and its sheets are all that's printed. */
+
+.workshop { padding: 3rem max(1rem, 50vw - 38rem); background: #ecdfc8; color: #2e2416; }
+.workshop header { display: flex; flex-wrap: wrap; align-items: center; justify-content: space-between; gap: 1rem; }
+.workshop header button { background: #2e2416; color: #fff; }
+.workshop h2 { font-size: 2rem; font-weight: 500; }
+.workshop .totals { color: #5b4a30; }
+.workshop ol { display: grid; grid-template-columns: repeat(auto-fit, minmax(14rem, 1fr)); gap: 0.75rem 2.5rem; margin-block: 1.75rem; }
+.workshop li { margin: 0; }
+.sheets { display: grid; grid-template-columns: repeat(auto-fit, minmax(min(100%, 30rem), 1fr)); gap: 1.5rem; }
+.paper { padding: 4%; background: #fff; box-shadow: 0 2px 10px #4a351533; }
+
+.sheet { display: block; fill: #000; font-size: 3.1px; }
+.sheet .title { font-size: 5px; font-weight: 600; }
+.sheet :is(path, circle, rect) { fill: none; stroke: #000; stroke-width: 0.2; }
+.sheet .back rect { fill: #e4e4e4; }
+.sheet .ruler-label, .strip text { text-anchor: middle; }
+.strip .hole-number { font-weight: 600; }
+.strip .name { fill: #555; font-size: 2.3px; }
+
+@page { size: landscape; margin: 10mm; }
+
+@media print {
+  .studio, .workshop > :not(.sheets) { display: none; }
+  main, .workshop, .sheets, .paper { display: block; margin: 0; padding: 0; background: none; box-shadow: none; }
+  .paper { break-inside: avoid; }
+  .paper + .paper { break-before: page; }
+  .sheet { max-width: none; }
+}
+
+@media screen {
+  .sheet { width: 100%; }
+}
+
 @media screen and (max-width: 56rem) {
   .studio { grid-template: "header" "stage" "panel" 1fr / minmax(0, 1fr); }
   .studio > header { padding: 1rem; }
   .stage { position: static; min-height: 0; background: var(--night); }
+  .handle { stroke: transparent; stroke-width: 110; }
   .toolbar { gap: 0.2rem; padding: 0.5rem; }
 }

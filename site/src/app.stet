@@ -4,7 +4,10 @@ import widgets/toasts
 import widgets/tooltips
 import ./board { Board }
 import ./design
+import ./motion
+import ./pull_bar { PullBar }
 import ./sketches { Sketch }
+import ./workshop { Workshop }
 
 type Command = undo | redo | let_go
 
@@ -23,6 +26,11 @@ fn run(command: Command) {
   }
 }
 
+fn start_from(sketch: Sketch) {
+  design.set_strokes(sketch.strokes())
+  motion.unpack_all()
+}
+
 view Page() {
   var listener = shortcuts.Listener()
 
@@ -37,8 +45,10 @@ view Page() {
       <div class="stage">
         <Toolbar/>
         <Board/>
+        <PullBar/>
       </div>
     </div>
+    <Workshop/>
     <toasts.ToastList/>
     <tooltips.Tooltips/>
   </main>
@@ -48,7 +58,7 @@ view Toolbar() {
   <div class="toolbar">
     <span class="muted wide-only">"Draw your own, or try"</span>
     for sketch in Sketch.all {
-      <button class="small" on.click={design.set_strokes(sketch.strokes())}>{sketch.label}</button>
+      <button class="small" on.click={start_from(sketch)}>{sketch.label}</button>
     }
     <button
       class="ghost icon end"

@@ -1,15 +1,22 @@
 // The board, where lines are drawn and the model moves.
 import widgets/toasts
 import ./design
+import ./motion
+import ./numbering { pivot_number }
 import ./paths
 import ./plane { Point, point }
+import ./pose { Crossing }
+import ./rib { Rib }
 import ./scenery { Lattice, OpenSuitcase, Sky }
 import ./stroke { Refusal, board_height, board_width }
+import ./track { Track }
+
+type Gesture = idle | drawing(line: List<Point>) | pulling(index: Int, track: Track)
+
+var gesture = Gesture.idle
 
 // One pointer works at a time. A second finger, or a palm, is ignored.
-data Pen { pointer: Int, line: List<Point> }
-
-var pen: Pen? = none
+var pointer = 0
 
 table explain(refusal: Refusal) -> Str {
   :too_short => "Press and drag to draw a rib. It has to be at least 15 cm long."
@@ -17,46 +24,69 @@ table explain(refusal: Refusal) -> Str {
   :too_many  => "A sail has at most nine ribs. Remove one to draw another."
 }
 
-fn on_board(event: PointerEvent) -> Point {
-  stroke.nearest_dot(point(event.x, event.y) * (F64(board_width) / event.width)).point()
+fn in_millimeters(event: PointerEvent) -> Point {
+  point(event.x, event.y) * (F64(board_width) / event.width)
 }
 
-fn press(event: PointerEvent) {
-  if event.button == 0 and @pen is none {
-    @pen = Pen { pointer: event.id, line: [on_board(event)] }
-  }
+fn on_board(event: PointerEvent) -> Point { stroke.nearest_dot(in_millimeters(event)).point() }
+
+fn begin(event: PointerEvent, take next: Gesture) {
+  if event.button != 0 or @gesture is not :idle { return }
+  @gesture = next
+  @pointer = event.id
 }
 
 fn move(event: PointerEvent) {
-  if edit @pen is some(pen) and pen.pointer == event.id { pen.line.push(on_board(event)) }
+  if event.id != @pointer { return }
+  if edit @gesture is :drawing(line) { line.push(on_board(event)) }
+  if @gesture is :pulling(index, path) {
+    motion.pull_one(index, path.pull_toward(in_millimeters(event), motion.pull_of(index)))
+  }
 }
 
 fn release(event: PointerEvent) {
-  if @pen is some(pen) and pen.pointer == event.id { add_rib(pen.line) }
+  if event.id == @pointer and @gesture is :drawing(line) { add_rib(line) }
   interrupt(event)
 }
 
 fn interrupt(event: PointerEvent) {
-  if @pen?.pointer == event.id { let_go() }
+  if event.id == @pointer { let_go() }
 }
 
 // Ends the gesture, and drops any line that's half drawn.
-pub fn let_go() { @pen = none }
+pub fn let_go() { @gesture = :idle }
+
+fn nudge(index: Int, event: KeyEvent) {
+  pull = match event.key {
+    "ArrowUp" | "ArrowRight" => motion.pull_of(index) + 0.05
+    "ArrowDown" | "ArrowLeft" => motion.pull_of(index) - 0.05
+    "Home" => 0.0
+    "End" => 1.0
+    else => return
+  }
+
+  event.prevent_default()
+  motion.pull_one(index, pull)
+}
 
 fn add_rib(line: [Point]) {
-  _ = design.add_stroke(line) catch refusal {
+  place = design.add_stroke(line) catch refusal {
     toasts.show(explain(refusal))
     return
   }
+
+  motion.unpack_new_rib(place)
 }
 
 pub view Board() {
+  live poses = design.ribs.map(one => one.crossings(motion.pull_of(one.number - 1)))
+
   <svg
     class="board"
     viewBox="0 0 {board_width} {board_height}"
     role="group"
     aria-label="Drawing board"
-    on.pointerdown={press(event)}
+    on.pointerdown={begin(event, :drawing([on_board(event)]))}
     on.pointermove={move(event)}
     on.pointerup={release(event)}
     on.pointercancel={interrupt(event)}
@@ -66,11 +96,43 @@ pub view Board() {
     for index, drawn in design.strokes key index {
       <path class="sketch" d={paths.line(drawn.line())}/>
     }
-    for rib in design.ribs { <Lattice placed={rib.crossings(1.0)}/> }
-    if @pen is some(pen) {
-      <path class="ink" d={paths.line(pen.line)}/>
+    for one in design.ribs { <Lattice placed={@poses[one.number - 1]}/> }
+    if @gesture is :pulling(_, path) { <path class="track" d={paths.line(path.points)}/> }
+    for one in design.ribs { <Handle of={one} placed={@poses[one.number - 1]}/> }
+    if @gesture is :drawing(line) {
+      <path class="ink" d={paths.line(line)}/>
     } else if design.strokes.is_empty() {
       <text class="invitation" x="1200" y="640">"Draw a curve anywhere in the sky"</text>
     }
   </svg>
+}
+
+// A rib's handle, and a ring round the joint that has stopped it.
+view Handle(of: Rib, placed: [Crossing]) {
+  live pull = motion.pull_of(of.number - 1)
+
+  tip = placed[placed.size - 1].far.middle()
+
+  <g
+    class="handle"
+    transform="translate({tip.x.to_fixed(1)} {tip.y.to_fixed(1)})"
+    role="slider"
+    tabindex="0"
+    aria-label="Handle of rib {of.number}"
+    aria-valuenow={(@pull * 100.0).round()}
+    aria-valuemax={(of.travel.most_pull() * 100.0).round()}
+    on.pointerdown={begin(event, :pulling(of.number - 1, Track(of)))}
+    on.keydown={nudge(of.number - 1, event)}
+  >
+    <circle class="reach" r="50"/>
+    <circle class="knob" r="28"/>
+    <text y="12">{of.number}</text>
+  </g>
+  if of.travel.stop_at(@pull) is some(stop) {
+    joint = placed[stop.pair].pivot
+    <g class="stop" class.stretched={stop == of.travel.stretched}>
+      <circle cx={joint.x.to_fixed(1)} cy={joint.y.to_fixed(1)} r="18"/>
+      <text x={joint.x + 34.0} y={joint.y + 12.0}>{pivot_number(of.number, stop.pair)}</text>
+    </g>
+  }
 }

@@ -1,0 +1,112 @@
+// The part of the page that's for building the model: how to do it, and the sheets to print.
+import icons { Icon }
+import ./chain { millimeters, strip_width }
+import ./design
+import ./strips { Strip }
+
+const heading_height = 16.0
+
+live sheets = design.ribs.flat_map(
+  rib => strips.sheets_for(rib.number, rib.travel.chain).map(sheet => (rib.number, sheet))
+)
+
+live strip_count = @sheets.sum(sheet => sheet.1.size)
+live fastener_count = design.ribs.sum(rib => 3 * rib.pairs() + 2)
+
+pub view PrintButton() {
+  <button disabled={@sheets.is_empty()} on.click={Window.print()}>
+    <Icon name={icons.printer}/>"Print the strips"
+  </button>
+}
+
+pub view Totals() {
+  <p class="totals">
+    "{@strip_count} strips · {@fastener_count} fasteners · {@sheets.size.with_noun("sheet", "sheets")}"
+  </p>
+}
+
+pub view Workshop() {
+  <section class="workshop light" id="build">
+    <header>
+      <hgroup><h2>"Build it from cardboard"</h2><Totals/></hgroup>
+      <PrintButton/>
+    </header>
+    <ol>
+      <li>
+        <b>"Print"</b>
+        " sideways at 100%, on A4 or Letter, and check the ruler. Glue the sheets to cardboard."
+      </li>
+      <li><b>"Cut"</b>" out each strip, and punch its three holes exactly on their crosses."</li>
+      <li>
+        <b>"Lay"</b>
+        " each white strip over the gray one of its pair, in an X. Seen from the root, white starts on the left."
+      </li>
+      <li>
+        <b>"Join"</b>
+        " holes that share a number with a loose paper fastener. The four that are left, at a rib's ends, hold its foil."
+      </li>
+    </ol>
+    if @sheets.is_empty() {
+      <p class="empty">"Draw a rib, and its strips will appear here."</p>
+    }
+    <div class="sheets">
+      for index, sheet in @sheets key index {
+        <Sheet title="Rib {sheet.0} · sheet {index + 1} of {@sheets.size}" held={sheet.1}/>
+      }
+    </div>
+  </section>
+}
+
+view Sheet(title: Str, held: [Strip]) {
+  width = millimeters(strips.room_width)
+  height = millimeters(strips.room_height) + heading_height
+
+  <div class="paper">
+    <svg
+      class="sheet"
+      viewBox="-1 0 {width + 2.0} {height}"
+      width="{width + 2.0}mm"
+      role="img"
+      aria-label={title}
+    >
+      <text class="title" y="6">{title}</text>
+      <text class="caption" y="11.5">
+        "Lines That Fold Away · {held.size} strips · {millimeters(held[0].length).to_fixed(0)} mm between end holes"
+      </text>
+      <path class="ruler" d="M{width - 100.0} 3v3h100v-3m-50 1v2"/>
+      <text class="ruler-label" x={width - 50.0} y="11.5">"This ruler should be 100 mm long"</text>
+      for place, strip in held key place {
+        (x, y) = strips.corner(strip.length, place)
+        <g transform="translate({millimeters(x)} {millimeters(y) + heading_height})">
+          <Cutout strip={strip}/>
+        </g>
+      }
+    </svg>
+  </div>
+}
+
+// The first hole is at x = 0. The pivot's number and the strip's name go on the longer arm.
+view Cutout(strip: Strip) {
+  (length, pivot, rim) =
+    (millimeters(strip.length), millimeters(strip.to_pivot), millimeters(strip_width) / 2.0)
+  (side, name_x) = if pivot > length / 2.0 {
+    (-1.0, pivot / 2.0)
+  } else {
+    (1.0, (pivot + length) / 2.0)
+  }
+
+  <g class="strip {strip.layer.name}" transform="translate({rim} {rim})">
+    <rect x={-rim} y={-rim} width={length + 2.0 * rim} height={2.0 * rim} rx={rim}/>
+    <Hole x={0.0} number={strip.holes[0]} side={1.0}/>
+    <Hole x={pivot} number={strip.holes[1]} side={side}/>
+    <Hole x={length} number={strip.holes[2]} side={-1.0}/>
+    <text class="name" x={name_x} y="-0.5">"pair {strip.pair + 1}"</text>
+    <text class="name" x={name_x} y="2.2">{strip.layer.name}</text>
+  </g>
+}
+
+view Hole(x: F64, number: Int, side: F64) {
+  <circle cx={x} r="1.5"/>
+  <path d="M{x} -1.5v3m-1.5 -1.5h3"/>
+  <text class="hole-number" x={x + side * 5.2} y="1.1">{number}</text>
+}
