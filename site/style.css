@@ -40,6 +40,20 @@ h1 { font-size: 1.7rem; font-weight: 500; color: var(--gold); }
 }
 .toolbar { display: flex; flex-wrap: wrap; align-items: center; gap: 0.4rem; padding: 0.75rem 5rem 0 1.25rem; }
 
+.panel { grid-area: panel; display: grid; align-content: start; gap: 1.25rem; padding: 0.75rem 1.5rem 1.5rem; }
+.panel section { display: grid; gap: 0.6rem; }
+.panel h2 { font-size: 1.2rem; font-weight: 500; }
+.luggage { display: grid; grid-template-columns: 1fr 1fr; gap: 0.4rem; }
+.luggage button { flex-direction: column; gap: 0; height: auto; padding: 0.45rem; background: #1d2444; }
+.luggage button[aria-pressed="true"] { box-shadow: inset 0 0 0 2px var(--gold); color: var(--gold); }
+.side-length { display: grid; grid-template-columns: 3rem 1fr 3rem; align-items: center; }
+.verdict { color: #93e6b4; }
+.verdict.too-small { color: #ff9d93; }
+.ribs { margin: 0; padding: 0; outline: none; }
+.ribs li { display: grid; grid-template-columns: 1.5rem 1fr auto auto; align-items: center; gap: 0.6rem; margin: 0; }
+.ribs b { border: 1.5px solid var(--pencil); border-radius: 50%; font-size: 0.8rem; line-height: 1.3rem; text-align: center; }
+.ribs .strays { color: var(--gold); }
+
 /* On the board, a pixel is a millimeter of the model. */
 
 .board {

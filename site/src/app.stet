@@ -5,6 +5,7 @@ import widgets/tooltips
 import ./board { Board }
 import ./design
 import ./motion
+import ./panel { Panel }
 import ./pull_bar { PullBar }
 import ./sketches { Sketch }
 import ./workshop { Workshop }
@@ -47,6 +48,7 @@ view Page() {
         <Board/>
         <PullBar/>
       </div>
+      <Panel/>
     </div>
     <Workshop/>
     <toasts.ToastList/>

@@ -47,3 +47,5 @@ pub fn step_forward() {
   var next: Strokes = copy @strokes
   if @history.redo(edit next) { @saved_strokes.set(next) }
 }
+
+pub fn set_suitcase(next: Suitcase) { @saved_suitcase.set(next) }

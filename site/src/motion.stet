@@ -42,6 +42,11 @@ pub fn unpack_new_rib(index: Int) {
   glide_to(1.0)
 }
 
+pub fn forget(index: Int) {
+  _ = @pulls.remove(index)
+  @pulls.push(@goal)
+}
+
 action glide_to(pull: F64) {
   restart if running
 
