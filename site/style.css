@@ -78,6 +78,9 @@ h1 { font-size: 1.7rem; font-weight: 500; color: var(--gold); }
 .suitcase .lining { fill: #2c1420; }
 .suitcase.too-small .shell { stroke: var(--alarm); stroke-width: 10; }
 
+.foil path { fill: currentColor; stroke: currentColor; stroke-width: 1.5; stroke-linejoin: bevel; }
+.cords { stroke: #e9dcc0; stroke-width: 2; stroke-opacity: 0.6; }
+
 .lattice .outline { stroke: #1d1508; stroke-width: 13; }
 .lattice .bars { stroke-width: 8.5; }
 .lattice .back { stroke: #b3a68e; }

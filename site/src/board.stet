@@ -7,7 +7,7 @@ import ./paths
 import ./plane { Point, point }
 import ./pose { Crossing }
 import ./rib { Rib }
-import ./scenery { Lattice, OpenSuitcase, Sky }
+import ./scenery { Foil, Lattice, OpenSuitcase, Sky }
 import ./stroke { Refusal, board_height, board_width }
 import ./track { Track }
 
@@ -93,6 +93,7 @@ pub view Board() {
   >
     <Sky/>
     <OpenSuitcase suitcase={design.suitcase} is_too_small={not design.fits}/>
+    <Foil spines={@poses.map(placed => pose.spine(placed))}/>
     for index, drawn in design.strokes key index {
       <path class="sketch" d={paths.line(drawn.line())}/>
     }

@@ -1,5 +1,6 @@
 // The things that are drawn on the board. None of them takes any input.
 import random
+import ./foil
 import ./packing { Suitcase }
 import ./paths
 import ./plane { Point, point }
@@ -46,4 +47,22 @@ pub view Lattice(placed: [Crossing]) {
     <path class="front bars" d={@front}/>
     <path class="fasteners" d={paths.dots(pose.joints(placed))}/>
   </g>
+}
+
+pub view Foil(spines: [List<Point>]) {
+  <g class="foil">
+    for shade, triangles in foil.facets(spines) key shade {
+      light = F64(shade) / F64(foil.shades)
+      <path
+        style.color="hsl({24.0 + 26.0 * light} {72.0 + 26.0 * light}% {27.0 + 58.0 * light}%)"
+        d={triangles.map(corners => paths.line(corners) + "Z").join("")}
+      />
+    }
+  </g>
+
+  // Cords tie each rib's root to the suitcase.
+  <path
+    class="cords"
+    d={spines.map(spine => paths.line([hub - point(0.0, 50.0), spine[0]])).join("")}
+  />
 }
