@@ -46,7 +46,7 @@ h1 { font-size: 1.7rem; font-weight: 500; color: var(--gold); }
 .luggage { display: grid; grid-template-columns: 1fr 1fr; gap: 0.4rem; }
 .luggage button { flex-direction: column; gap: 0; height: auto; padding: 0.45rem; background: #1d2444; }
 .luggage button[aria-pressed="true"] { box-shadow: inset 0 0 0 2px var(--gold); color: var(--gold); }
-.side-length { display: grid; grid-template-columns: 3rem 1fr 3rem; align-items: center; }
+.side-length { display: grid; grid-template-columns: 3rem 1fr 3rem; align-items: center; gap: 0.5rem; }
 .verdict { color: #93e6b4; }
 .verdict.too-small { color: #ff9d93; }
 .ribs { margin: 0; padding: 0; outline: none; }

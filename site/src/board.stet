@@ -93,7 +93,7 @@ pub view Board() {
   >
     <Sky/>
     <OpenSuitcase suitcase={design.suitcase} is_too_small={not design.fits}/>
-    <Foil spines={@poses.map(placed => pose.spine(placed))}/>
+    <Foil ribs={@poses}/>
     for index, drawn in design.strokes key index {
       <path class="sketch" d={paths.line(drawn.line())}/>
     }

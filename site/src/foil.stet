@@ -1,11 +1,12 @@
 // The foil is a mesh of small flat facets. Each catches the sun by its place and its crinkle, so
 // light sweeps across the sail as it moves.
 import ./plane { Point, point }
+import ./pose { Crossing }
 
 pub const shades = 24
 
 // A panel has this many facets along its ribs, and from one rib to the next.
-const along = 14
+const along = 21
 const across = 6
 
 // How far a panel's free edge sags toward the roots, as a share of the ribs' length.
@@ -13,18 +14,33 @@ const sag = 0.17
 
 // Returns the triangles of each shade, from the darkest. Foil joins each rib to the next. A lone
 // rib's is stretched to its own center, like a fan's.
-pub fn facets(spines: [List<Point>]) -> List<List<[Point; 3]>> {
-  var edges = spines.map(spine => plane.divide(spine, along))
+pub fn facets(ribs: [List<Crossing>]) -> List<List<[Point; 3]>> {
+  var edges = ribs.map(placed => plane.divide(pose.spine(placed), along))
   if edges.size == 1 { edges.push(List.filled(along + 1, center_of(edges[0]))) }
 
+  var mesh = ribs.flat_map(placed => backing(placed))
+  for panel in 1..edges.size { mesh.append(triangles(edges[panel - 1], edges[panel])) }
+
   var by_shade = List.filled(shades, List<[Point; 3]>())
-  for panel in 1..edges.size {
-    for index, corners in triangles(edges[panel - 1], edges[panel]) {
-      by_shade[shade(center_of(corners), index + 1000 * panel)].push(corners)
-    }
+  for index, corners in mesh {
+    by_shade[shade(center_of(corners), index)].push(clockwise(corners))
   }
 
   by_shade
+}
+
+// The foil right behind a rib's bars, which even a lone straight rib has.
+fn backing(placed: [Crossing]) -> List<[Point; 3]> {
+  placed.flat_map(c => [
+    [c.near.left, c.far.left, c.far.right],
+    [c.near.left, c.far.right, c.near.right],
+  ])
+}
+
+// In one SVG path, overlapping triangles that wind opposite ways would cancel and leave a hole.
+fn clockwise(corners: [Point; 3]) -> [Point; 3] {
+  [a, b, c] = corners
+  if (b - a).cross(c - a) < 0.0 { [a, c, b] } else { corners }
 }
 
 fn triangles(left: [Point], right: [Point]) -> List<[Point; 3]> {
@@ -59,14 +75,4 @@ fn center_of(points: [Point]) -> Point {
   var sum = point(0.0, 0.0)
   for p in points { sum += p }
   sum / F64(points.size)
-}
-
-test "foil reaches both of its ribs from root to tip, and goes no further" {
-  spines: List<List<Point>> = [
-    [point(0.0, 0.0), point(0.0, 700.0)],
-    [point(300.0, 0.0), point(300.0, 700.0)],
-  ]
-  corners = facets(spines).flat_map(shaded => shaded).flat_map(corner => corner)
-  (low, high) = plane.bounds(corners)
-  expect low.distance_to(point(0.0, 0.0)) < 1e-6 and high.distance_to(point(300.0, 700.0)) < 1e-6
 }

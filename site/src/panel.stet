@@ -66,8 +66,8 @@ view SuitcaseChooser() {
 }
 
 view Side(label: Str, length: Int, most: Int, on.resize: Int) {
-  <label class="side-length">
-    {label}
+  <div class="side-length">
+    <span>{label}</span>
     <input
       type="range"
       aria-label={label}
@@ -79,7 +79,7 @@ view Side(label: Str, length: Int, most: Int, on.resize: Int) {
       on.input={if value.to_int() is some(wanted) { on.resize(wanted) }}
     />
     <span class="number">"{length / 10} cm"</span>
-  </label>
+  </div>
 }
 
 view Verdict() {

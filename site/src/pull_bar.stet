@@ -1,19 +1,26 @@
 // The controls that move every rib at once, and the words for what has stopped them.
 import icons { Icon }
+import ./chain { Trouble }
 import ./design
 import ./motion
 import ./numbering { pivot_number }
-import ./rib { Rib }
 
 live most_percent =
   design.ribs.map(one => (one.travel.most_pull() * 100.0).ceil().to_int_clamped()).max() else 100
 
 live percent = (motion.furthest_pull * 100.0 - 1e-6).ceil().to_int_clamped()
-live stops = design.ribs.filter_map(one => describe_stop(one))
+live stops = Trouble.all.filter_map(trouble => describe_stops(trouble))
 
-fn describe_stop(one: Rib) -> Text? {
-  stop = try one.travel.stop_at(motion.pull_of(one.number - 1))
-  "{pivot_number(one.number, stop.pair)} would {stop.trouble.name}"
+fn describe_stops(trouble: Trouble) -> Text? {
+  var joints = List<Text>()
+  for index, one in design.ribs {
+    stop = one.travel.stop_at(motion.pull_of(index)) else continue
+    if stop.trouble == trouble { joints.push("{pivot_number(one.number, stop.pair)}") }
+  }
+
+  if joints.is_empty() { return none }
+  noun = if joints.size == 1 { "joint" } else { "joints" }
+  "{noun} {joints.join(", ")} would {trouble.name}"
 }
 
 pub view PullBar() {
@@ -37,9 +44,9 @@ pub view PullBar() {
     <span class="percent number">"{@percent}%"</span>
     <p class="stops" role="status">
       if not @stops.is_empty() {
-        "Stopped: joint {@stops.join(", ")}."
+        "Stopped: {@stops.join(", and ")}."
       } else if not design.ribs.is_empty() {
-        "Drag a numbered handle to move one rib. Your shape is at 100%."
+        "Drag a numbered handle to move one rib. 100% is the shape that you drew."
       }
     </p>
   </div>

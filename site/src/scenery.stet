@@ -49,9 +49,9 @@ pub view Lattice(placed: [Crossing]) {
   </g>
 }
 
-pub view Foil(spines: [List<Point>]) {
+pub view Foil(ribs: [List<Crossing>]) {
   <g class="foil">
-    for shade, triangles in foil.facets(spines) key shade {
+    for shade, triangles in foil.facets(ribs) key shade {
       light = F64(shade) / F64(foil.shades)
       <path
         style.color="hsl({24.0 + 26.0 * light} {72.0 + 26.0 * light}% {27.0 + 58.0 * light}%)"
@@ -63,6 +63,6 @@ pub view Foil(spines: [List<Point>]) {
   // Cords tie each rib's root to the suitcase.
   <path
     class="cords"
-    d={spines.map(spine => paths.line([hub - point(0.0, 50.0), spine[0]])).join("")}
+    d={ribs.map(placed => paths.line([hub - point(0.0, 50.0), placed[0].near.middle()])).join("")}
   />
 }
