@@ -86,6 +86,8 @@ proof fn takes_the_drawn_shape(pair: Pair, bar: BarLength) {
   in_line = 4 * pair.left_arm * pair.right_arm
   spread = drawn_reach(bar) * drawn_reach(bar)
   clearance = 2 * max(pair.left_arm, pair.right_arm) * strip_width
+
+  // Each part of the two tests is bounded by a share of the bar's square, which shows their margin.
   prove 100 * in_line >= 82 * bar * bar
   prove 63 * bar * bar <= 100 * spread <= 64 * bar * bar
   prove clearance * clearance <= 21_000 * bar * bar

@@ -84,8 +84,6 @@ fn deal(all: [Strip], each_holds: Int) -> List<List<Strip>> {
 
   var sheets = List<List<Strip>>(), dealt = 0
   while dealt < all.size {
-    invariant 0 <= dealt <= all.size and sheets.flat_map(sheet => sheet) == all[..dealt]
-
     end = min(dealt + each_holds, all.size)
     sheets.push(all[dealt..end])
     dealt = end

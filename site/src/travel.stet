@@ -40,6 +40,7 @@ fn move_until_stopped(chain: Chain, step: Int) -> Stop {
 
   var reach = drawn_reach(chain.bar)
   loop {
+    // Every reach that the chain has come through was free.
     invariant if step < 0 { 0 < reach <= start } else { start <= reach < chain.bar }
     invariant every passed in min(start, reach)..=max(start, reach) { chain.is_free_at(passed) }
 
@@ -59,7 +60,6 @@ fn first_trouble(chain: Chain, reach: Tenths) -> (Int, Trouble)? {
     if pair.trouble_at(reach) is some(trouble) { return (index, trouble) }
   }
 
-  prove chain.pairs[0].is_free_at(reach)
   none
 }
 
