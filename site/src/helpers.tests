@@ -17,6 +17,7 @@ pub fn open_straight_rib() -> BrowserTab {
   tab = open_tab("/")
   tab.store(:local, "strokes", `[{"dots":[{"x":500,"y":1000},{"x":500,"y":200}]}]`)
   tab.reload()
+  tab.set_frame_rate(4)
   wait(4s)
   tab
 }

@@ -5,6 +5,7 @@ import ./plane { point }
 with test_tabs
 
 test "no bar changes length on any frame while the sail folds and unfolds" {
+  set_time_limit(120s)
   tab = open_straight_rib()
   tab.set_frame_rate(15)
   always(

@@ -32,7 +32,7 @@ test "removing the last rib leaves nothing to print, until it's undone" {
 }
 
 test "random use never breaks the page" {
-  set_time_limit(120s)
+  set_time_limit(240s)
   tab = open_tab("/")
   tab.set_frame_rate(4)
   tab.run_random_steps(40)

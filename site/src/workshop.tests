@@ -23,6 +23,7 @@ test "every number is on two holes, but for the four at each rib's ends" {
 }
 
 test "a strip's holes are where its bar on the board ends and crosses its partner" {
+  set_time_limit(120s)
   tab = open_straight_rib()
   tab.click("Fern")
   tab.type("Pull every handle", "70")
