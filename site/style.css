@@ -101,6 +101,9 @@ h1 { font-size: 1.7rem; font-weight: 500; color: var(--gold); }
 .stop.stretched circle { stroke: #ff2d1a; stroke-width: 12; }
 .stop.stretched text { display: block; }
 
+/* A rib that's pulled past its shape can swing off the board, and has to pass under the controls. */
+.toolbar, .pull-bar { z-index: 1; }
+
 .pull-bar {
   display: grid;
   grid-template-columns: 8.5rem 1fr 3rem;
@@ -109,6 +112,8 @@ h1 { font-size: 1.7rem; font-weight: 500; color: var(--gold); }
   width: min(100%, 46rem);
   margin-inline: auto;
   padding: 0.5rem 1.25rem;
+  border-radius: 1rem 1rem 0 0;
+  background: #0a0e20e6;
 }
 .pull-bar .stops { grid-column: 1 / -1; min-height: 2lh; color: #b9c3e6; font-size: 0.85rem; text-align: center; }
 
