@@ -23,6 +23,19 @@ test "a suitcase that's too small is said to be" {
   expect tab.has_text(css(".verdict"), "It fits") and tab.value("Width") == "850"
 }
 
+test "the fern fits the briefcase, once it's turned" {
+  set_time_limit(120s)
+  tab = open_straight_rib()
+  tab.click("Fern")
+  tab.click("Briefcase")
+  expect tab.texts(css(".verdict, .make-up, .ribs small, .panel .totals")) == [
+    "It fits, folded to 38 × 21 cm.",
+    "24 pairs of 184 mm",
+    "±12 mm",
+    "48 strips · 74 fasteners · 4 sheets",
+  ]
+}
+
 test "removing the last rib leaves nothing to print, until it's undone" {
   tab = open_straight_rib()
   tab.click("Remove rib 1")
