@@ -21,8 +21,10 @@ pub live can_redo = @history.can_redo()
 
 // Fitting is the slow part, and doesn't depend on the suitcase.
 live builds = @strokes.map(rib.builds_for)
-pub live ribs = rib.pack(@builds, @suitcase)
-pub live fits = packing.fits(@ribs.map(one => one.bundle), @suitcase)
+live sail = rib.pack(@builds, @suitcase)
+pub live ribs = @sail.ribs
+pub live folded_size = @sail.row.size()
+pub live fits = @sail.row.fits_in(@suitcase)
 
 // Returns the new rib's place among the others.
 pub fn add_stroke(drawn: [Point]) -> Int fails stroke.Refusal {

@@ -16,37 +16,63 @@ pub Suitcase is Json
 // A chain that stays this near its line is good enough, and more pairs would only be more cutting.
 pub const close_enough = 12
 
-// One way to build a rib: the room that it takes when it's folded, and how far it strays when open.
-pub data Bundle { width: u16, depth: u16, stray: u16 }
+// One way to build a rib: the room that it takes when it's folded, how far it strays when open, and
+// how many strips there are to cut.
+pub data Bundle { width: u16, depth: u16, stray: u16, strips: u16 }
 
 // The ways to build one rib, from the fewest pairs to the most.
 pub type Choices = List<Bundle> where it.size > 0
 
-pub fn fits(bundles: [Bundle], suitcase: Suitcase) -> Bool {
-  bundles.all(bundle => bundle.depth <= suitcase.depth) and total_width(bundles) <= suitcase.width
+// A rectangle as a row of ribs sees it: the width runs along the row, and the depth along each rib.
+pub data Room { width: Int, depth: Int }
+
+// The folded ribs, side by side. `picks` has each bundle's place among its rib's choices.
+pub data Row { picks: List<Int>, bundles: List<Bundle> }
+
+// The floor that the row covers, first along the suitcase's width and then along its depth.
+pub fn Row.size(self) -> (Int, Int) {
+  (total_width(@bundles), @bundles.map(bundle => Int(bundle.depth)).max() else 0)
+}
+
+pub fn Row.fits_in(self, suitcase: Suitcase) -> Bool {
+  fits(@bundles, Room { width: suitcase.width, depth: suitcase.depth })
+}
+
+// If the ribs don't fit, they're folded as tightly as they can be.
+pub fn arrange(ribs: [Choices], suitcase: Suitcase) -> Row {
+  room = Room { width: suitcase.width, depth: suitcase.depth }
+  lane = lane_width(ribs, room)
+  Row {
+    picks: ribs.map(choices => choose(choices, lane, room.depth)),
+    bundles: in_lanes(ribs, lane, room.depth),
+  }
+}
+
+fn fits(bundles: [Bundle], room: Room) -> Bool {
+  bundles.all(bundle => bundle.depth <= room.depth) and total_width(bundles) <= room.width
 }
 
 pub fn total_width(bundles: [Bundle]) -> Int { bundles.sum(bundle => Int(bundle.width)) }
 
 // Returns the widest lane that every rib can be offered with all of them still fitting. Offering
 // each the same keeps a symmetrical sail symmetrical. If nothing fits it's 0, the tightest fold.
-pub fn lane_width(ribs: [Choices], suitcase: Suitcase) -> Int {
-  claim result == 0 or fits_in_lanes(ribs, result, suitcase)
+fn lane_width(ribs: [Choices], room: Room) -> Int {
+  claim result == 0 or fits(in_lanes(ribs, result, room.depth), room)
 
-  for lane in reverse 1..=suitcase.width {
-    if fits_in_lanes(ribs, lane, suitcase) { return lane }
+  for lane in reverse 1..=room.width {
+    if fits(in_lanes(ribs, lane, room.depth), room) { return lane }
   }
 
   0
 }
 
-fn fits_in_lanes(ribs: [Choices], lane: Int, suitcase: Suitcase) -> Bool {
-  fits(ribs.map(choices => choices[choose(choices, lane, suitcase.depth)]), suitcase)
+fn in_lanes(ribs: [Choices], lane: Int, depth: Int) -> List<Bundle> {
+  ribs.map(choices => choices[choose(choices, lane, depth)])
 }
 
 // Staying inside the suitcase comes first, then inside the lane, then following the line, and then
 // having few pairs.
-pub fn choose(choices: Choices, lane: Int, depth: Int) -> Int {
+fn choose(choices: Choices, lane: Int, depth: Int) -> Int {
   claim 0 <= result < choices.size
 
   var best = 0, least = excess(choices[0], lane, depth)

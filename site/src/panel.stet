@@ -83,9 +83,9 @@ view Side(label: Str, length: Int, most: Int, on.resize: Int) {
 }
 
 view Verdict() {
-  bundles = design.ribs.map(one => one.bundle)
-  depth = bundles.map(bundle => bundle.depth).max() else return
-  room = in_centimeters(packing.total_width(bundles), depth)
+  if design.ribs.is_empty() { return }
+
+  room = in_centimeters(design.folded_size.0, design.folded_size.1)
 
   <p class="verdict" class.too-small={not design.fits} role="status">
     if design.fits {

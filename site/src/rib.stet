@@ -1,7 +1,7 @@
 // The ways to build a stroke as a chain, and the rib that one of them becomes on the board.
 import ./chain { millimeters }
 import ./fit
-import ./packing { Bundle, Choices, Suitcase }
+import ./packing { Bundle, Choices, Row, Suitcase }
 import ./plane { Point, point }
 import ./pose { Crossing }
 import ./stroke { Stroke }
@@ -20,6 +20,8 @@ pub data Rib {
   drawn: Placement,
   stowed: Placement,
 }
+
+pub data Sail { ribs: List<Rib>, row: Row }
 
 // One build for each number of pairs, leaving out those whose bars would be too long or too short.
 pub fn builds_for(drawn: Stroke) -> List<Build> {
@@ -51,6 +53,7 @@ fn build(line: [Point], pairs: Size) -> Build {
       width: round_up(size.x),
       depth: round_up(size.y),
       stray: round_up(found.stray),
+      strips: u16(2 * pairs),
     },
   }
 }
@@ -62,14 +65,13 @@ fn round_up(length: F64) -> u16 {
 
 // Chooses a build for each stroke, and spreads them across the suitcase. If they don't fit, they're
 // folded as tightly as they can be, and stick out.
-pub fn pack(strokes: [List<Build>], suitcase: Suitcase) -> List<Rib> {
+pub fn pack(strokes: [List<Build>], suitcase: Suitcase) -> Sail {
   var choices = List<Choices>()
   for builds in strokes { choices.push(builds.map(one => one.bundle)) }
-  lane = packing.lane_width(choices, suitcase)
-  chosen =
-    List.filled_by(strokes.size, i => strokes[i][packing.choose(choices[i], lane, suitcase.depth)])
+  row = packing.arrange(choices, suitcase)
+  chosen = List.filled_by(strokes.size, i => strokes[i][row.picks[i]])
 
-  filled = F64(packing.total_width(chosen.map(one => one.bundle)))
+  filled = F64(packing.total_width(row.bundles))
   spare = max(F64(suitcase.width) - filled, 0.0)
   var ribs = List<Rib>(), left = stroke.hub.x - (filled + spare) / 2.0
   for index, one in chosen {
@@ -88,7 +90,7 @@ pub fn pack(strokes: [List<Build>], suitcase: Suitcase) -> List<Rib> {
     left += F64(one.bundle.width)
   }
 
-  ribs
+  Sail { ribs, row }
 }
 
 // As a rib opens, it's also lifted out of the suitcase and over to its line.

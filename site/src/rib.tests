@@ -2,12 +2,13 @@ import ./sketches { Sketch }
 
 const cabin_bag = Suitcase { width: 550, depth: 350 }
 
-fn ribs_of(sketch: Sketch) -> List<Rib> { pack(sketch.strokes().map(builds_for), cabin_bag) }
+fn ribs_of(sketch: Sketch) -> List<Rib> { pack(sketch.strokes().map(builds_for), cabin_bag).ribs }
 
 test "a straight rib takes more pairs as the suitcase narrows" {
   builds = [builds_for(Stroke([point(500.0, 1000.0), point(500.0, 200.0)]))]
-  expect pack(builds, cabin_bag)[0].bundle == Bundle { width: 210, depth: 61, stray: 0 }
-  expect pack(builds, Suitcase { width: 110, depth: 111 })[0].travel.chain
+  expect pack(builds, cabin_bag).ribs[0].bundle
+    == Bundle { width: 210, depth: 61, stray: 0, strips: 10 }
+  expect pack(builds, Suitcase { width: 110, depth: 111 }).ribs[0].travel.chain
     == chain.Chain(1000, [0; 10])
 }
 
