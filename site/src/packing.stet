@@ -91,3 +91,28 @@ fn excess(bundle: Bundle, lane: Int, depth: Int) -> (Int, Int, Int) {
     max(Int(bundle.stray) - close_enough, 0),
   )
 }
+
+// The bundles can lie side by side along one side of a floor, and none is longer than the other.
+spec fn can_lie_along(bundles: [Bundle], side: Int, other_side: Int) -> Bool {
+  bundles.sum(bundle => Int(bundle.width)) <= side
+    and every bundle in bundles { bundle.depth <= other_side }
+}
+
+// Nobody is told that ribs won't fit when some way of building them would, along either side.
+pub proof fn fits_if_any_mix_would(ribs: [Choices], suitcase: Suitcase, mix: [Bundle]) {
+  require mix.size == ribs.size, every i in 0..ribs.size { ribs[i].has(mix[i]) }
+  require can_lie_along(mix, suitcase.width, suitcase.depth)
+    or can_lie_along(mix, suitcase.depth, suitcase.width)
+  claim arrange(ribs, suitcase).fits_in(suitcase)
+}
+
+// It doesn't matter which side of a suitcase is called its width.
+pub proof fn sides_can_be_swapped(ribs: [Choices], suitcase: Suitcase, swapped: Suitcase) {
+  require swapped.width == suitcase.depth, swapped.depth == suitcase.width
+
+  spec (row, other) = (arrange(ribs, suitcase), arrange(ribs, swapped))
+  claim row.fits_in(suitcase) == other.fits_in(swapped)
+  claim if row.fits_in(suitcase) {
+    row.bundles.sum(bundle => Int(bundle.strips)) == other.bundles.sum(bundle => Int(bundle.strips))
+  }
+}

@@ -14,12 +14,10 @@ expect chosen_for_two(900, 500) == 1 and chosen_for_two(400, 500) == 1
 expect chosen_for_two(399, 500) == 2 and chosen_for_two(299, 220) == 3
 expect chosen_for_two(299, 219) == 2
 
-test "if any mix of choices would fit, the chosen one does" (
-  sizes: [[(u8, u8, u8, u8); 3]; 3],
-  width: u8,
-  depth: u8,
-) {
-  suitcase = Suitcase { width: 100 + Int(width), depth: 100 + Int(depth) }
+// Three ribs with three choices each. Any three add up to about as much as a suitcase's side.
+type Sizes = [[(u8, u8, u8, u8); 3]; 3]
+
+fn ribs_from(sizes: Sizes) -> List<Choices> {
   var ribs = List<Choices>()
   for row in sizes {
     ribs.push(row.map(size => Bundle {
@@ -30,10 +28,23 @@ test "if any mix of choices would fit, the chosen one does" (
     }))
   }
 
+  ribs
+}
+
+test "the ribs fit just when some mix of choices would, along either side" (
+  sizes: Sizes,
+  width: u8,
+  depth: u8,
+) {
+  suitcase = Suitcase { width: 100 + Int(width), depth: 100 + Int(depth) }
+  ribs = ribs_from(sizes)
   var can_fit = false
   for mix in 0..27 {
     bundles = [ribs[0][mix % 3], ribs[1][mix / 3 % 3], ribs[2][mix / 9]]
-    can_fit = can_fit or fits(bundles, Room { width: suitcase.width, depth: suitcase.depth })
+    for (side, other_side) in [(suitcase.width, suitcase.depth), (suitcase.depth, suitcase.width)] {
+      is_short_enough = bundles.all(bundle => bundle.depth <= other_side)
+      if is_short_enough and bundles.sum(bundle => Int(bundle.width)) <= side { can_fit = true }
+    }
   }
 
   expect arrange(ribs, suitcase).fits_in(suitcase) == can_fit
