@@ -5,8 +5,9 @@ back into your shape, with foil stretched behind it. Then print its strips, and 
 
 - **Draw** up to nine ribs in the sky, each from 15 cm to 5 m long. The board is 2.4 m wide.
 - **Pull** a rib by its numbered handle, or with the arrow keys. The slider moves them all.
-- **Choose a suitcase.** The folded ribs lie side by side in it, in one layer. Each gets the fewest
-  pairs that keep it within 12 mm of its line, or more or fewer if that's what makes them fit.
+- **Choose a suitcase.** The folded ribs lie side by side in it, in one row and one layer. Each gets
+  the fewest pairs that keep it within 12 mm of its line, or more or fewer if that's what makes them
+  fit. The row may be turned as a whole, but ribs are never turned one by one, or stacked.
 - **Print** at 100%, and join holes that share a number. Hole 214 is the 14th joint of rib 2.
 
 The drawing and the suitcase are kept in your browser.
@@ -41,6 +42,16 @@ within 30° of lying in line.
   The places on a sheet are all inside it, and don't overlap.
 - Only tested: that the page draws those sheets for every rib, at true size, with the holes where
   the bars on the board cross.
+
+**The row of folded ribs runs along the suitcase's width, or is turned a quarter turn to run along
+its depth** (packing.stet). Turned, the ribs get the pairs that they'd get unturned in a suitcase
+with its sides swapped.
+- If only one way fits, that's used.
+- If both fit, it's the one whose worst rib strays less, counting anything within 12 mm as 12. If
+  that ties, it's the one with fewer strips. If that ties too, the row isn't turned.
+- If neither fits, the row isn't turned, and the ribs are folded as tightly as they can be.
+
+The page gives the folded size as the ribs lie: first along the suitcase's width, then its depth.
 
 Fitting a chain to a line, and packing the suitcase, are tested, apart from one small proved step:
 a lane width other than 0 is one at which the ribs' folded sizes fit. Each rib shows how far it

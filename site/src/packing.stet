@@ -26,25 +26,48 @@ pub type Choices = List<Bundle> where it.size > 0
 // A rectangle as a row of ribs sees it: the width runs along the row, and the depth along each rib.
 pub data Room { width: Int, depth: Int }
 
-// The folded ribs, side by side. `picks` has each bundle's place among its rib's choices.
-pub data Row { picks: List<Int>, bundles: List<Bundle> }
+pub fn Suitcase.room(self, is_turned: Bool) -> Room {
+  if is_turned {
+    Room { width: @depth, depth: @width }
+  } else {
+    Room { width: @width, depth: @depth }
+  }
+}
+
+// The folded ribs, side by side. `picks` has each bundle's place among its rib's choices. A turned
+// row runs along the suitcase's depth.
+pub data Row { picks: List<Int>, bundles: List<Bundle>, is_turned: Bool }
 
 // The floor that the row covers, first along the suitcase's width and then along its depth.
 pub fn Row.size(self) -> (Int, Int) {
-  (total_width(@bundles), @bundles.map(bundle => Int(bundle.depth)).max() else 0)
+  (width, depth) = (total_width(@bundles), @bundles.map(bundle => Int(bundle.depth)).max() else 0)
+  if @is_turned { (depth, width) } else { (width, depth) }
 }
 
-pub fn Row.fits_in(self, suitcase: Suitcase) -> Bool {
-  fits(@bundles, Room { width: suitcase.width, depth: suitcase.depth })
+pub fn Row.fits_in(self, suitcase: Suitcase) -> Bool { fits(@bundles, suitcase.room(@is_turned)) }
+
+// Of two rows that fit, the better has the nearer worst rib, or else fewer strips.
+fn Row.cost(self) -> (Int, Int) {
+  worst = @bundles.map(bundle => Int(bundle.stray)).max() else 0
+  (max(worst, close_enough), @bundles.sum(bundle => Int(bundle.strips)))
+}
+
+// The row is only turned if it fits that way, and gains something by it.
+pub fn arrange(ribs: [Choices], suitcase: Suitcase) -> Row {
+  unturned = lay_row(ribs, suitcase, false)
+  turned = lay_row(ribs, suitcase, true)
+  if not turned.fits_in(suitcase) { return unturned }
+  if unturned.fits_in(suitcase) and unturned.cost() <= turned.cost() { unturned } else { turned }
 }
 
 // If the ribs don't fit, they're folded as tightly as they can be.
-pub fn arrange(ribs: [Choices], suitcase: Suitcase) -> Row {
-  room = Room { width: suitcase.width, depth: suitcase.depth }
+fn lay_row(ribs: [Choices], suitcase: Suitcase, is_turned: Bool) -> Row {
+  room = suitcase.room(is_turned)
   lane = lane_width(ribs, room)
   Row {
     picks: ribs.map(choices => choose(choices, lane, room.depth)),
     bundles: in_lanes(ribs, lane, room.depth),
+    is_turned,
   }
 }
 
@@ -74,6 +97,9 @@ fn in_lanes(ribs: [Choices], lane: Int, depth: Int) -> List<Bundle> {
 // having few pairs.
 fn choose(choices: Choices, lane: Int, depth: Int) -> Int {
   claim 0 <= result < choices.size
+  claim every bundle in choices {
+    excess(choices[result], lane, depth) <= excess(bundle, lane, depth)
+  }
 
   var best = 0, least = excess(choices[0], lane, depth)
   for index, bundle in choices {
@@ -104,6 +130,20 @@ pub proof fn fits_if_any_mix_would(ribs: [Choices], suitcase: Suitcase, mix: [Bu
   require can_lie_along(mix, suitcase.width, suitcase.depth)
     or can_lie_along(mix, suitcase.depth, suitcase.width)
   claim arrange(ribs, suitcase).fits_in(suitcase)
+
+  is_turned = not can_lie_along(mix, suitcase.width, suitcase.depth)
+  tightest_is_no_larger(ribs, mix, suitcase.room(is_turned).depth)
+}
+
+// With no lane at all, each rib gets the narrowest of its choices that are short enough.
+proof fn tightest_is_no_larger(ribs: [Choices], mix: [Bundle], depth: Int) {
+  require mix.size == ribs.size, every i in 0..ribs.size { ribs[i].has(mix[i]) }
+  require every bundle in mix { bundle.depth <= depth }
+  claim can_lie_along(in_lanes(ribs, 0, depth), mix.sum(bundle => Int(bundle.width)), depth)
+
+  if ribs.size > 0 {
+    tightest_is_no_larger(ribs[..ribs.size - 1], mix[..mix.size - 1], depth)
+  }
 }
 
 // It doesn't matter which side of a suitcase is called its width.

@@ -8,6 +8,7 @@ test "a narrower suitcase gives a rib more pairs, on the board and on paper" {
   expect tab.texts(css(".verdict, .make-up"))
     == ["It fits, folded to 21 × 7 cm.", "5 pairs of 200 mm"]
   tab.type("Width", "110")
+  tab.type("Depth", "120")
   tab.reload()
   expect tab.texts(css(".verdict, .make-up"))
     == ["It fits, folded to 11 × 12 cm.", "10 pairs of 100 mm"]

@@ -13,12 +13,14 @@ pub data Placement { root: Point, heading: F64 }
 // `folded` is measured from the top left corner of the bundle.
 pub data Build { travel: Travel, drawn: Placement, folded: Placement, bundle: Bundle }
 
+// `swing` is the angle that the rib turns through, from `stowed` to `drawn`.
 pub data Rib {
   key number: Int,
   travel: Travel,
   bundle: Bundle,
   drawn: Placement,
   stowed: Placement,
+  swing: F64,
 }
 
 pub data Sail { ribs: List<Rib>, row: Row }
@@ -63,28 +65,39 @@ fn round_up(length: F64) -> u16 {
   u16((length - 1e-6).ceil().to_int() else panic("a length isn't a number"))
 }
 
-// Chooses a build for each stroke, and spreads them across the suitcase. If they don't fit, they're
-// folded as tightly as they can be, and stick out.
+// Chooses a build for each stroke, and spreads them along one side of the suitcase. If they don't
+// fit, they're folded as tightly as they can be, and stick out.
 pub fn pack(strokes: [List<Build>], suitcase: Suitcase) -> Sail {
   var choices = List<Choices>()
   for builds in strokes { choices.push(builds.map(one => one.bundle)) }
   row = packing.arrange(choices, suitcase)
   chosen = List.filled_by(strokes.size, i => strokes[i][row.picks[i]])
 
+  // The row is laid out around the middle of the suitcase, and turned about it as one piece.
+  room = suitcase.room(row.is_turned)
+  middle = stroke.hub - point(0.0, F64(suitcase.depth) / 2.0)
+  turn = if row.is_turned { 90.0.to_radians() } else { 0.0 }
   filled = F64(packing.total_width(row.bundles))
-  spare = max(F64(suitcase.width) - filled, 0.0)
-  var ribs = List<Rib>(), left = stroke.hub.x - (filled + spare) / 2.0
+  spare = max(F64(room.width) - filled, 0.0)
+  var ribs = List<Rib>(), left = -(filled + spare) / 2.0
   for index, one in chosen {
     left += spare / F64(chosen.size + 1)
     depth = F64(one.bundle.depth)
-    top = stroke.hub.y - max(depth, (F64(suitcase.depth) + depth) / 2.0)
-    stowed = Placement { ..one.folded, root: point(left, top) + one.folded.root }
+    top = min(F64(room.depth) / 2.0 - depth, -depth / 2.0)
+    stowed = Placement {
+      root: middle + (point(left, top) + one.folded.root).turned(plane.direction(turn)),
+      heading: one.folded.heading + turn,
+    }
+
+    // The short way round from upright is through the sky. From a turned row it may not be.
+    swing = plane.direction(one.drawn.heading - one.folded.heading).angle() - turn
     ribs.push(Rib {
       number: index + 1,
       travel: one.travel,
       bundle: one.bundle,
       drawn: one.drawn,
       stowed,
+      swing,
     })
 
     left += F64(one.bundle.width)
@@ -96,9 +109,8 @@ pub fn pack(strokes: [List<Build>], suitcase: Suitcase) -> Sail {
 // As a rib opens, it's also lifted out of the suitcase and over to its line.
 pub fn Rib.crossings(self, pull: F64) -> List<Crossing> {
   share = pull.clamp(0.0, 1.0)
-  swing = plane.direction(@drawn.heading - @stowed.heading).angle()
   placed = pose.crossings(@travel.chain, @travel.reach_at(pull))
-  pose.carried(placed, @stowed.root.toward(@drawn.root, share), @stowed.heading + swing * share)
+  pose.carried(placed, @stowed.root.toward(@drawn.root, share), @stowed.heading + @swing * share)
 }
 
 pub fn Rib.pairs(self) -> Size { @travel.chain.pairs.size }

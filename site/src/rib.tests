@@ -24,11 +24,22 @@ test "folded ribs lie inside the suitcase, and clear of each other" {
 }
 
 test "an open rib is as near its line as it says" {
-  // The fern's closer builds are too deep for this suitcase.
-  (sketch, limit) = each((Sketch.lily, 12), (Sketch.fern, 16))
+  // The fern's row is turned, and the lily's isn't.
+  sketch = each(Sketch.lily, Sketch.fern)
   for index, rib in ribs_of(sketch) {
     spine = pose.spine(rib.crossings(1.0))
     expect sketch.strokes()[index].line().all(p => p.distance_from(spine) <= F64(rib.bundle.stray))
-    expect rib.bundle.stray <= limit
+    expect rib.bundle.stray <= 12
+  }
+}
+
+test "a handle stays on the board as its rib swings out of a turned row" {
+  tip = point(each(100.0, 2300.0), each(100.0, 1500.0))
+  builds = [builds_for(Stroke([point(1200.0, 1300.0), tip]))]
+  sail = pack(builds, Suitcase { width: 150, depth: 350 })
+  expect sail.row.is_turned
+  for step in 0..=20 {
+    handle = pose.spine(sail.ribs[0].crossings(F64(step) / 20.0))[sail.ribs[0].pairs()]
+    expect 0.0 <= handle.y <= F64(stroke.board_height)
   }
 }
