@@ -14,8 +14,12 @@ pub fn drag(tab: BrowserTab, from: Point, to: Point) {
 
 // The page, with one straight rib that runs 800 mm up from (500, 1000).
 pub fn open_straight_rib() -> BrowserTab {
+  open_drawing(`[{"dots":[{"x":500,"y":1000},{"x":500,"y":200}]}]`)
+}
+
+pub fn open_drawing(strokes: Str) -> BrowserTab {
   tab = open_tab("/")
-  tab.store(:local, "strokes", `[{"dots":[{"x":500,"y":1000},{"x":500,"y":200}]}]`)
+  tab.store(:local, "strokes", strokes)
   tab.reload()
   tab.set_frame_rate(4)
   wait(4s)
