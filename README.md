@@ -52,10 +52,15 @@ with its sides swapped.
 - If neither fits, the row isn't turned, and the ribs are folded as tightly as they can be.
 
 The page gives the folded size as the ribs lie: first along the suitcase's width, then its depth.
+- Proved, from the folded size of each way to build each rib: the ribs are found to fit just when
+  some mix of those ways would go side by side along either side, and just when the size that's
+  given is within the suitcase's. Swapping its width and depth never changes whether they fit, or
+  how many strips a sail that fits has.
+- Only tested: measuring those sizes and counting those strips, which way is used when both fit,
+  that ribs which fit are drawn inside the suitcase and clear of each other, and what the page says.
 
-Fitting a chain to a line, and packing the suitcase, are tested, apart from one small proved step:
-a lane width other than 0 is one at which the ribs' folded sizes fit. Each rib shows how far it
-strays from its line, since a sharp corner or a tight scribble can't be followed closely.
+Fitting a chain to a line is only tested. Each rib shows how far it strays from its line, since a
+sharp corner or a tight scribble can't be followed closely.
 
 Nobody has built one from cardboard yet. The model leaves out thickness and sag, ribs or distant
 parts of a rib pass over each other, and the foil and its cords are only a picture.

@@ -44,7 +44,18 @@ pub fn Row.size(self) -> (Int, Int) {
   if @is_turned { (depth, width) } else { (width, depth) }
 }
 
-pub fn Row.fits_in(self, suitcase: Suitcase) -> Bool { fits(@bundles, suitcase.room(@is_turned)) }
+pub fn Row.fits_in(self, suitcase: Suitcase) -> Bool {
+  // The verdict agrees with the size that's given beside it.
+  claim result == (@size().0 <= suitcase.width and @size().1 <= suitcase.depth)
+  claim result
+    == if @is_turned {
+      can_lie_along(@bundles, suitcase.depth, suitcase.width)
+    } else {
+      can_lie_along(@bundles, suitcase.width, suitcase.depth)
+    }
+
+  fits(@bundles, suitcase.room(@is_turned))
+}
 
 // Of two rows that fit, the better has the nearer worst rib, or else fewer strips.
 fn Row.cost(self) -> (Int, Int) {
@@ -54,6 +65,11 @@ fn Row.cost(self) -> (Int, Int) {
 
 // The row is only turned if it fits that way, and gains something by it.
 pub fn arrange(ribs: [Choices], suitcase: Suitcase) -> Row {
+  // No rib is left out of the row, and each is measured as it will be built.
+  claim result.bundles.size == ribs.size and result.picks.size == ribs.size
+  claim every i in 0..ribs.size { ribs[i].get(result.picks[i]) == result.bundles[i] }
+  claim if result.is_turned { result.fits_in(suitcase) }
+
   unturned = lay_row(ribs, suitcase, false)
   turned = lay_row(ribs, suitcase, true)
   if not turned.fits_in(suitcase) { return unturned }

@@ -49,3 +49,58 @@ test "the ribs fit just when some mix of choices would, along either side" (
 
   expect arrange(ribs, suitcase).fits_in(suitcase) == can_fit
 }
+
+// In 300 × 200, a rib can only be built as `wide` in an unturned row, and as `long` in a turned
+// one. Each is given as its stray and its strips.
+fn is_turned_for(wide: (u16, u16), long: (u16, u16)) -> Bool {
+  choices: Choices = [
+    Bundle { width: 250, depth: 100, stray: wide.0, strips: wide.1 },
+    Bundle { width: 100, depth: 250, stray: long.0, strips: long.1 },
+  ]
+
+  arrange([choices], Suitcase { width: 300, depth: 200 }).is_turned
+}
+
+test is_turned_for {
+  (13, 10), (12, 20) => true
+  (12, 20), (13, 10) => false
+  (12, 10), (0, 20)  => false
+  (0, 20), (12, 10)  => true
+  (30, 20), (30, 10) => true
+  (30, 10), (30, 10) => false
+}
+
+expect not arrange([], Suitcase { width: 300, depth: 200 }).is_turned
+
+test "a turned rib may be longer than any suitcase is deep" {
+  long: Choices = [Bundle { width: 100, depth: 900, stray: 0, strips: 64 }]
+  suitcase = Suitcase { width: 900, depth: 100 }
+  row = arrange([long], suitcase)
+  expect row.fits_in(suitcase) and row.size() == (900, 100)
+}
+
+test "the row is the better of the unturned ones for the suitcase and its swap" (
+  sizes: Sizes,
+  width: u8,
+  depth: u8,
+) {
+  suitcase = Suitcase { width: 100 + Int(width), depth: 100 + Int(depth) }
+  swapped = Suitcase { width: suitcase.depth, depth: suitcase.width }
+  ribs = ribs_from(sizes)
+  rows = [lay_row(ribs, suitcase, false), lay_row(ribs, swapped, false)]
+  var worst = [12, 12], strips = [0, 0]
+  for way, row in rows {
+    for bundle in row.bundles {
+      worst[way] = max(worst[way], Int(bundle.stray))
+      strips[way] += bundle.strips
+    }
+  }
+
+  is_turned = match (rows[0].fits_in(suitcase), rows[1].fits_in(swapped)) {
+    (true, true) => if worst[0] == worst[1] { strips[1] < strips[0] } else { worst[1] < worst[0] }
+    (false, true) => true
+    (_, false) => false
+  }
+
+  expect arrange(ribs, suitcase) == Row { ..rows[if is_turned { 1 } else { 0 }], is_turned }
+}

@@ -43,3 +43,45 @@ test "a handle stays on the board as its rib swings out of a turned row" {
     expect 0.0 <= handle.y <= F64(stroke.board_height)
   }
 }
+
+// Measures the folded joints themselves, with 5 mm of strip round each.
+fn expect_stowed(ribs: [Rib], suitcase: Suitcase) {
+  (half_width, depth) = (F64(suitcase.width) / 2.0, F64(suitcase.depth))
+  rim = 5.0 - 1e-5
+  boxes = ribs
+    .map(rib => plane.bounds(pose.joints(rib.crossings(0.0))))
+    .map(((low, high)) => (low - rim, high + rim))
+  for index, (low, high) in boxes {
+    expect 1200.0 - half_width <= low.x and high.x <= 1200.0 + half_width
+    expect 1560.0 - depth <= low.y and high.y <= 1560.0
+    for (_, earlier) in boxes[..index] { expect earlier.x <= low.x or earlier.y <= low.y }
+  }
+}
+
+test "in any suitcase that a sketch is said to fit, its ribs lie inside and clear of each other" {
+  builds = each(Sketch.lily, Sketch.moth, Sketch.comet, Sketch.fern).strokes().map(builds_for)
+  var ways = Set<Bool>()
+  for width in 100..=900 by 80 {
+    for depth in 100..=500 by 50 {
+      suitcase = Suitcase { width, depth }
+      sail = pack(builds, suitcase)
+      if not sail.row.fits_in(suitcase) { continue }
+      expect_stowed(sail.ribs, suitcase)
+      ways.add(sail.row.is_turned)
+    }
+  }
+
+  expect ways.size == 2
+}
+
+test "scribbles that are said to fit lie inside the suitcase, and clear of each other" (
+  scribbles: [[(u8, u8); 3]; 3],
+  width: packing.Width,
+  depth: packing.Depth,
+) {
+  strokes = scribbles.map(corners => Stroke(corners.map(((x, y)) => point(F64(x), F64(y)) * 2.0)))
+  suitcase = Suitcase { width, depth }
+  sail = pack(strokes.map(builds_for), suitcase)
+  expect sail.row.bundles.map(bundle => Int(bundle.strips)) == sail.ribs.map(rib => 2 * rib.pairs())
+  if sail.row.fits_in(suitcase) { expect_stowed(sail.ribs, suitcase) }
+}
