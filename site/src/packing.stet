@@ -1,5 +1,5 @@
-// Chooses how many pairs each rib gets, so that the folded ribs lie side by side in a suitcase.
-// Sizes are whole millimeters.
+// Chooses how many pairs each rib gets, so that the folded ribs lie side by side in a suitcase,
+// and which way their row runs. Sizes are whole millimeters.
 import json { Json }
 
 pub const smallest_side = 100
@@ -57,7 +57,7 @@ pub fn Row.fits_in(self, suitcase: Suitcase) -> Bool {
   fits(@bundles, suitcase.room(@is_turned))
 }
 
-// Of two rows that fit, the better has the nearer worst rib, or else fewer strips.
+// How far the worst rib strays matters first, and then how many strips there are to cut.
 fn Row.cost(self) -> (Int, Int) {
   worst = @bundles.map(bundle => Int(bundle.stray)).max() else 0
   (max(worst, close_enough), @bundles.sum(bundle => Int(bundle.strips)))
