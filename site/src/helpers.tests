@@ -26,6 +26,45 @@ pub fn open_drawing(strokes: Str) -> BrowserTab {
   tab
 }
 
+pub fn open_sketch(label: Str) -> BrowserTab {
+  tab = open_straight_rib()
+  tab.click(label)
+  wait(3s)
+  tab
+}
+
+// The selector of a rib's bars and fasteners. The suitcase and the foil are drawn first.
+pub fn lattice(rib: Int) -> Text { ".board > g:nth-of-type({rib + 2})" }
+
+// A rib's fasteners, from its root to its tip.
+pub fn fasteners(tab: BrowserTab, rib: Int) -> List<Point> {
+  path = tab.attribute(css("{lattice(rib)} .fasteners"), "d") else panic("there's no such rib")
+  path[1..].replace("h0", "").split('M').list().map(read_point)
+}
+
+pub fn number_in(tab: BrowserTab, selector: Str, attribute: Str) -> F64 {
+  tab.attribute(css(selector), attribute)?.to_float() else panic("{selector} has no {attribute}")
+}
+
+// A strip as it's printed: its holes' numbers, and how far along it they are.
+pub data Printed { numbers: List<Int>, along: List<F64>, is_front: Bool }
+
+pub fn printed_strips(tab: BrowserTab) -> List<Printed> {
+  var found = List<Printed>()
+  for sheet in 1..=tab.count(css(".paper")) {
+    for place in 1..=tab.count(css(".paper:nth-child({sheet}) .strip")) {
+      strip = ".paper:nth-child({sheet}) .sheet > g:nth-of-type({place})"
+      found.push(Printed {
+        numbers: tab.texts(css("{strip} .hole-number")).filter_map(text => text.to_int()),
+        along: List.filled_by(3, i => number_in(tab, "{strip} circle:nth-of-type({i + 1})", "cx")),
+        is_front: tab.count(css("{strip} .front")) == 1,
+      })
+    }
+  }
+
+  found
+}
+
 // The two ends of each bar in the one path that has this selector.
 pub fn bars(tab: BrowserTab, selector: Str) -> List<(Point, Point)> {
   path = tab.attribute(css(selector), "d") else panic("there's no such path")

@@ -1,5 +1,7 @@
-import test_tabs { css, wait }
-import ./helpers { bars, drag, open_straight_rib }
+import test_tabs { BrowserTab, css, wait }
+import ./helpers {
+  Printed, bars, drag, fasteners, lattice, open_sketch, open_straight_rib, printed_strips,
+}
 import ./plane { point }
 
 with test_tabs
@@ -21,6 +23,55 @@ test "no bar changes length on any frame while the sail folds and unfolds" {
     },
   )
   expect tab.attribute(css(".handle"), "transform") == "translate(500.0 200.0)"
+}
+
+// Each strip could be laid on its bar, with its three holes on the fasteners that have their
+// numbers. The board is drawn to 0.01 mm.
+fn matches_board(tab: BrowserTab, strips: [Printed]) -> Bool {
+  for rib in 1..=tab.count(css(".lattice")) {
+    own = strips.filter(strip => strip.numbers[0] / 100 == rib)
+    joints = fasteners(tab, rib)
+    (fronts, backs) = (bars(tab, "{lattice(rib)} .front"), bars(tab, "{lattice(rib)} .back"))
+    if own.size != fronts.size + backs.size { return false }
+    for i, strip in own {
+      holes = strip.numbers.map(number => joints[number % 100 - 1])
+      if (if strip.is_front { fronts[i / 2] } else { backs[i / 2] }) != (holes[0], holes[2]) {
+        return false
+      }
+
+      for (a, b) in [(0, 1), (1, 2), (0, 2)] {
+        if not holes[a].distance_to(holes[b]).is_near(strip.along[b] - strip.along[a], 0.015) {
+          return false
+        }
+      }
+    }
+  }
+
+  true
+}
+
+// The comet's ribs bend both ways. The fern curls tightly, and its row is turned.
+test "curved ribs match their printed strips on every frame, from one stop to the other" {
+  set_time_limit(240s)
+  (sketch, ribs) = each(("Comet", 3), ("Fern", 1))
+  tab = open_sketch(sketch)
+  strips = printed_strips(tab)
+  expect tab.count(css(".lattice")) == ribs
+  expect strips.any(strip => strip.along[1] < 0.45 * strip.along[2])
+
+  tab.set_frame_rate(10)
+  always(
+    () => matches_board(tab, strips),
+    () => {
+      tab.click("Fold away")
+      wait(3s)
+      expect tab.count(css(".stop:not(.stretched)")) == ribs
+      tab.click("Unfold")
+      wait(3s)
+      tab.press_in("Pull every handle", "end")
+      expect tab.count(css(".stop.stretched")) == ribs
+    },
+  )
 }
 
 // Five pairs of 200 mm bars stop at 193.1 mm each.

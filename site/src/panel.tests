@@ -1,16 +1,9 @@
 import test_tabs { BrowserTab, css, open_tab, wait }
-import ./helpers { bars, open_drawing, open_straight_rib }
+import ./helpers { bars, lattice, open_drawing, open_sketch, open_straight_rib }
 import ./plane { Point }
 import ./sketches
 
 with test_tabs
-
-fn open_sketch(label: Str) -> BrowserTab {
-  tab = open_straight_rib()
-  tab.click(label)
-  wait(3s)
-  tab
-}
 
 fn set_suitcase(tab: BrowserTab, width: Int, depth: Int) {
   tab.type("Width", "{width}")
@@ -22,10 +15,9 @@ fn fold_away(tab: BrowserTab) {
   wait(3s)
 }
 
-// The corners of the box round a rib's 10 mm strips. The suitcase and the foil are drawn first.
+// The corners of the box round a rib's 10 mm strips.
 fn box_of_rib(tab: BrowserTab, number: Int) -> (Point, Point) {
-  lattice = ".board > g:nth-of-type({number + 2})"
-  drawn = bars(tab, "{lattice} .front") + bars(tab, "{lattice} .back")
+  drawn = bars(tab, "{lattice(number)} .front") + bars(tab, "{lattice(number)} .back")
   (low, high) = plane.bounds(drawn.flat_map(((a, b)) => [a, b]))
   (low - 5.0, high + 5.0)
 }

@@ -22,10 +22,12 @@ pub fn Point.turned(self, turn: Point) -> Point {
 
 pub spec fn is_within(p: Point, limit: F64) -> Bool { p.x.abs() <= limit and p.y.abs() <= limit }
 
+pub spec fn is_unit(p: Point) -> Bool { is_within(p, 1.001) and (p.squared() - 1.0).abs() <= 1e-14 }
+
 // The same direction, with a length of 1.
 pub fn Point.unit(self) -> Point {
   require @x.abs() <= 1e6, @y.abs() <= 1e6
-  claim is_within(result, 1.001) and (result.squared() - 1.0).abs() <= 1e-14
+  claim is_unit(result)
 
   length = @squared().sqrt()
   if length < 1e-6 { panic("a point has no direction") }

@@ -1,6 +1,8 @@
 // Where every joint of a chain is, at some reach. The chain starts at the origin, heading along x.
-import ./chain { Chain, Pair, Tenths, millimeters }
-import ./plane { Point, is_within, point }
+import ./chain { BarLength, Chain, Pair, Tenths, millimeters }
+import ./plane { Point, is_unit, is_within, point }
+
+part proofs/pose
 
 // The two joints between one pair and the next. No bar runs between them.
 pub data Rung { left: Point, right: Point }
@@ -10,42 +12,64 @@ pub data Crossing { near: Rung, pivot: Point, far: Rung }
 
 pub fn Rung.middle(self) -> Point { @left.toward(@right, 0.5) }
 
-// Lengths are compared by their squares. For the shortest arm, this slack is under 0.00001 mm.
-spec fn are_apart_by(from: Point, to: Point, length: F64) -> Bool {
-  ((to - from).squared() - length * length).abs() <= 1e-4
+// Lengths are compared by their squares. For the shortest arm, this slack is under 0.00001 mm. A
+// chain is laid out with half of it, which leaves the rest for carrying it across the board.
+pub const board_slack = 1e-4
+const slack = board_slack / 2.0
+
+// No bar has changed length, and each pair starts exactly where the one before it ends.
+pub spec fn is_pose_of(placed: [Crossing], chain: Chain, within: F64) -> Bool {
+  placed.size == chain.pairs.size
+    and (every crossing in placed { has_bars_of(crossing, millimeters(chain.bar), within) })
+    and every i in 1..placed.size { identical(placed[i].near, placed[i - 1].far) }
 }
 
-spec fn has_bars_of(crossing: Crossing, length: F64) -> Bool {
-  are_apart_by(crossing.near.left, crossing.far.right, length)
-    and are_apart_by(crossing.near.right, crossing.far.left, length)
+spec fn are_apart_by(from: Point, to: Point, length: F64, within: F64) -> Bool {
+  ((to - from).squared() - length * length).abs() <= within
+}
+
+spec fn has_bars_of(crossing: Crossing, length: F64, within: F64) -> Bool {
+  opaque
+  are_apart_by(crossing.near.left, crossing.far.right, length, within)
+    and are_apart_by(crossing.near.right, crossing.far.left, length, within)
 }
 
 spec fn is_pinned_as(crossing: Crossing, pair: Pair) -> Bool {
   every rung in [crossing.near, crossing.far] {
-    are_apart_by(rung.left, crossing.pivot, millimeters(pair.left_arm))
-      and are_apart_by(rung.right, crossing.pivot, millimeters(pair.right_arm))
+    are_apart_by(rung.left, crossing.pivot, millimeters(pair.left_arm), slack)
+      and are_apart_by(rung.right, crossing.pivot, millimeters(pair.right_arm), slack)
   }
+}
+
+// The longest chain stays within 10 m of its root. Rounding is only bounded for such numbers.
+spec fn is_near_root(placed: [Crossing]) -> Bool {
+  every crossing in placed { crossing.is_near_root() }
+}
+
+spec fn Crossing.is_near_root(self) -> Bool {
+  opaque
+  is_within(@near.left, 1e4)
+    and is_within(@near.right, 1e4)
+    and is_within(@far.left, 1e4)
+    and is_within(@far.right, 1e4)
 }
 
 pub fn crossings(chain: Chain, reach: Tenths) -> List<Crossing> {
   require chain.is_free_at(reach)
-  claim result.size == chain.pairs.size
-
-  // No bar changes length, and the chain never comes apart.
-  claim every crossing in result { has_bars_of(crossing, millimeters(chain.bar)) }
-  claim every i in 1..result.size { identical(result[i].near, result[i - 1].far) }
+  claim is_pose_of(result, chain, slack) and is_near_root(result)
   tested claim every i in 0..result.size { is_pinned_as(result[i], chain.pairs[i]) }
 
   var placed = List<Crossing>(), rung = first_rung(chain.bar, reach)
   for index, pair in chain.pairs {
-    invariant placed.size == index
+    invariant placed.size == index and is_near_root(placed)
     invariant is_within(rung.left, 250.0 * F64(index + 1))
     invariant is_within(rung.right, 250.0 * F64(index + 1))
-    invariant every crossing in placed { has_bars_of(crossing, millimeters(chain.bar)) }
+    invariant every crossing in placed { has_bars_of(crossing, millimeters(chain.bar), slack) }
     invariant every i in 1..index { identical(placed[i].near, placed[i - 1].far) }
     invariant if index > 0 { identical(rung, placed[index - 1].far) }
 
     crossing = cross_bars(rung, pair, millimeters(chain.bar))
+    prove crossing.is_near_root()
     placed.push(crossing)
     rung = crossing.far
   }
@@ -68,7 +92,7 @@ fn first_rung(bar: Tenths, reach: Tenths) -> Rung {
 
 fn cross_bars(near: Rung, pair: Pair, length: F64) -> Crossing {
   proved require 50.0 <= length <= 240.0, is_within(near.left, 1e4), is_within(near.right, 1e4)
-  claim identical(result.near, near) and has_bars_of(result, length)
+  claim identical(result.near, near) and has_bars_of(result, length, slack)
   claim is_within(result.far.right - near.left, 245.0)
     and is_within(result.far.left - near.right, 245.0)
 
@@ -88,7 +112,7 @@ fn where_arms_meet(rung: Rung, left_arm: F64, right_arm: F64) -> Point {
 
 fn far_end(start: Point, through: Point, length: F64) -> Point {
   proved require 50.0 <= length <= 240.0, is_within(start, 1e4)
-  claim are_apart_by(start, result, length) and is_within(result - start, 245.0)
+  claim are_apart_by(start, result, length, slack) and is_within(result - start, 245.0)
 
   start + (through - start).unit() * length
 }
@@ -101,12 +125,36 @@ pub fn joints(placed: [Crossing]) -> List<Point> {
 
 // Turns a chain about its root as one piece, and puts the root somewhere else.
 pub fn carried(placed: [Crossing], root: Point, heading: F64) -> List<Crossing> {
-  turn = plane.direction(heading)
-  placed.map(c => Crossing {
-    near: c.near.carried(root, turn),
-    pivot: root + c.pivot.turned(turn),
-    far: c.far.carried(root, turn),
-  })
+  require root.x.abs() <= 1e5, root.y.abs() <= 1e5
+  claim result.size == placed.size
+  claim every chain: Chain {
+    if is_pose_of(placed, chain, slack) and is_near_root(placed) {
+      is_pose_of(result, chain, board_slack)
+    }
+  }
+
+  // Nothing is proved of sines and cosines, so `unit` makes sure that the turn doesn't also scale.
+  turn = plane.direction(heading).unit()
+  placed.map(crossing => crossing.carried(root, turn))
+}
+
+fn Crossing.carried(self, root: Point, turn: Point) -> Crossing {
+  proved require is_within(root, 1e5), is_unit(turn)
+  claim identical(result.near, @near.carried(root, turn))
+    and identical(result.far, @far.carried(root, turn))
+  claim every bar: BarLength {
+    if has_bars_of(self, millimeters(bar), slack) and @is_near_root() {
+      has_bars_of(result, millimeters(bar), board_slack)
+    }
+  } by {
+    keeps_its_bars(self, result, root, turn, millimeters(bar))
+  }
+
+  Crossing {
+    near: @near.carried(root, turn),
+    pivot: root + @pivot.turned(turn),
+    far: @far.carried(root, turn),
+  }
 }
 
 fn Rung.carried(self, root: Point, turn: Point) -> Rung {

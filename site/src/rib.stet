@@ -108,6 +108,9 @@ pub fn pack(strokes: [List<Build>], suitcase: Suitcase) -> Sail {
 
 // As a rib opens, it's also lifted out of the suitcase and over to its line.
 pub fn Rib.crossings(self, pull: F64) -> List<Crossing> {
+  // This is what the board draws. However it's pulled, no bar changes length or comes loose.
+  claim pose.is_pose_of(result, @travel.chain, pose.board_slack)
+
   share = pull.clamp(0.0, 1.0)
   placed = pose.crossings(@travel.chain, @travel.reach_at(pull))
   pose.carried(placed, @stowed.root.toward(@drawn.root, share), @stowed.heading + @swing * share)
