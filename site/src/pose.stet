@@ -1,5 +1,5 @@
 // Where every joint of a chain is, at some reach. The chain starts at the origin, heading along x.
-import ./chain { BarLength, Chain, Pair, Tenths, millimeters }
+import ./chain { Arm, BarLength, Chain, Pair, Tenths, millimeters }
 import ./plane { Point, is_unit, is_within, point }
 
 part proofs/pose
@@ -17,28 +17,29 @@ pub fn Rung.middle(self) -> Point { @left.toward(@right, 0.5) }
 pub const board_slack = 1e-4
 const slack = board_slack / 2.0
 
-// No bar has changed length, and each pair starts exactly where the one before it ends.
+// Every pair is whole, and starts exactly where the one before it ends.
 pub spec fn is_pose_of(placed: [Crossing], chain: Chain, within: F64) -> Bool {
   placed.size == chain.pairs.size
-    and (every crossing in placed { has_bars_of(crossing, millimeters(chain.bar), within) })
+    and (every i in 0..placed.size { is_made_as(placed[i], chain.pairs[i], within) })
     and every i in 1..placed.size { identical(placed[i].near, placed[i - 1].far) }
+}
+
+// Both bars have their length, and the pivot is an arm's length from each of their four ends.
+spec fn is_made_as(crossing: Crossing, pair: Pair, within: F64) -> Bool {
+  opaque
+  (near, pivot, far) = (crossing.near, crossing.pivot, crossing.far)
+  (left, right) = (millimeters(pair.left_arm), millimeters(pair.right_arm))
+  length = millimeters(pair.left_arm + pair.right_arm)
+  are_apart_by(near.left, far.right, length, within)
+    and are_apart_by(near.right, far.left, length, within)
+    and are_apart_by(near.left, pivot, left, within)
+    and are_apart_by(near.right, pivot, right, within)
+    and are_apart_by(pivot, far.left, left, within)
+    and are_apart_by(pivot, far.right, right, within)
 }
 
 spec fn are_apart_by(from: Point, to: Point, length: F64, within: F64) -> Bool {
   ((to - from).squared() - length * length).abs() <= within
-}
-
-spec fn has_bars_of(crossing: Crossing, length: F64, within: F64) -> Bool {
-  opaque
-  are_apart_by(crossing.near.left, crossing.far.right, length, within)
-    and are_apart_by(crossing.near.right, crossing.far.left, length, within)
-}
-
-spec fn is_pinned_as(crossing: Crossing, pair: Pair) -> Bool {
-  every rung in [crossing.near, crossing.far] {
-    are_apart_by(rung.left, crossing.pivot, millimeters(pair.left_arm), slack)
-      and are_apart_by(rung.right, crossing.pivot, millimeters(pair.right_arm), slack)
-  }
 }
 
 // The longest chain stays within 10 m of its root. Rounding is only bounded for such numbers.
@@ -48,28 +49,29 @@ spec fn is_near_root(placed: [Crossing]) -> Bool {
 
 spec fn Crossing.is_near_root(self) -> Bool {
   opaque
-  is_within(@near.left, 1e4)
-    and is_within(@near.right, 1e4)
-    and is_within(@far.left, 1e4)
-    and is_within(@far.right, 1e4)
+  @near.is_within(1e4) and is_within(@pivot, 1e4) and @far.is_within(1e4)
+}
+
+spec fn Rung.is_within(self, limit: F64) -> Bool {
+  is_within(@left, limit) and is_within(@right, limit)
 }
 
 pub fn crossings(chain: Chain, reach: Tenths) -> List<Crossing> {
   require chain.is_free_at(reach)
+  claim never panics
   claim is_pose_of(result, chain, slack) and is_near_root(result)
-  tested claim every i in 0..result.size { is_pinned_as(result[i], chain.pairs[i]) }
 
   var placed = List<Crossing>(), rung = first_rung(chain.bar, reach)
   for index, pair in chain.pairs {
     invariant placed.size == index and is_near_root(placed)
-    invariant is_within(rung.left, 250.0 * F64(index + 1))
-    invariant is_within(rung.right, 250.0 * F64(index + 1))
-    invariant every crossing in placed { has_bars_of(crossing, millimeters(chain.bar), slack) }
+    invariant is_rung_at(rung, index, chain.bar, reach)
+    invariant every i in 0..index { is_made_as(placed[i], chain.pairs[i], slack) }
     invariant every i in 1..index { identical(placed[i].near, placed[i - 1].far) }
     invariant if index > 0 { identical(rung, placed[index - 1].far) }
 
+    proof free_arms_can_meet(rung, index, pair, chain.bar, reach)
     crossing = cross_bars(rung, pair, millimeters(chain.bar))
-    prove crossing.is_near_root()
+    proof reaches_the_next_rung(crossing, index, chain.bar, reach)
     placed.push(crossing)
     rung = crossing.far
   }
@@ -84,35 +86,48 @@ pub fn spine(placed: [Crossing]) -> List<Point> {
 
 fn first_rung(bar: Tenths, reach: Tenths) -> Rung {
   require reach < bar
-  claim is_within(result.left, 250.0) and is_within(result.right, 250.0)
+  claim is_rung_at(result, 0, bar, reach)
 
   half = F64(bar * bar - reach * reach).sqrt() / 20.0
   Rung { left: point(0.0, -half), right: point(0.0, half) }
 }
 
 fn cross_bars(near: Rung, pair: Pair, length: F64) -> Crossing {
-  proved require 50.0 <= length <= 240.0, is_within(near.left, 1e4), is_within(near.right, 1e4)
-  claim identical(result.near, near) and has_bars_of(result, length, slack)
-  claim is_within(result.far.right - near.left, 245.0)
-    and is_within(result.far.left - near.right, 245.0)
+  proved require 50.0 <= length <= 240.0, length == millimeters(pair.left_arm + pair.right_arm)
+  proved require near.is_within(1e4)
+  proved require can_meet(near, millimeters(pair.left_arm), millimeters(pair.right_arm))
+  claim identical(result.near, near) and is_made_as(result, pair, slack)
+  claim is_one_step(result)
 
-  pivot = where_arms_meet(near, millimeters(pair.left_arm), millimeters(pair.right_arm))
+  (left_arm, right_arm) = (millimeters(pair.left_arm), millimeters(pair.right_arm))
+  prove (left_arm + right_arm - length).abs() <= 1e-12
+  pivot = where_arms_meet(near, left_arm, right_arm)
   far = Rung { left: far_end(near.right, pivot, length), right: far_end(near.left, pivot, length) }
+  proof crosses_at_the_pivot(Crossing { near, pivot, far }, left_arm, right_arm, length)
   Crossing { near, pivot, far }
 }
 
 // Two arms can meet on either side of their rung. This is always the place ahead of it.
 fn where_arms_meet(rung: Rung, left_arm: F64, right_arm: F64) -> Point {
+  proved require rung.is_within(1e4), can_meet(rung, left_arm, right_arm)
+  claim is_within(result, 1.1e4)
+  claim are_apart_by(rung.left, result, left_arm, 1e-7)
+  claim are_apart_by(rung.right, result, right_arm, 1e-7)
+
   gap = rung.left.distance_to(rung.right)
   across = (rung.right - rung.left) / gap
+  proof measures_the_rung(rung, left_arm, right_arm, gap, across)
   along = (left_arm * left_arm - right_arm * right_arm + gap * gap) / (2.0 * gap)
+  proof foot_is_in_reach(left_arm, right_arm, gap, along)
   ahead = (left_arm * left_arm - along * along).sqrt()
+  proof both_arms_reach(rung, left_arm, right_arm, gap, across, along, ahead)
   rung.left + across * along + point(across.y, -across.x) * ahead
 }
 
 fn far_end(start: Point, through: Point, length: F64) -> Point {
   proved require 50.0 <= length <= 240.0, is_within(start, 1e4)
   claim are_apart_by(start, result, length, slack) and is_within(result - start, 245.0)
+  claim is_within(result, 1.1e4)
 
   start + (through - start).unit() * length
 }
@@ -142,12 +157,10 @@ fn Crossing.carried(self, root: Point, turn: Point) -> Crossing {
   proved require is_within(root, 1e5), is_unit(turn)
   claim identical(result.near, @near.carried(root, turn))
     and identical(result.far, @far.carried(root, turn))
-  claim every bar: BarLength {
-    if has_bars_of(self, millimeters(bar), slack) and @is_near_root() {
-      has_bars_of(result, millimeters(bar), board_slack)
-    }
+  claim every pair: Pair {
+    if is_made_as(self, pair, slack) and @is_near_root() { is_made_as(result, pair, board_slack) }
   } by {
-    keeps_its_bars(self, result, root, turn, millimeters(bar))
+    keeps_its_shape(self, result, root, turn, pair)
   }
 
   Crossing {
