@@ -69,42 +69,81 @@ const rows = 14
 
 fn columns(bar: BarLength) -> Int { (room_width + gap) / (bar + strip_width + gap) }
 
-// Each rib has sheets of its own.
-pub fn sheets_for(rib: Int, of: Chain) -> List<List<Strip>> {
-  claim result.flat_map(sheet => sheet) == strips_for(rib, of)
-  claim every sheet in result { 0 < sheet.size <= rows * columns(of.bar) }
+// A strip, and where its top left corner is on its sheet.
+pub data Cutout { strip: Strip, left: Int, top: Int }
 
-  deal(strips_for(rib, of), rows * columns(of.bar))
+pub data Sheet { rib: Int, cutouts: List<Cutout> }
+
+// Everything that's printed for a sail. Its ribs are numbered from 1, and each has sheets of its
+// own.
+pub fn sheets_for(chains: [Chain]) -> List<Sheet> {
+  claim strips_on(result) == range_list(0, chains.size).flat_map(i => strips_for(i + 1, chains[i]))
+  claim every sheet in result { can_be_cut(sheet) }
+
+  var sheets = List<Sheet>()
+  for index, of in chains {
+    invariant strips_on(sheets) == range_list(0, index).flat_map(i => strips_for(i + 1, chains[i]))
+    invariant every sheet in sheets { can_be_cut(sheet) }
+
+    sheets.append(sheets_for_rib(index + 1, of))
+  }
+
+  sheets
 }
 
-fn deal(all: [Strip], each_holds: Int) -> List<List<Strip>> {
-  require each_holds > 0
-  claim result.flat_map(sheet => sheet) == all
-  claim every sheet in result { 0 < sheet.size <= each_holds }
+spec fn strips_on(sheets: [Sheet]) -> [Strip] {
+  sheets.flat_map(sheet => sheet.cutouts.map(cutout => cutout.strip))
+}
 
-  var sheets = List<List<Strip>>(), dealt = 0
+// The sheet isn't blank, and each of its strips is whole and clear of the others.
+spec fn can_be_cut(sheet: Sheet) -> Bool {
+  sheet.cutouts.size > 0 and every i, cutout in sheet.cutouts {
+    0 <= cutout.left
+      and cutout.right() <= room_width
+      and 0 <= cutout.top
+      and cutout.bottom() <= room_height
+      and every earlier in sheet.cutouts[..i] {
+        earlier.right() < cutout.left or earlier.bottom() < cutout.top
+      }
+  }
+}
+
+// A strip runs on for half its width beyond each end hole.
+spec fn Cutout.right(self) -> Int { @left + @strip.length + strip_width }
+spec fn Cutout.bottom(self) -> Int { @top + strip_width }
+
+fn sheets_for_rib(rib: Int, of: Chain) -> List<Sheet> {
+  claim strips_on(result) == strips_for(rib, of)
+  claim every sheet in result { can_be_cut(sheet) }
+
+  all = strips_for(rib, of)
+  var sheets = List<Sheet>(), dealt = 0
   while dealt < all.size {
-    end = min(dealt + each_holds, all.size)
-    sheets.push(all[dealt..end])
+    invariant 0 <= dealt <= all.size and strips_on(sheets) == all[..dealt]
+    invariant every sheet in sheets { can_be_cut(sheet) }
+
+    end = min(dealt + rows * columns(of.bar), all.size)
+    sheets.push(lay_out(rib, of.bar, all[dealt..end]))
     dealt = end
   }
 
   sheets
 }
 
-// The top left corner of a sheet's strip, by its place on the sheet.
-pub fn corner(bar: BarLength, place: Size) -> (Int, Int) {
-  (place / rows * (bar + strip_width + gap), place % rows * (strip_width + gap))
+fn lay_out(rib: Int, bar: BarLength, held: [Strip]) -> Sheet {
+  proved require 0 < held.size <= rows * columns(bar), every strip in held { strip.length == bar }
+  claim result.cutouts.map(cutout => cutout.strip) == held
+  claim can_be_cut(result)
+
+  cutouts = List.filled_by(held.size, place => {
+    (left, top) = corner(bar, place)
+    Cutout { strip: held[place], left, top }
+  })
+
+  Sheet { rib, cutouts }
 }
 
-pub proof fn strips_are_whole_and_apart(bar: BarLength, earlier: Size, later: Size) {
-  require earlier < later < rows * columns(bar)
-
-  spec a = corner(bar, earlier)
-  spec b = corner(bar, later)
-  claim every at in [a, b] {
-    0 <= at.0 <= room_width - bar - strip_width and 0 <= at.1 <= room_height - strip_width
-  }
-
-  claim a.0 + bar + strip_width < b.0 or a.1 + strip_width < b.1
+// The top left corner of a sheet's strip, by its place on the sheet.
+fn corner(bar: BarLength, place: Size) -> (Int, Int) {
+  (place / rows * (bar + strip_width + gap), place % rows * (strip_width + gap))
 }

@@ -2,15 +2,12 @@
 import icons { Icon }
 import ./chain { millimeters, strip_width }
 import ./design
-import ./strips { Strip }
+import ./strips { Cutout, Strip }
 
 const heading_height = 16.0
 
-live sheets = design.ribs.flat_map(
-  rib => strips.sheets_for(rib.number, rib.travel.chain).map(sheet => (rib.number, sheet))
-)
-
-live strip_count = @sheets.sum(sheet => sheet.1.size)
+live sheets = strips.sheets_for(design.ribs.map(rib => rib.travel.chain))
+live strip_count = @sheets.sum(sheet => sheet.cutouts.size)
 live fastener_count = design.ribs.sum(rib => 3 * rib.pairs() + 2)
 
 pub view PrintButton() {
@@ -51,13 +48,13 @@ pub view Workshop() {
     }
     <div class="sheets">
       for index, sheet in @sheets key index {
-        <Sheet title="Rib {sheet.0} · sheet {index + 1} of {@sheets.size}" held={sheet.1}/>
+        <Sheet title="Rib {sheet.rib} · sheet {index + 1} of {@sheets.size}" held={sheet.cutouts}/>
       }
     </div>
   </section>
 }
 
-view Sheet(title: Str, held: [Strip]) {
+view Sheet(title: Str, held: [Cutout]) {
   width = millimeters(strips.room_width)
   height = millimeters(strips.room_height) + heading_height
 
@@ -71,22 +68,20 @@ view Sheet(title: Str, held: [Strip]) {
     >
       <text class="title" y="6">{title}</text>
       <text class="caption" y="11.5">
-        "Lines That Fold Away · {held.size} strips · {millimeters(held[0].length).to_fixed(0)} mm between end holes"
+        "Lines That Fold Away · {held.size} strips · {millimeters(held[0].strip.length).to_fixed(0)} mm between end holes"
       </text>
       <path class="ruler" d="M{width - 100.0} 3v3h100v-3m-50 1v2"/>
       <text class="ruler-label" x={width - 50.0} y="11.5">"This ruler should be 100 mm long"</text>
-      for place, strip in held key place {
-        (x, y) = strips.corner(strip.length, place)
-        <g transform="translate({millimeters(x)} {millimeters(y) + heading_height})">
-          <Cutout strip={strip}/>
-        </g>
+      for place, cutout in held key place {
+        (x, y) = (millimeters(cutout.left), millimeters(cutout.top) + heading_height)
+        <g transform="translate({x} {y})"><Outline strip={cutout.strip}/></g>
       }
     </svg>
   </div>
 }
 
 // The first hole is at x = 0. The pivot's number and the strip's name go on the longer arm.
-view Cutout(strip: Strip) {
+view Outline(strip: Strip) {
   (length, pivot, rim) =
     (millimeters(strip.length), millimeters(strip.to_pivot), millimeters(strip_width) / 2.0)
   (side, name_x) = if pivot > length / 2.0 {

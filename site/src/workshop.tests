@@ -1,5 +1,5 @@
-import test_tabs { css, open_tab, wait }
-import ./helpers { bars, drag, open_straight_rib }
+import test_tabs { BoundingBox, BrowserTab, css, open_tab, wait }
+import ./helpers { bars, drag, open_drawing, open_sketch, open_straight_rib, printed_strips }
 
 with test_tabs
 
@@ -55,4 +55,116 @@ test "a printout has only the sheets, at their true size" {
   for strip in tab.bounding_boxes(css(".strip rect")) {
     expect (strip.width * 25.4 / 96.0).is_near(210.0, 0.3)
   }
+}
+
+// Where each match is on a printed sheet, in millimeters from the sheet's top left corner.
+fn boxes_on(tab: BrowserTab, sheet: Int, selector: Str) -> List<BoundingBox> {
+  paper = ".paper:nth-child({sheet})"
+  (origin, scale) = (tab.bounding_box(css("{paper} .sheet")), 25.4 / 96.0)
+  tab.bounding_boxes(css("{paper} :is({selector})")).map(box => BoundingBox {
+    x: (box.x - origin.x) * scale,
+    y: (box.y - origin.y) * scale,
+    width: box.width * scale,
+    height: box.height * scale,
+  })
+}
+
+fn is_inside(inner: BoundingBox, outer: BoundingBox) -> Bool {
+  outer.x <= inner.x
+    and inner.x + inner.width <= outer.x + outer.width
+    and outer.y <= inner.y
+    and inner.y + inner.height <= outer.y + outer.height
+}
+
+fn expect_apart(boxes: [BoundingBox]) {
+  for i, box in boxes {
+    expect boxes[..i].filter(earlier => earlier.overlaps(box)) == []
+  }
+}
+
+// `counts` has the number of strips on each sheet.
+fn expect_fit_to_cut(tab: BrowserTab, counts: [Int]) {
+  tab.set_printing(true)
+  expect tab.count(css(".paper")) == counts.size
+  for index, count in counts {
+    sheet = index + 1
+    (whole, outlines) = (boxes_on(tab, sheet, ".sheet")[0], boxes_on(tab, sheet, "rect"))
+    expect outlines.size == count
+    expect boxes_on(tab, sheet, ".ruler")[0].width.is_near(100.0, 0.05)
+
+    heading =
+      boxes_on(tab, sheet, ".title, .ruler") + boxes_on(tab, sheet, ".caption, .ruler-label")
+    expect (heading + outlines).all(box => is_inside(box, whole))
+    expect_apart(outlines + heading[..2])
+    expect_apart(outlines + heading[2..])
+
+    (holes, numbers) = (boxes_on(tab, sheet, "circle"), boxes_on(tab, sheet, ".hole-number"))
+    names = boxes_on(tab, sheet, ".name")
+    for i, outline in outlines {
+      expect_legible(
+        outline,
+        holes[3 * i..3 * i + 3],
+        numbers[3 * i..3 * i + 3],
+        names[2 * i..2 * i + 2],
+      )
+    }
+  }
+}
+
+// Cutting and punching take nothing off a number, and it's plain which hole it belongs to.
+fn expect_legible(
+  outline: BoundingBox,
+  holes: [BoundingBox],
+  numbers: [BoundingBox],
+  names: [BoundingBox],
+) {
+  expect (holes + numbers + names).all(box => is_inside(box, outline))
+  for name in names { expect_apart(holes + numbers + [name]) }
+  for i, number in numbers {
+    distances = holes.map(hole => (hole.x + hole.width / 2.0 - number.x - number.width / 2.0).abs())
+    expect distances.min() == distances[i]
+  }
+}
+
+test "the longest strips are printed whole and apart, under a true ruler" {
+  tab = open_drawing(`[{"dots":[{"x":200,"y":600},{"x":1736,"y":600}]}]`)
+  expect tab.texts(css(".make-up")) == ["8 pairs of 240 mm"]
+  expect_fit_to_cut(tab, [14, 2])
+}
+
+test "the shortest strips are printed whole and apart, in four columns" {
+  set_time_limit(120s)
+  tab = open_drawing(
+    `[{"dots":[{"x":500,"y":1400},{"x":500,"y":120}]},{"dots":[{"x":1900,"y":1400},{"x":1900,"y":120}]}]`
+  )
+  tab.type("Width", "100")
+  expect tab.texts(css(".make-up")) == ["32 pairs of 50 mm", "32 pairs of 50 mm"]
+  expect_fit_to_cut(tab, [56, 8, 56, 8])
+}
+
+test "curved ribs are printed whole and apart, on sheets that name them" {
+  set_time_limit(120s)
+  tab = open_sketch("Comet")
+  expect tab.texts(css(".make-up"))
+    == ["13 pairs of 169 mm", "12 pairs of 166 mm", "9 pairs of 166 mm"]
+  expect_fit_to_cut(tab, [14, 12, 14, 10, 14, 4])
+  expect tab.texts(css(".sheet .title"))
+    == List.filled_by(6, i => "Rib {i / 2 + 1} · sheet {i + 1} of 6")
+  expect tab.texts(css(".sheet .caption"))[3]
+    == "Lines That Fold Away · 10 strips · 166 mm between end holes"
+  for sheet in 1..=6 {
+    numbers = tab.texts(css(".paper:nth-child({sheet}) .hole-number"))
+    expect numbers.all(number => number.starts_with("{(sheet + 1) / 2}"))
+  }
+}
+
+// A zigzag takes the shortest bars, with pivots that are far off center both ways.
+test "the shortest arms have room for their numbers" {
+  set_time_limit(120s)
+  dots = List.filled_by(7, i => "\{\"x\":{900 + i % 2 * 120},\"y\":{1200 - i * 60}}")
+  tab = open_drawing("[\{\"dots\":[{dots.join(",")}]}]")
+  pivots = printed_strips(tab).map(strip => strip.along[1])
+  expect tab.texts(css(".make-up")) == ["18 pairs of 50 mm"]
+  expect pivots.min() == 14.5 and pivots.max() == 35.5
+  expect_fit_to_cut(tab, [36])
 }
