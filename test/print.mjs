@@ -1,0 +1,160 @@
+#!/usr/bin/env node
+// Prints the built page to PDF, and measures what's on each page. A page test can't see this,
+// since its browser doesn't split a page into sheets of paper.
+import assert from "node:assert/strict";
+import { spawn } from "node:child_process";
+import { once } from "node:events";
+import { existsSync, mkdtempSync, readFileSync, rmSync } from "node:fs";
+import { createServer } from "node:http";
+import { tmpdir } from "node:os";
+import { extname, join } from "node:path";
+import { inflateSync } from "node:zlib";
+
+// A2 has room for two sheets, so only the page break keeps them apart.
+const papers = { A4: [297, 210], Letter: [279.4, 215.9], A2: [594, 420] };
+const margin = 10;
+
+// Each page is given as its number of strips, and their length with 5 mm beyond each end hole.
+const across = (y) => ({ dots: [{ x: 200, y }, { x: 1736, y }] });
+const upright = (x, length) => ({ dots: [{ x, y: 1400 }, { x, y: 1400 - length }] });
+const drawings = [
+  { strokes: [upright(500, 800)], width: 550, pages: [[10, 210]] },
+  { strokes: [across(600)], width: 550, pages: [[14, 250], [2, 250]] },
+  {
+    strokes: [upright(500, 1280), upright(1900, 1280)],
+    width: 100,
+    pages: [[56, 60], [8, 60], [56, 60], [8, 60]],
+  },
+];
+
+const types = { ".html": "text/html", ".js": "text/javascript", ".css": "text/css" };
+const server = createServer((request, response) => {
+  const { pathname } = new URL(request.url, "http://localhost");
+  const file = join(process.env.SITE, pathname === "/" ? "index.html" : pathname);
+  if (!existsSync(file)) return response.writeHead(404).end();
+  response.writeHead(200, { "content-type": types[extname(file)] ?? "application/octet-stream" });
+  response.end(readFileSync(file));
+});
+
+// This browser only opens our own page, and can't have a sandbox where the tests run as root.
+const profile = mkdtempSync(join(tmpdir(), "print-"));
+const browser = spawn(
+  process.env.CHROME_PATH ?? "chromium",
+  ["--headless", "--no-sandbox", "--remote-debugging-pipe", `--user-data-dir=${profile}`],
+  { stdio: ["ignore", "ignore", "ignore", "pipe", "pipe"], timeout: 120_000 },
+);
+
+// Chromium's debugging protocol is JSON, with a zero byte after each message.
+const waiting = new Map();
+let unread = "";
+browser.stdio[4].setEncoding("utf8").on("data", (text) => {
+  const messages = (unread + text).split("\0");
+  unread = messages.pop();
+  for (const message of messages) {
+    const reply = JSON.parse(message);
+    waiting.get(reply.id)?.(reply);
+  }
+});
+
+const closed = once(browser, "close");
+
+async function call(method, params, sessionId) {
+  const id = waiting.size + 1;
+  const answered = new Promise((resolve) => waiting.set(id, resolve));
+  browser.stdio[3].write(JSON.stringify({ id, method, params, sessionId }) + "\0");
+  const reply = await Promise.race([answered, closed.then(() => ({ error: "Chromium stopped" }))]);
+  assert.equal(reply.error, undefined);
+  return reply.result;
+}
+
+// Returns a function that calls the new tab, once that shows the drawing's sheets.
+async function open({ strokes, width }) {
+  const { targetId } = await call("Target.createTarget", { url: "about:blank" });
+  const { sessionId } = await call("Target.attachToTarget", { targetId, flatten: true });
+  const tab = (method, params) => call(method, params, sessionId);
+  const suitcase = { width, depth: 350 };
+  const saved = { strokes: JSON.stringify(strokes), suitcase: JSON.stringify(suitcase) };
+  await tab("Page.enable");
+  await tab("Page.addScriptToEvaluateOnNewDocument", {
+    source: `Object.assign(localStorage, ${JSON.stringify(saved)})`,
+  });
+  await tab("Page.navigate", { url: `http://127.0.0.1:${server.address().port}/` });
+  const expression = `document.querySelector(".strip") !== null`;
+  while (!(await tab("Runtime.evaluate", { expression })).result.value);
+  return tab;
+}
+
+// Returns the drawing commands of each page of a PDF that Chromium wrote.
+function pagesOf(pdf) {
+  const text = pdf.toString("latin1");
+  return [...text.matchAll(/\/Type \/Page\n.*?\/Contents (\d+) 0 R/gs)].map(([, object]) => {
+    const header = text.indexOf(`\n${object} 0 obj`);
+    const start = text.indexOf("stream\n", header) + "stream\n".length;
+    const stream = pdf.subarray(start, text.indexOf("endstream", start));
+    const isPacked = text.slice(header, start).includes("/FlateDecode");
+    return (isPacked ? inflateSync(stream) : stream).toString("latin1");
+  });
+}
+
+// Returns the box round each line that's stroked, in millimeters from the paper's corner.
+function strokedBoxes(commands) {
+  const boxes = [], earlier = [], millimeter = 25.4 / 72;
+  let matrix = [millimeter, 0, 0, millimeter, 0, 0], points = [];
+  const place = (x, y) => [0, 1].map((i) => matrix[i] * x + matrix[i + 2] * y + matrix[i + 4]);
+  for (const line of commands.split("\n")) {
+    const words = line.trim().split(" "), operator = words.pop(), numbers = words.map(Number);
+    if (operator === "q") earlier.push(matrix);
+    if (operator === "Q") matrix = earlier.pop();
+    if (operator === "cm") {
+      const [a, b, c, d, e, f] = numbers;
+      const turn = (x, y) => [0, 1].map((i) => matrix[i] * x + matrix[i + 2] * y);
+      matrix = [...turn(a, b), ...turn(c, d), ...place(e, f)];
+    }
+    if (["m", "l", "c"].includes(operator)) points.push(place(...numbers.slice(-2)));
+    if (operator === "S") {
+      const [xs, ys] = [0, 1].map((i) => points.map((point) => point[i]));
+      const [x, y] = [Math.min(...xs), Math.min(...ys)];
+      boxes.push({ x, y, width: Math.max(...xs) - x, height: Math.max(...ys) - y });
+    }
+    if (["S", "f", "f*", "n"].includes(operator)) points = [];
+  }
+  return boxes;
+}
+
+const isNear = (a, b) => Math.abs(a - b) < 0.05;
+
+function checkPage(boxes, [count, length], [paperWidth, paperHeight]) {
+  const sized = (width, height) =>
+    boxes.filter((box) => isNear(box.width, width) && isNear(box.height, height)).length;
+  assert.equal(sized(100, 3), 1, "there's one ruler, 100 mm long");
+  assert.equal(sized(length, 10), count, "every strip is at its true size");
+  assert.equal(sized(3, 3), 6 * count, "each has three holes, which are a circle and a cross");
+  assert.equal(boxes.length, 1 + 7 * count, "nothing else is drawn");
+  for (const { x, y, width, height } of boxes) {
+    assert.ok(margin <= x && x + width <= paperWidth - margin, "it's inside the side margins");
+    assert.ok(margin <= y && y + height <= paperHeight - margin, "it's inside the others");
+  }
+}
+
+try {
+  await once(server.listen(0, "127.0.0.1"), "listening");
+  for (const drawing of drawings) {
+    const tab = await open(drawing);
+    for (const [name, paper] of Object.entries(papers)) {
+      console.log(`${name}, expecting ${JSON.stringify(drawing.pages)}`);
+
+      // The paper is fed upright, and it's the page that has to ask for it sideways.
+      const [paperHeight, paperWidth] = paper.map((side) => side / 25.4);
+      const settings = { paperWidth, paperHeight, preferCSSPageSize: true };
+      const { data } = await tab("Page.printToPDF", settings);
+      const pages = pagesOf(Buffer.from(data, "base64"));
+      assert.equal(pages.length, drawing.pages.length, "each sheet has a page, and none is blank");
+      pages.forEach((page, index) => checkPage(strokedBoxes(page), drawing.pages[index], paper));
+    }
+  }
+} finally {
+  server.close();
+  await call("Browser.close").catch(() => browser.kill());
+  await closed;
+  rmSync(profile, { recursive: true, force: true, maxRetries: 5 });
+}
