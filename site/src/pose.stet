@@ -25,7 +25,7 @@ pub spec fn is_pose_of(placed: [Crossing], chain: Chain, within: F64) -> Bool {
 }
 
 // Both bars have their length, and the pivot is an arm's length from each of their four ends.
-spec fn is_made_as(crossing: Crossing, pair: Pair, within: F64) -> Bool {
+pub spec fn is_made_as(crossing: Crossing, pair: Pair, within: F64) -> Bool {
   opaque
   (near, pivot, far) = (crossing.near, crossing.pivot, crossing.far)
   (left, right) = (millimeters(pair.left_arm), millimeters(pair.right_arm))
@@ -38,7 +38,7 @@ spec fn is_made_as(crossing: Crossing, pair: Pair, within: F64) -> Bool {
     and are_apart_by(pivot, far.right, right, within)
 }
 
-spec fn are_apart_by(from: Point, to: Point, length: F64, within: F64) -> Bool {
+pub spec fn are_apart_by(from: Point, to: Point, length: F64, within: F64) -> Bool {
   ((to - from).squared() - length * length).abs() <= within
 }
 
@@ -134,6 +134,14 @@ fn far_end(start: Point, through: Point, length: F64) -> Point {
 
 // Every joint once, from root to tip: a rung's left and right, then a pivot, and so on.
 pub fn joints(placed: [Crossing]) -> List<Point> {
+  claim result.size == 3 * placed.size + 2
+  claim identical(result[0], placed[0].near.left) and identical(result[1], placed[0].near.right)
+  claim every i, crossing in placed {
+    identical(result[3 * i + 2], crossing.pivot)
+      and identical(result[3 * i + 3], crossing.far.left)
+      and identical(result[3 * i + 4], crossing.far.right)
+  }
+
   first = placed[0].near
   [first.left, first.right] + placed.flat_map(c => [c.pivot, c.far.left, c.far.right])
 }

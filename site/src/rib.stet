@@ -68,6 +68,15 @@ fn round_up(length: F64) -> u16 {
 // Chooses a build for each stroke, and spreads them along one side of the suitcase. If they don't
 // fit, they're folded as tightly as they can be, and stick out.
 pub fn pack(strokes: [List<Build>], suitcase: Suitcase) -> Sail {
+  // Each stroke has a rib, numbered as its sheets are, and built as the row was measured.
+  claim result.ribs.size == strokes.size
+  claim every i, one in result.ribs {
+    one.number == i + 1
+      and one.bundle == result.row.bundles[i]
+      and one.bundle == strokes[i][result.row.picks[i]].bundle
+      and one.travel == strokes[i][result.row.picks[i]].travel
+  }
+
   var choices = List<Choices>()
   for builds in strokes { choices.push(builds.map(one => one.bundle)) }
   row = packing.arrange(choices, suitcase)

@@ -1,7 +1,8 @@
 // The cardboard strips for a rib, and their places on sheets of paper. Lengths are in tenths of a
 // millimeter.
-import ./chain { BarLength, Chain, strip_width }
+import ./chain { BarLength, Chain, millimeters, strip_width }
 import ./numbering { joint_number, pivot_number }
+import ./pose { Crossing, are_apart_by, board_slack }
 
 pub type Layer = front | back
 
@@ -23,6 +24,9 @@ pub fn strips_for(rib: Int, of: Chain) -> List<Strip> {
   claim every i in 0..result.size {
     every j in 0..result.size { is_numbered_to_match(result[i], result[j]) }
   }
+
+  // The joint that's named when a rib stops is its pair's middle hole.
+  claim every strip in result { strip.holes[1] == pivot_number(rib, strip.pair) }
 
   // No hole can be taken for one of another rib's.
   claim every strip in result {
@@ -59,6 +63,32 @@ spec fn share_a_fastener(a: Strip, hole_a: Int, b: Strip, hole_b: Int) -> Bool {
   }
 
   a.layer != b.layer and hole_a - hole_b == 2 * (b.pair - a.pair)
+}
+
+// Someone who joins the holes by their numbers gets the model that's on the board. In any pose,
+// each strip can be laid with its three holes on the joints that have their numbers.
+pub proof fn strips_fit_the_board(rib: Int, of: Chain, placed: [Crossing], index: Size) {
+  require pose.is_pose_of(placed, of, board_slack), index < 2 * of.pairs.size
+  require strips_for(rib, of) returns _, pose.joints(placed) returns _
+
+  spec strip = strips_for(rib, of)[index]
+  spec joints = pose.joints(placed)
+  spec first = joints[strip.holes[0] - 100 * rib - 1]
+  spec middle = joints[strip.holes[1] - 100 * rib - 1]
+  spec last = joints[strip.holes[2] - 100 * rib - 1]
+  claim identical(middle, placed[strip.pair].pivot)
+  claim are_apart_by(first, last, millimeters(strip.length), board_slack)
+  claim are_apart_by(first, middle, millimeters(strip.to_pivot), board_slack)
+  claim are_apart_by(middle, last, millimeters(strip.length - strip.to_pivot), board_slack)
+
+  spec crossing = placed[index / 2]
+  prove pose.is_made_as(crossing, of.pairs[index / 2], board_slack)
+  prove identical(joints[3 * (index / 2)], crossing.near.left)
+    and identical(joints[3 * (index / 2) + 1], crossing.near.right)
+  prove identical(first, if index % 2 == 0 { crossing.near.left } else { crossing.near.right })
+  prove identical(middle, crossing.pivot)
+  prove identical(last, if index % 2 == 0 { crossing.far.right } else { crossing.far.left })
+  unfold pose.is_made_as(crossing, of.pairs[index / 2], board_slack)
 }
 
 // The room for strips on a sheet, which fits sideways on both A4 and Letter.
