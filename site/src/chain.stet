@@ -45,6 +45,35 @@ pub fn Pair.trouble_at(self, reach: Tenths) -> Trouble? {
   none
 }
 
+// Those tests are the rule, as it's seen in the triangle of two arms and the rung between their
+// ends. The numbers here are written out, so that a slip in a constant shows too.
+pub proof fn trouble_follows_the_triangle(pair: Pair, reach: Tenths) {
+  spec (left, right) = (pair.left_arm, pair.right_arm)
+  spec rung_squared = (left + right) * (left + right) - reach * reach
+
+  // By the law of cosines, the bars' angle has the cosine `adjacent / hypotenuse`.
+  spec (adjacent, hypotenuse) = (left * left + right * right - rung_squared, 2 * left * right)
+  spec opposite_squared = hypotenuse * hypotenuse - adjacent * adjacent
+  spec short = min(left, right)
+
+  // cos 30° is 0.866. The short arm's end is its length times the angle's sine from the other bar.
+  spec is_nearly_in_line = 1000 * adjacent > 866 * hypotenuse
+  spec is_too_close = short * short * opposite_squared < 100 * 100 * hypotenuse * hypotenuse
+  claim (pair.trouble_at(reach) == :flip) == is_nearly_in_line
+  claim (pair.trouble_at(reach) == :lock) == (is_too_close and not is_nearly_in_line)
+
+  spec (spread, long) = (reach * reach, max(left, right))
+  spec room = spread * (4 * left * right - spread)
+  prove opposite_squared == room
+  prove hypotenuse * hypotenuse == short * short * (4 * long * long) by { cases left < right }
+  scaling_keeps_order(room, 40_000 * long * long, short * short)
+}
+
+proof fn scaling_keeps_order(a: Int, b: Int, factor: Int) {
+  require factor > 0
+  claim (factor * a < factor * b) == (a < b)
+}
+
 pub fn Pair.is_free_at(self, reach: Tenths) -> Bool { @trouble_at(reach) is none }
 
 pub type Chain { pub readonly bar: BarLength, pub readonly pairs: List<Pair> }

@@ -17,6 +17,12 @@ pub fn open_straight_rib() -> BrowserTab {
   open_drawing(`[{"dots":[{"x":500,"y":1000},{"x":500,"y":200}]}]`)
 }
 
+// A zigzag takes the shortest bars, with pivots that are far off center both ways.
+pub fn open_zigzag() -> BrowserTab {
+  dots = List.filled_by(7, i => "\{\"x\":{900 + i % 2 * 120},\"y\":{1200 - i * 60}}")
+  open_drawing("[\{\"dots\":[{dots.join(",")}]}]")
+}
+
 pub fn open_drawing(strokes: Str) -> BrowserTab {
   tab = open_tab("/")
   tab.store(:local, "strokes", strokes)

@@ -68,17 +68,35 @@ fn first_trouble(chain: Chain, reach: Tenths) -> (Int, Trouble)? {
 pub fn Travel.reach_at(self, pull: F64) -> Tenths {
   claim @folded.reach <= result <= @stretched.reach
 
+  // It does move: all the way shut, and out to the drawn shape.
+  claim if -1e6 <= pull <= 0.0 { result == @folded.reach }
+  claim if pull == 1.0 { result == drawn_reach(@chain.bar) }
+
   // However hard or oddly the handle is pulled, no joint ends up locked or flipped.
   claim @chain.is_free_at(result)
 
   reach = F64(@folded.reach) + pull * @span()
+  proof if pull == 1.0 {
+    rounds_to(reach, drawn_reach(@chain.bar), @folded.reach, @stretched.reach)
+  }
+
   reach.round().to_int_clamped(@folded.reach, @stretched.reach)
+}
+
+proof fn rounds_to(reach: F64, whole: Tenths, low: Tenths, high: Tenths) {
+  require low <= whole <= high, (reach - F64(whole)).abs() <= 1e-6
+  claim reach.round().to_int_clamped(low, high) == whole
 }
 
 pub fn Travel.most_pull(self) -> F64 { F64(@stretched.reach - @folded.reach) / @span() }
 
 // The stop that the chain is resting against, if any.
 pub fn Travel.stop_at(self, pull: F64) -> Stop? {
+  claim (result is none) == (@folded.reach < @reach_at(pull) < @stretched.reach)
+  claim if result is some(stop) {
+    stop.reach == @reach_at(pull) and (stop == @folded or stop == @stretched)
+  }
+
   reach = @reach_at(pull)
   [@folded, @stretched].first_where(stop => stop.reach == reach)
 }

@@ -1,5 +1,7 @@
 import test_tabs { BoundingBox, BrowserTab, css, open_tab, wait }
-import ./helpers { bars, drag, open_drawing, open_sketch, open_straight_rib, printed_strips }
+import ./helpers {
+  bars, drag, open_drawing, open_sketch, open_straight_rib, open_zigzag, printed_strips,
+}
 
 with test_tabs
 
@@ -158,11 +160,9 @@ test "curved ribs are printed whole and apart, on sheets that name them" {
   }
 }
 
-// A zigzag takes the shortest bars, with pivots that are far off center both ways.
 test "the shortest arms have room for their numbers" {
   set_time_limit(120s)
-  dots = List.filled_by(7, i => "\{\"x\":{900 + i % 2 * 120},\"y\":{1200 - i * 60}}")
-  tab = open_drawing("[\{\"dots\":[{dots.join(",")}]}]")
+  tab = open_zigzag()
   pivots = printed_strips(tab).map(strip => strip.along[1])
   expect tab.texts(css(".make-up")) == ["18 pairs of 50 mm"]
   expect pivots.min() == 14.5 and pivots.max() == 35.5
