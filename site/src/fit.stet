@@ -23,6 +23,7 @@ pub data Fit { chain: Chain, root: Point, heading: F64, stray: F64 }
 
 pub fn fit(line: [Point], pairs: Size) -> Fit {
   require line.size >= 2, 1 <= pairs <= chain.most_pairs
+  claim result.chain.pairs.size == pairs
 
   targets = plane.divide(line, pairs)
   tangents =

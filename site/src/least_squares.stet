@@ -5,6 +5,8 @@ const nudge = 1e-5
 
 // Adjusts the values to make the sum of the squared errors small. It never makes that sum larger.
 pub fn minimize(take start: List<F64>, errors_of: fn([F64]) -> List<F64>) -> List<F64> {
+  claim result.size == start.size
+
   var values = start, damping = 1e-3
   var errors = errors_of(values)
   for _ in 0..rounds {

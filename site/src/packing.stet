@@ -70,6 +70,22 @@ pub fn arrange(ribs: [Choices], suitcase: Suitcase) -> Row {
   claim every i in 0..ribs.size { ribs[i].get(result.picks[i]) == result.bundles[i] }
   claim if result.is_turned { result.fits_in(suitcase) }
 
+  // Whichever way the row runs, each rib does the best that it can in the widest lane.
+  claim every i, choices in ribs {
+    is_best_in_lane(
+      choices,
+      result.picks[i],
+      lane_width(ribs, suitcase.room(result.is_turned)),
+      suitcase.room(result.is_turned).depth,
+    )
+  }
+
+  spec by_width = lay_row(ribs, suitcase, false)
+  spec by_depth = lay_row(ribs, suitcase, true)
+  claim result.is_turned
+    == (by_depth.fits_in(suitcase)
+      and (not by_width.fits_in(suitcase) or is_better(by_depth.bundles, by_width.bundles)))
+
   unturned = lay_row(ribs, suitcase, false)
   turned = lay_row(ribs, suitcase, true)
   if not turned.fits_in(suitcase) { return unturned }
@@ -96,7 +112,10 @@ pub fn total_width(bundles: [Bundle]) -> Int { bundles.sum(bundle => Int(bundle.
 // Returns the widest lane that every rib can be offered with all of them still fitting. Offering
 // each the same keeps a symmetrical sail symmetrical. If nothing fits it's 0, the tightest fold.
 fn lane_width(ribs: [Choices], room: Room) -> Int {
-  claim result == 0 or fits(in_lanes(ribs, result, room.depth), room)
+  claim result == 0 or (0 < result <= room.width and fits(in_lanes(ribs, result, room.depth), room))
+  claim every wider in result + 1..=room.width {
+    not can_lie_along(in_lanes(ribs, wider, room.depth), room.width, room.depth)
+  }
 
   for lane in reverse 1..=room.width {
     if fits(in_lanes(ribs, lane, room.depth), room) { return lane }
@@ -117,6 +136,13 @@ fn choose(choices: Choices, lane: Int, depth: Int) -> Int {
     excess(choices[result], lane, depth) <= excess(bundle, lane, depth)
   }
 
+  // Of equal choices it takes the first, which has the fewest pairs.
+  claim every bundle in choices[..result] {
+    excess(choices[result], lane, depth) < excess(bundle, lane, depth)
+  }
+
+  claim is_best_in_lane(choices, result, lane, depth)
+
   var best = 0, least = excess(choices[0], lane, depth)
   for index, bundle in choices {
     over = excess(bundle, lane, depth)
@@ -133,6 +159,34 @@ fn excess(bundle: Bundle, lane: Int, depth: Int) -> (Int, Int, Int) {
     max(Int(bundle.stray) - close_enough, 0),
   )
 }
+
+// If a rib can stay in its lane at all, it does. It then has the fewest pairs that keep it within
+// 12 mm of its line, or failing that, the fewest that bring it as near as it can be.
+spec fn is_best_in_lane(choices: Choices, pick: Int, lane: Int, depth: Int) -> Bool {
+  chosen = choices[pick]
+  every i, other in choices {
+    if other.width <= lane and other.depth <= depth {
+      chosen.width <= lane
+        and chosen.depth <= depth
+        and (chosen.stray <= 12 or chosen.stray <= other.stray)
+        and if i < pick { other.stray > 12 and other.stray > chosen.stray }
+    }
+  }
+}
+
+// One row is better if its worst rib strays less, counting anything within 12 mm as 12. If that
+// ties, it's better if it has fewer strips.
+spec fn is_better(row: [Bundle], other: [Bundle]) -> Bool {
+  strays_less(row, other) or (not strays_less(other, row) and strips_in(row) < strips_in(other))
+}
+
+spec fn strays_less(row: [Bundle], other: [Bundle]) -> Bool {
+  any worst in other {
+    worst.stray > 12 and every bundle in row { bundle.stray < worst.stray }
+  }
+}
+
+spec fn strips_in(row: [Bundle]) -> Int { row.sum(bundle => Int(bundle.strips)) }
 
 // The bundles can lie side by side along one side of a floor, and none is longer than the other.
 spec fn can_lie_along(bundles: [Bundle], side: Int, other_side: Int) -> Bool {
@@ -160,6 +214,78 @@ proof fn tightest_is_no_larger(ribs: [Choices], mix: [Bundle], depth: Int) {
   if ribs.size > 0 {
     tightest_is_no_larger(ribs[..ribs.size - 1], mix[..mix.size - 1], depth)
   }
+}
+
+// Nobody cuts more strips than they need to. If the ribs would fit along either side, each with the
+// fewest pairs that keep it within 12 mm of its line, then that's what they get.
+pub proof fn fewest_pairs_if_they_fit(ribs: [Choices], suitcase: Suitcase, wanted: Row) {
+  require is_row_of(wanted, ribs), wanted.fits_in(suitcase)
+  require every i, choices in ribs {
+    is_in_order(choices) and is_first_close(choices, wanted.picks[i])
+  }
+
+  claim arrange(ribs, suitcase).picks == wanted.picks
+
+  spec row = arrange(ribs, suitcase)
+  all_get_their_first(ribs, wanted, suitcase.room(wanted.is_turned))
+  prove lay_row(ribs, suitcase, wanted.is_turned) == wanted
+  if row.is_turned != wanted.is_turned {
+    prove not is_better(wanted.bundles, row.bundles)
+    prove every bundle in wanted.bundles { bundle.stray <= 12 }
+    prove every bundle in row.bundles { bundle.stray <= 12 }
+    prove every i in 0..ribs.size { wanted.picks[i] <= row.picks[i] }
+    prove every i in 0..ribs.size {
+      wanted.picks[i] == row.picks[i] or wanted.bundles[i].strips < row.bundles[i].strips
+    }
+
+    prove every i in 0..ribs.size { wanted.bundles[i].strips <= row.bundles[i].strips }
+    more_strips_add_up(wanted.bundles, row.bundles)
+    prove every i in 0..ribs.size { wanted.picks[i] == row.picks[i] }
+  }
+}
+
+proof fn all_get_their_first(ribs: [Choices], wanted: Row, room: Room) {
+  require is_row_of(wanted, ribs),
+    can_lie_along(wanted.bundles, room.width, room.depth),
+    room.width > 0
+  require every i, choices in ribs { is_first_close(choices, wanted.picks[i]) }
+  claim every i, choices in ribs { choose(choices, room.width, room.depth) == wanted.picks[i] }
+  claim in_lanes(ribs, room.width, room.depth) == wanted.bundles
+  claim lane_width(ribs, room) == room.width
+
+  prove every bundle in wanted.bundles { bundle.width <= room.width }
+  prove every i in 0..ribs.size { choose(ribs[i], room.width, room.depth) == wanted.picks[i] }
+  prove in_lanes(ribs, room.width, room.depth) == wanted.bundles
+}
+
+proof fn more_strips_add_up(fewer: [Bundle], more: [Bundle]) {
+  require fewer.size == more.size, every i in 0..more.size { fewer[i].strips <= more[i].strips }
+  claim strips_in(fewer) <= strips_in(more)
+  claim every i in 0..more.size {
+    fewer[i].strips == more[i].strips or strips_in(fewer) < strips_in(more)
+  }
+
+  if more.size > 0 {
+    more_strips_add_up(fewer[..more.size - 1], more[..more.size - 1])
+  }
+}
+
+spec fn is_row_of(row: Row, ribs: [Choices]) -> Bool {
+  row.picks.size == ribs.size
+    and row.bundles.size == ribs.size
+    and every i in 0..ribs.size { ribs[i].get(row.picks[i]) == row.bundles[i] }
+}
+
+spec fn is_in_order(choices: [Bundle]) -> Bool {
+  every i, later in choices {
+    every earlier in choices[..i] { earlier.strips < later.strips }
+  }
+}
+
+spec fn is_first_close(choices: Choices, pick: Int) -> Bool {
+  0 <= pick < choices.size
+    and choices[pick].stray <= 12
+    and every earlier in choices[..pick] { earlier.stray > 12 }
 }
 
 // It doesn't matter which side of a suitcase is called its width.

@@ -14,6 +14,21 @@ expect chosen_for_two(900, 500) == 1 and chosen_for_two(400, 500) == 1
 expect chosen_for_two(399, 500) == 2 and chosen_for_two(299, 220) == 3
 expect chosen_for_two(299, 219) == 2
 
+test "the ribs share one lane, so the widest gives way even if that makes it stray" {
+  wide: Choices = [
+    Bundle { width: 200, depth: 90, stray: 10, strips: 10 },
+    Bundle { width: 190, depth: 95, stray: 20, strips: 12 },
+  ]
+
+  narrow: Choices = [
+    Bundle { width: 150, depth: 90, stray: 5, strips: 10 },
+    Bundle { width: 100, depth: 95, stray: 5, strips: 12 },
+  ]
+
+  expect lane_width([wide, narrow], Room { width: 340, depth: 100 }) == 199
+  expect arrange([wide, narrow], Suitcase { width: 340, depth: 100 }).picks == [1, 0]
+}
+
 // Three ribs with three choices each. Any three add up to about as much as a suitcase's side.
 type Sizes = [[(u8, u8, u8, u8); 3]; 3]
 

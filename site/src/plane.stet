@@ -43,6 +43,7 @@ pub fn length_of(line: [Point]) -> F64 {
 // The points that cut a line into equally long parts, with both of its ends.
 pub fn divide(line: [Point], parts: Size) -> List<Point> {
   require line.size >= 2, parts >= 1
+  claim result.size == parts + 1
 
   step = length_of(line) / F64(parts)
   var points: List<Point> = [line[0]], walked = 0.0

@@ -27,6 +27,13 @@ pub data Sail { ribs: List<Rib>, row: Row }
 
 // One build for each number of pairs, leaving out those whose bars would be too long or too short.
 pub fn builds_for(drawn: Stroke) -> List<Build> {
+  // Packing relies on this order, and on these counts, to find the fewest pairs.
+  claim result.size > 0
+  claim every i, one in result {
+    one.travel.chain.pairs.size == result[0].travel.chain.pairs.size + i
+      and one.bundle.strips == 2 * one.travel.chain.pairs.size
+  }
+
   line = drawn.line()
   length = plane.length_of(line)
   fewest = pairs_to_cover(length, chain.longest_bar).ceil().to_int_clamped(2, chain.most_pairs)
@@ -40,6 +47,8 @@ fn pairs_to_cover(length: F64, bar: chain.BarLength) -> F64 {
 
 // A folded chain still curves a little, so it's turned until its tip is straight above its root.
 fn build(line: [Point], pairs: Size) -> Build {
+  claim result.travel.chain.pairs.size == pairs and result.bundle.strips == 2 * pairs
+
   found = fit.fit(line, pairs)
   travel = Travel(found.chain)
   folded = pose.crossings(travel.chain, travel.folded.reach)

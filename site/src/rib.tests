@@ -33,6 +33,25 @@ test "an open rib is as near its line as it says" {
   }
 }
 
+// The pairs are chosen by these figures, so one that's too large would cost strips.
+test "every build strays just as far as it says, and none is missing" {
+  set_time_limit(120s)
+  for drawn in each(Sketch.lily, Sketch.moth, Sketch.comet, Sketch.fern).strokes() {
+    (line, builds) = (drawn.line(), builds_for(drawn))
+    for one in builds {
+      spine = pose.spine(pack([[one]], cabin_bag).ribs[0].crossings(1.0))
+      misses = line.map(p => p.distance_from(spine)) + spine.map(p => p.distance_from(line))
+      expect F64(one.bundle.stray) - 1.0 < (misses.max() else 0.0) <= F64(one.bundle.stray) + 1e-5
+    }
+
+    // In the drawn shape, a straight pair covers from 40 to 192 mm of line.
+    (length, counts) = (plane.length_of(line), builds.map(one => F64(one.travel.chain.pairs.size)))
+    expect 192.0 * (counts[0] - 1.0) < length <= 192.0 * counts[0]
+    most = counts[counts.size - 1]
+    expect 40.0 * most <= length and (most == 32.0 or length < 40.0 * (most + 1.0))
+  }
+}
+
 test "a handle stays on the board as its rib swings out of a turned row" {
   tip = point(each(100.0, 2300.0), each(100.0, 1500.0))
   builds = [builds_for(Stroke([point(1200.0, 1300.0), tip]))]
