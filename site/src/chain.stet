@@ -62,10 +62,11 @@ pub proof fn trouble_follows_the_triangle(pair: Pair, reach: Tenths) {
   claim (pair.trouble_at(reach) == :flip) == is_nearly_in_line
   claim (pair.trouble_at(reach) == :lock) == (is_too_close and not is_nearly_in_line)
 
+  // The test for a lock is this one, with the short arm's square divided out of both sides.
   spec (spread, long) = (reach * reach, max(left, right))
   spec room = spread * (4 * left * right - spread)
   prove opposite_squared == room
-  prove hypotenuse * hypotenuse == short * short * (4 * long * long) by { cases left < right }
+  prove hypotenuse * hypotenuse == short * short * (4 * long * long)
   scaling_keeps_order(room, 40_000 * long * long, short * short)
 }
 

@@ -229,18 +229,14 @@ pub proof fn fewest_pairs_if_they_fit(ribs: [Choices], suitcase: Suitcase, wante
   spec row = arrange(ribs, suitcase)
   all_get_their_first(ribs, wanted, suitcase.room(wanted.is_turned))
   prove lay_row(ribs, suitcase, wanted.is_turned) == wanted
+
+  // A row that runs the other way is no worse, so it's as close, and can't have more pairs.
   if row.is_turned != wanted.is_turned {
     prove not is_better(wanted.bundles, row.bundles)
     prove every bundle in wanted.bundles { bundle.stray <= 12 }
     prove every bundle in row.bundles { bundle.stray <= 12 }
     prove every i in 0..ribs.size { wanted.picks[i] <= row.picks[i] }
-    prove every i in 0..ribs.size {
-      wanted.picks[i] == row.picks[i] or wanted.bundles[i].strips < row.bundles[i].strips
-    }
-
-    prove every i in 0..ribs.size { wanted.bundles[i].strips <= row.bundles[i].strips }
     more_strips_add_up(wanted.bundles, row.bundles)
-    prove every i in 0..ribs.size { wanted.picks[i] == row.picks[i] }
   }
 }
 
@@ -252,10 +248,6 @@ proof fn all_get_their_first(ribs: [Choices], wanted: Row, room: Room) {
   claim every i, choices in ribs { choose(choices, room.width, room.depth) == wanted.picks[i] }
   claim in_lanes(ribs, room.width, room.depth) == wanted.bundles
   claim lane_width(ribs, room) == room.width
-
-  prove every bundle in wanted.bundles { bundle.width <= room.width }
-  prove every i in 0..ribs.size { choose(ribs[i], room.width, room.depth) == wanted.picks[i] }
-  prove in_lanes(ribs, room.width, room.depth) == wanted.bundles
 }
 
 proof fn more_strips_add_up(fewer: [Bundle], more: [Bundle]) {

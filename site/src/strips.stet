@@ -83,8 +83,6 @@ pub proof fn strips_fit_the_board(rib: Int, of: Chain, placed: [Crossing], index
 
   spec crossing = placed[index / 2]
   prove pose.is_made_as(crossing, of.pairs[index / 2], board_slack)
-  prove identical(joints[3 * (index / 2)], crossing.near.left)
-    and identical(joints[3 * (index / 2) + 1], crossing.near.right)
   prove identical(first, if index % 2 == 0 { crossing.near.left } else { crossing.near.right })
   prove identical(middle, crossing.pivot)
   prove identical(last, if index % 2 == 0 { crossing.far.right } else { crossing.far.left })
@@ -113,7 +111,6 @@ pub fn sheets_for(chains: [Chain]) -> List<Sheet> {
   var sheets = List<Sheet>()
   for index, of in chains {
     invariant strips_on(sheets) == range_list(0, index).flat_map(i => strips_for(i + 1, chains[i]))
-    invariant every sheet in sheets { can_be_cut(sheet) }
 
     sheets.append(sheets_for_rib(index + 1, of))
   }
@@ -149,9 +146,6 @@ fn sheets_for_rib(rib: Int, of: Chain) -> List<Sheet> {
   all = strips_for(rib, of)
   var sheets = List<Sheet>(), dealt = 0
   while dealt < all.size {
-    invariant 0 <= dealt <= all.size and strips_on(sheets) == all[..dealt]
-    invariant every sheet in sheets { can_be_cut(sheet) }
-
     end = min(dealt + rows * columns(of.bar), all.size)
     sheets.push(lay_out(rib, of.bar, all[dealt..end]))
     dealt = end

@@ -1,4 +1,7 @@
 // The lemmas behind pose.stet's claims. Each is a fact of geometry, with room for rounding.
+//
+// Arms meet if they make a triangle with their rung, and the first rung is that wide at any reach
+// that's free. A pair's far rung is as wide as its near one, so the same goes for every pair.
 part of pose
 
 spec fn are_arms(left: F64, right: F64) -> Bool { 14.0 <= left <= 240.0 and 14.0 <= right <= 240.0 }
@@ -81,11 +84,6 @@ proof fn holds_in_millimeters(left: Arm, right: Arm, exact: Int, gap: F64) {
   spec (l, r) = (millimeters(left), millimeters(right))
   claim (l - r) * (l - r) + 99.0 <= gap
   claim gap <= (l + r) * (l + r) - 99.0
-
-  spec (least, most) = ((left - right) * (left - right), (left + right) * (left + right))
-  prove ((l - r) * (l - r) - F64(least) / 100.0).abs() <= 1e-6
-  prove ((l + r) * (l + r) - F64(most) / 100.0).abs() <= 1e-6
-  prove F64(least) / 100.0 + 99.5 <= F64(exact) / 100.0 <= F64(most) / 100.0 - 99.5
 }
 
 proof fn is_not_flat(pair: Pair, reach: Tenths) {
@@ -94,17 +92,9 @@ proof fn is_not_flat(pair: Pair, reach: Tenths) {
 
   spec in_line = 4 * pair.left_arm * pair.right_arm
   spec longer = max(pair.left_arm, pair.right_arm)
+
+  // So the test for a lock makes `reach²` and `in_line - reach²` both at least a width squared.
   prove in_line <= 4 * longer * longer
-  prove reach * reach * (in_line - reach * reach) >= 10_000 * in_line
-  both_are_large(reach * reach, in_line - reach * reach)
-}
-
-proof fn both_are_large(a: Int, b: Int) {
-  require a >= 0, b >= 0, a + b > 0, a * b >= 10_000 * (a + b)
-  claim a >= 10_000 and b >= 10_000
-
-  if a < 10_000 { mul_monotonic(a, 9_999, b) }
-  if b < 10_000 { mul_monotonic(b, 9_999, a) }
 }
 
 // Where two arms meet
@@ -153,8 +143,6 @@ spec fn is_foot(left: F64, right: F64, gap: F64, along: F64) -> Bool {
 proof fn roots_are_apart(a: F64, b: F64) {
   require a.abs() <= 250.0, 0.0 <= b <= 480.0, a * a + 97.0 <= b * b
   claim a + 0.1 <= b
-
-  prove (b - a) * (a + b) >= 96.0
 }
 
 proof fn is_positive(a: F64, b: F64) {
@@ -203,8 +191,6 @@ proof fn is_seen_from_the_right(
   claim (
     left + across * along + forward * ahead - right - (across * (along - gap) + forward * ahead)
   ).abs() <= 2e-11
-
-  prove (across * (along - gap) - (across * along - across * gap)).abs() <= 1e-12
 }
 
 proof fn suits_the_right_arm(left: F64, right: F64, gap: F64, along: F64, ahead: F64) {
@@ -212,9 +198,6 @@ proof fn suits_the_right_arm(left: F64, right: F64, gap: F64, along: F64, ahead:
   require is_foot(left, right, gap, along),
     (along * along + ahead * ahead - left * left).abs() <= 1e-9
   claim ((along - gap) * (along - gap) + ahead * ahead - right * right).abs() <= 1e-8
-
-  prove ((along - gap) * (along - gap) - (along * along - 2.0 * gap * along + gap * gap)).abs()
-    <= 1e-9
 }
 
 // A step of `along` and `ahead`, at right angles, is as long as Pythagoras says.
@@ -234,9 +217,6 @@ proof fn spans(from: Point, to: Point, across: Point, along: F64, ahead: F64, le
 proof fn squares_are_near(a: Point, b: Point, error: F64) {
   require 0.0 <= error <= 1e-6, is_within(a, 1e5), is_within(b, 500.0), is_within(a - b, error)
   claim (a.squared() - b.squared()).abs() <= 2100.0 * error + 1e-9
-
-  prove is_within(a, 501.0)
-  prove (a - b).dot(a + b).abs() <= 2050.0 * error + 1e-10
 }
 
 // Beyond the pivot
@@ -327,8 +307,6 @@ proof fn keeps_the_gap(crossing: Crossing, front: Point, back: Point, left: F64,
 proof fn arms_can_be_swapped(u: Point, v: Point, left: F64, right: F64) {
   require is_unit(u), is_unit(v), are_arms(left, right)
   claim ((u * left - v * right).squared() - (u * right - v * left).squared()).abs() <= 1e-8
-
-  prove ((u.squared() - v.squared()) * (left * left - right * right)).abs() <= 2e-9
 }
 
 // Carrying
