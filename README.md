@@ -16,32 +16,53 @@ It's written in Stet, whose pages are experimental. It has only been tried in Ch
 
     stet run --watch                  # serves the page, and needs Node 22.15 or later
     stet prove --thorough
-    stet test --thorough --scripts
+    stet test --thorough --scripts    # needs Chromium
 
 ## The rules
 
 A proof here is about calls that return. It says nothing of one that panics.
 
-**No bar changes length while the model moves** (pose.stet).
-- Proved: however far a chain is open, each bar's ends are its length apart, to 0.00001 mm, and each
-  pair starts exactly where the one before it ends.
-- Only tested: that a pair's bars cross at their pivot holes, and that lengths survive being carried
-  across the board and drawn. A page test measures a rib's bars on every frame of a fold.
+**No bar changes length while the model moves** (pose.stet, rib.stet).
+- Proved, of the joints that the board is given to draw, however far a rib is pulled and wherever it
+  has been carried: each bar's ends are its length apart, and a pair's pivot is an arm's length from
+  each of its four ends, all to 0.00001 mm. Each pair starts exactly where the one before it ends.
+  Laying a chain out between its stops never panics.
+- Checked on every call: that a rib's root stays within 100 m of the board, so rounding is small.
+- Only tested: drawing those joints, and that no pair is turned inside out. Page tests measure a
+  straight rib, the comet and the fern on every frame as they fold and unfold.
 
 **Motion stops at the first joint that would lock or flip** (chain.stet, travel.stet). A joint
 *locks* when its 10 mm strips would run into their neighbors. It could *flip* when its bars open to
 within 30° of lying in line.
-- Proved: every pair passes the test for both all the way between a rib's two stops, the drawn shape
-  is between them, and no pull goes past them. One step beyond each, the pair that's named fails it.
-- Only tested: that this whole-number test matches the geometry, and that the page shows the stop.
+- Proved: no pair locks or flips at any 0.1 mm step between a rib's two stops, and no pull goes past
+  them. One step beyond each, the pair that's named does, and none nearer the root. A pull of 0%
+  reaches the folded stop, and 100% the drawn shape. A stop is reported just when the rib rests
+  against it. The whole-number tests are those two rules by the law of cosines, with cos 30° taken
+  as 0.866.
+- Only tested: that the board opens a rib as far as it's pulled, that it can be pulled to its far
+  stop, and the stop's ring, number and message. Those are compared with stops that are worked out
+  from the printed strips.
 
 **The sheets hold exactly one strip for every bar, with matching numbers on holes that join**
 (strips.stet).
-- Proved: a rib's sheets list each of its bars once, with its length and its pivot's place. Two of
-  its holes have the same number just when they join, and its numbers stay within its own hundred.
-  The places on a sheet are all inside it, and don't overlap.
-- Only tested: that the page draws those sheets for every rib, at true size, with the holes where
-  the bars on the board cross.
+- Proved: a sail's sheets list each bar of each rib once, with its length and its pivot's place. Two
+  of a rib's holes have the same number just when they join, and its numbers stay within its own
+  hundred. In any pose, a strip's holes are as far apart as the joints that have their numbers. No
+  sheet is blank, and each strip is placed whole inside its sheet's room, clear of the others.
+- Only tested: that the page draws those sheets, with their titles, and each number clear of the
+  rest and beside its hole. test/print.mjs prints straight ribs to PDF on A4, Letter and A2, and
+  measures the page breaks, the margins, the strips and the 100 mm ruler.
+
+**Each rib gets the fewest pairs that keep it within 12 mm of its line, if there's room**
+(packing.stet). Otherwise every rib is offered the same *lane*, the widest with which the row fits,
+which keeps a symmetrical sail symmetrical. So the widest rib gives way first, even where narrowing
+another would have kept both within 12 mm.
+- Proved, from the size and the stray of each way to build each rib: if the ribs would fit along
+  either side with those fewest pairs, they get just those. No wider lane would fit. A rib that can
+  stay in its lane has the fewest pairs that keep it within 12 mm there, or failing that, the fewest
+  that bring it nearest. The ways are listed a pair apart, with two strips to a pair, and the one
+  that's chosen is the one that's built.
+- Only tested: measuring those sizes and strays, and where the list of ways starts and ends.
 
 **The row of folded ribs runs along the suitcase's width, or is turned a quarter turn to run along
 its depth** (packing.stet). Turned, the ribs get the pairs that they'd get unturned in a suitcase
@@ -55,9 +76,9 @@ The page gives the folded size as the ribs lie: first along the suitcase's width
 - Proved, from the folded size of each way to build each rib: the ribs are found to fit just when
   some mix of those ways would go side by side along either side, and just when the size that's
   given is within the suitcase's. Swapping its width and depth never changes whether they fit, or
-  how many strips a sail that fits has.
-- Only tested: measuring those sizes and counting those strips, which way is used when both fit,
-  that ribs which fit are drawn inside the suitcase and clear of each other, and what the page says.
+  how many strips a sail that fits has. The row is turned just when the rules above say so.
+- Only tested: measuring those sizes, that ribs which fit are drawn inside the suitcase and clear of
+  each other, and what the page says.
 
 Fitting a chain to a line is only tested. Each rib shows how far it strays from its line, since a
 sharp corner or a tight scribble can't be followed closely.
@@ -67,7 +88,7 @@ parts of a rib pass over each other, and the foil and its cords are only a pictu
 
 ## The code
 
-It's all in site/src. From the bottom up:
+It's all in site/src, with pose's lemmas in proofs/pose.stet there. From the bottom up:
 
 | | |
 |-|-|
