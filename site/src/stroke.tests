@@ -16,3 +16,15 @@ test "a tap, a scribble without end and a tenth stroke are refused" {
   for i in 0..9 { _ = add(edit strokes, upright(F64(i))) }
   expect add(edit strokes, upright(50.0)) fails Refusal.too_many
 }
+
+test "a finger that trembles on one spot draws nothing" {
+  var strokes: Strokes = []
+  trembling = List.filled_by(40, i => point(F64(900 + i % 2 * 6), 500.0))
+  expect add(edit strokes, trembling) fails Refusal.too_short
+}
+
+test "a line of 3.6 m that's traced a pixel at a time isn't too long" {
+  var strokes: Strokes = []
+  stairs = List.filled_by(855, i => point(F64((i + 1) / 2 * 3), F64(i / 2 * 3)))
+  expect add(edit strokes, stairs + stairs.reversed()) succeeds
+}
