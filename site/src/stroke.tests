@@ -28,3 +28,32 @@ test "a line of 3.6 m that's traced a pixel at a time isn't too long" {
   stairs = List.filled_by(855, i => point(F64((i + 1) / 2 * 3), F64(i / 2 * 3)))
   expect add(edit strokes, stairs + stairs.reversed()) succeeds
 }
+
+// The hand goes round a circle, a millimeter at a time, and rests halfway. The pointer is up to
+// 6 mm from it, which is a pixel on a phone.
+test "a line is judged by where the hand went, however the pointer trembles" (
+  tremors: [(Bool, Bool); 7],
+  rest: u8,
+) {
+  length = each(0, 130, 170, 1000, 4800, 5100)
+  steps = List.filled_by(length + 1, step => step)
+  hand = (steps[..length / 2] + List.filled(Int(rest), length / 2) + steps[length / 2..]).map(
+    step => point(1200.0, 800.0) + plane.direction(F64(step) / 750.0) * 750.0
+  )
+  drawn = List.filled_by(hand.size, i => {
+    (x, y) = tremors[i % 7]
+    hand[i] + point(if x { 6.0 } else { 0.0 }, if y { 6.0 } else { 0.0 })
+  })
+
+  var strokes: Strokes = []
+  if length < 150 {
+    expect add(edit strokes, drawn) fails Refusal.too_short
+  } else if length > 5000 {
+    expect add(edit strokes, drawn) fails Refusal.too_long
+  } else {
+    expect add(edit strokes, drawn) == 0
+    line = strokes[0].line()
+    expect plane.length_of(line).is_near(F64(length), 10.0 + 0.04 * F64(length))
+    expect hand.all(p => p.distance_from(line) < 10.0)
+  }
+}
