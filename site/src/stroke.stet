@@ -53,13 +53,25 @@ pub fn add(edit strokes: Strokes, drawn: [Point]) -> Int fails Refusal {
   claim if fails { strokes == old strokes } else { strokes.size == old strokes.size + 1 }
 
   if strokes.size == most_strokes { fail Refusal.too_many }
-  if drawn.size < 2 or plane.length_of(drawn) < shortest { fail Refusal.too_short }
-  if plane.length_of(drawn) > longest { fail Refusal.too_long }
+  line = steadied(drawn)
+  if line.size < 2 or plane.length_of(line) < shortest { fail Refusal.too_short }
+  if plane.length_of(line) > longest { fail Refusal.too_long }
 
-  stroke = Stroke(drawn)
+  stroke = Stroke(line)
   place = strokes.find_where(other => bearing(other) > bearing(stroke)) else strokes.size
   strokes = strokes[..place] + [stroke] + strokes[place..]
   place
+}
+
+// A pointer trembles, and moves by whole pixels. Steps that small would add length but no shape.
+fn steadied(drawn: [Point]) -> List<Point> {
+  var line = List<Point>()
+  for index, p in drawn {
+    is_an_end = index == 0 or index == drawn.size - 1
+    if is_an_end or p.distance_to(line[line.size - 1]) >= dot_spacing { line.push(p) }
+  }
+
+  line
 }
 
 fn bearing(stroke: Stroke) -> F64 {
