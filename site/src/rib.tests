@@ -104,3 +104,9 @@ test "scribbles that are said to fit lie inside the suitcase, and clear of each 
   expect sail.row.bundles.map(bundle => Int(bundle.strips)) == sail.ribs.map(rib => 2 * rib.pairs())
   if sail.row.fits_in(suitcase) { expect_stowed(sail.ribs, suitcase) }
 }
+
+test "five ribs whose lines start with a 4 cm hook still follow them from a briefcase" {
+  hooked = Stroke([point(1200.0, 1200.0), point(1200.0, 1240.0), point(1200.0, 200.0)])
+  sail = pack(List.filled(5, builds_for(hooked)), Suitcase { width: 440, depth: 320 })
+  for rib in sail.ribs { expect rib.bundle.stray <= 70 }
+}
