@@ -33,3 +33,27 @@ test "any scribble gets a chain" (corners: [(u8, u8); 6], pairs: u8) {
   found = fit(line, count)
   expect found.chain.pairs.size == count and found.stray.is_finite()
 }
+
+type Flick = Int where 10 <= it <= 60
+
+// A chain can't follow a flick of the pen, but it can pass it by. Even the shortest bars may then
+// have to wind a little, or run on, to use up the flick's length.
+test "a flick anywhere on a smooth line doesn't lead the chain away from the rest" (
+  flick: Flick,
+  angle: u8,
+  sweep: i8,
+) {
+  set_time_limit(120s)
+  bend = F64(sweep) / 100.0 + 0.005
+  smooth = arc(800.0 / bend, bend)
+  place = each(0, 50, 100)
+  tip = smooth[place] + direction(F64(angle) / 40.0) * F64(flick)
+  corners = match place {
+    0 => [tip] + smooth
+    100 => smooth + [tip]
+    else => smooth[..=place] + [tip] + smooth[place..]
+  }
+
+  line = plane.divide(corners, 42)
+  for pairs in 5..=20 { expect fit(line, pairs).stray <= F64(flick) + 30.0 }
+}
