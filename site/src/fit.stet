@@ -17,6 +17,10 @@ const most_skew = F64(chain.most_offset_percent) / 50.0
 const slide_weight = 0.4
 const skew_weight = 0.12
 
+// In radians. A pair whose pivot is at the limit turns by about 1.3.
+const sharp_bend = 1.0
+const smoothing_rounds = 40
+
 // The chain starts at `root`, toward the angle `heading`. `stray` is the furthest that the middle
 // of the chain and the line get from each other, in millimeters.
 pub data Fit { chain: Chain, root: Point, heading: F64, stray: F64 }
@@ -25,10 +29,23 @@ pub fn fit(line: [Point], pairs: Size) -> Fit {
   require line.size >= 2, 1 <= pairs <= chain.most_pairs
   claim result.chain.pairs.size == pairs
 
+  // The search only finds what's near its start. Where the line turns more sharply than a pair can,
+  // a chain that copies its turns goes off the wrong way, so one that cuts the corners is tried
+  // too.
   targets = plane.divide(line, pairs)
+  direct = tune(first_guess(targets), line, targets)
+  if not has_sharp_bend(targets) { return direct }
+  rounded = tune(first_guess(rounded_off(targets)), line, targets)
+  if rounded.stray < direct.stray { rounded } else { direct }
+}
+
+fn tune(guess: [F64], line: [Point], targets: [Point]) -> Fit {
+  claim result.chain.pairs.size == guess.size - 2
+
+  pairs = targets.size - 1
   tangents =
     List.filled_by(pairs, i => direction((targets[min(i + 2, pairs)] - targets[i]).angle()))
-  rough = minimize(first_guess(targets), v => errors(v, possible_bar(v[1]), targets, tangents))
+  rough = minimize(guess, v => errors(v, possible_bar(v[1]), targets, tangents))
 
   // The bar is rounded to a whole millimeter, and then the rest is tuned again to suit it.
   bar = possible_bar(rough[1]).round()
@@ -42,11 +59,37 @@ pub fn fit(line: [Point], pairs: Size) -> Fit {
 
 // The values being tuned are the heading, the bar's length, and then one for each pair's skew.
 fn first_guess(targets: [Point]) -> List<F64> {
-  chords = List.filled_by(targets.size - 1, i => targets[i + 1] - targets[i])
+  chords = chords_of(targets)
   turns = List.filled_by(chords.size, i => (bend(chords, i) + bend(chords, i + 1)) / 2.0)
   bar = plane.length_of(targets) / F64(chords.size) / reach_share
   slope = rung_share / reach_share / most_skew / 2.0
   [chords[0].angle() - turns[0] / 2.0, bar] + turns.map(turn => turn * slope)
+}
+
+// As many points, between the same ends, on a line whose sharp bends are smoothed away. A tight
+// scribble may still have some.
+fn rounded_off(targets: [Point]) -> List<Point> {
+  claim result.size == targets.size
+
+  last = targets.size - 1
+  var points: List<Point> = copy targets
+  for _ in 0..smoothing_rounds {
+    if not has_sharp_bend(points) { break }
+    inner =
+      List.filled_by(last - 1, i => points[i + 1].toward(points[i].toward(points[i + 2], 0.5), 0.5))
+    points = plane.divide([points[0]] + inner + [points[last]], last)
+  }
+
+  points
+}
+
+fn has_sharp_bend(points: [Point]) -> Bool {
+  chords = chords_of(points)
+  List.filled_by(chords.size, i => bend(chords, i)).any(turn => turn.abs() > sharp_bend)
+}
+
+fn chords_of(points: [Point]) -> List<Point> {
+  List.filled_by(points.size - 1, i => points[i + 1] - points[i])
 }
 
 // The angle by which a chord turns from the one before it.
