@@ -57,3 +57,18 @@ test "a flick anywhere on a smooth line doesn't lead the chain away from the res
   line = plane.divide(corners, 42)
   for pairs in 5..=20 { expect fit(line, pairs).stray <= F64(flick) + 30.0 }
 }
+
+test "a chain and its hairpin line are measured between their corners too" {
+  hairpins = [
+    (998, 1512), (991, 1493), (984, 1473), (977, 1454), (969, 1434), (962, 1415), (954, 1396),
+    (946, 1377), (935, 1364), (936, 1384), (941, 1404), (947, 1423), (956, 1432), (956, 1411),
+    (954, 1391), (952, 1370), (949, 1350),
+  ]
+
+  line = hairpins.map(((x, y)) => point(F64(x), F64(y)))
+  found = fit(line, 3)
+  spine = pose.spine(pose.crossings(found.chain, drawn_reach(found.chain.bar)))
+    .map(p => found.root + p.turned(direction(found.heading)))
+  for p in plane.divide(spine, 500) { expect p.distance_from(line) <= found.stray + 0.25 }
+  for p in plane.divide(line, 500) { expect p.distance_from(spine) <= found.stray + 0.25 }
+}
