@@ -21,6 +21,8 @@ const skew_weight = 0.12
 const sharp_bend = 1.0
 const smoothing_rounds = 40
 
+const stray_precision = 0.25  // In millimeters.
+
 // The chain starts at `root`, toward the angle `heading`. `stray` is the furthest that the middle
 // of the chain and the line get from each other, in millimeters.
 pub data Fit { chain: Chain, root: Point, heading: F64, stray: F64 }
@@ -145,5 +147,22 @@ fn furthest_apart(a: [Point], b: [Point]) -> F64 {
   var furthest = 0.0
   for p in a { furthest = max(furthest, p.distance_from(b)) }
   for p in b { furthest = max(furthest, p.distance_from(a)) }
+  further_between_corners(a, b, further_between_corners(b, a, furthest))
+}
+
+// A path may be furthest from a line between two of its corners. It can't leave the line faster
+// than it's walked, so from a place that's near the line, a long step misses nothing.
+fn further_between_corners(path: [Point], line: [Point], known: F64) -> F64 {
+  var furthest = known
+  for i in 1..path.size {
+    length = path[i - 1].distance_to(path[i])
+    var walked = 0.0
+    while walked < length {
+      distance = path[i - 1].toward(path[i], walked / length).distance_from(line)
+      furthest = max(furthest, distance)
+      walked += furthest - distance + stray_precision
+    }
+  }
+
   furthest
 }
