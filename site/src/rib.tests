@@ -129,3 +129,13 @@ test "five ribs whose lines start with a 4 cm hook still follow them from a brie
   sail = pack(List.filled(5, builds_for(hooked)), Suitcase { width: 440, depth: 320 })
   for rib in sail.ribs { expect rib.bundle.stray <= 70 }
 }
+
+test "a wave keeps to its line in a briefcase, if its straight neighbors can make room" {
+  wave =
+    List.filled_by(101, i => point(200.0 + 12.0 * F64(i), 400.0 + 250.0 * (F64(i) / 10.0).sin()))
+  straight = [point(1800.0, 1500.0), point(1800.0, 700.0)]
+  briefcase = Suitcase { width: 440, depth: 320 }
+  sail = pack([Stroke(wave), Stroke(straight), Stroke(straight)].map(builds_for), briefcase)
+  expect sail.row.fits_in(briefcase)
+  for rib in sail.ribs { expect rib.bundle.stray <= 12 }
+}
