@@ -205,6 +205,21 @@ pub proof fn fits_if_any_mix_would(ribs: [Choices], suitcase: Suitcase, mix: [Bu
   tightest_is_no_larger(ribs, mix, suitcase.room(is_turned).depth)
 }
 
+// Nobody's sail strays further from its lines than the suitcase makes it. If some way of building
+// the ribs would fit with none past `worst`, then none is.
+pub proof fn strays_no_more_than_any_mix(
+  ribs: [Choices],
+  suitcase: Suitcase,
+  mix: [Bundle],
+  worst: u16,
+) {
+  require mix.size == ribs.size, every i in 0..ribs.size { ribs[i].has(mix[i]) }
+  require can_lie_along(mix, suitcase.width, suitcase.depth)
+    or can_lie_along(mix, suitcase.depth, suitcase.width)
+  require worst >= 12, every bundle in mix { bundle.stray <= worst }
+  claim every bundle in arrange(ribs, suitcase).bundles { bundle.stray <= worst }
+}
+
 // With no lane at all, each rib gets the narrowest of its choices that are short enough.
 proof fn tightest_is_no_larger(ribs: [Choices], mix: [Bundle], depth: Int) {
   require mix.size == ribs.size, every i in 0..ribs.size { ribs[i].has(mix[i]) }
