@@ -54,14 +54,15 @@ within 30° of lying in line.
   measures the page breaks, the margins, the strips and the 100 mm ruler.
 
 **Each rib gets the fewest pairs that keep it within 12 mm of its line, if there's room**
-(packing.stet). Otherwise every rib is offered the same *lane*, the widest with which the row fits,
-which keeps a symmetrical sail symmetrical. So the widest rib gives way first, even where narrowing
-another would have kept both within 12 mm.
+(packing.stet). Otherwise the ribs are given the least *leeway* to stray with which their row fits.
+Every rib is then offered the same *lane*, the widest with which it fits, which keeps a symmetrical
+sail symmetrical. So the widest rib gives way first, unless that would take it past the leeway.
 - Proved, from the size and the stray of each way to build each rib: if the ribs would fit along
-  either side with those fewest pairs, they get just those. No wider lane would fit. A rib that can
-  stay in its lane has the fewest pairs that keep it within 12 mm there, or failing that, the fewest
-  that bring it nearest. The ways are listed a pair apart, with two strips to a pair, and the one
-  that's chosen is the one that's built.
+  either side with those fewest pairs, they get just those. No mix of ways that fits has a worst rib
+  that strays less, counting anything within 12 mm as 12. No wider lane would fit. A rib that can
+  stay in its lane within the leeway has the fewest pairs that keep it within 12 mm there, or
+  failing that, the fewest that bring it nearest. The ways are listed a pair apart, with two strips
+  to a pair, and the one that's chosen is the one that's built.
 - Only tested: measuring those sizes and strays, and where the list of ways starts and ends.
 
 **The row of folded ribs runs along the suitcase's width, or is turned a quarter turn to run along

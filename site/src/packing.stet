@@ -34,6 +34,11 @@ pub fn Suitcase.room(self, is_turned: Bool) -> Room {
   }
 }
 
+// What each rib of a row is offered: its share of the room, and how far it may stray to stay there.
+data Lane { width: Int, depth: Int, leeway: Int }
+
+const most_leeway = 65_535  // No bundle strays further.
+
 // The folded ribs, side by side. `picks` has each bundle's place among its rib's choices. A turned
 // row runs along the suitcase's depth.
 pub data Row { picks: List<Int>, bundles: List<Bundle>, is_turned: Bool }
@@ -72,12 +77,7 @@ pub fn arrange(ribs: [Choices], suitcase: Suitcase) -> Row {
 
   // Whichever way the row runs, each rib does the best that it can in the widest lane.
   claim every i, choices in ribs {
-    is_best_in_lane(
-      choices,
-      result.picks[i],
-      lane_width(ribs, suitcase.room(result.is_turned)),
-      suitcase.room(result.is_turned).depth,
-    )
+    is_best_in_lane(choices, result.picks[i], widest_lane(ribs, suitcase.room(result.is_turned)))
   }
 
   spec by_width = lay_row(ribs, suitcase, false)
@@ -94,11 +94,10 @@ pub fn arrange(ribs: [Choices], suitcase: Suitcase) -> Row {
 
 // If the ribs don't fit, they're folded as tightly as they can be.
 fn lay_row(ribs: [Choices], suitcase: Suitcase, is_turned: Bool) -> Row {
-  room = suitcase.room(is_turned)
-  lane = lane_width(ribs, room)
+  lane = widest_lane(ribs, suitcase.room(is_turned))
   Row {
-    picks: ribs.map(choices => choose(choices, lane, room.depth)),
-    bundles: in_lanes(ribs, lane, room.depth),
+    picks: ribs.map(choices => choose(choices, lane)),
+    bundles: in_lanes(ribs, lane),
     is_turned,
   }
 }
@@ -109,65 +108,93 @@ fn fits(bundles: [Bundle], room: Room) -> Bool {
 
 pub fn total_width(bundles: [Bundle]) -> Int { bundles.sum(bundle => Int(bundle.width)) }
 
-// Returns the widest lane that every rib can be offered with all of them still fitting. Offering
-// each the same keeps a symmetrical sail symmetrical. If nothing fits it's 0, the tightest fold.
-fn lane_width(ribs: [Choices], room: Room) -> Int {
-  claim result == 0 or (0 < result <= room.width and fits(in_lanes(ribs, result, room.depth), room))
-  claim every wider in result + 1..=room.width {
-    not can_lie_along(in_lanes(ribs, wider, room.depth), room.width, room.depth)
+// Returns the widest lane that every rib can be offered with all of them still fitting, and with
+// the least leeway. Offering each the same keeps a symmetrical sail symmetrical. If nothing fits,
+// it has no width and any leeway, which is the tightest fold.
+fn widest_lane(ribs: [Choices], room: Room) -> Lane {
+  claim result.depth == room.depth
+    and 0 <= result.width
+    and is_least_leeway(result.leeway, ribs, room)
+  claim result.width == 0 or (result.width <= room.width and fits(in_lanes(ribs, result), room))
+  claim every width in result.width + 1..=room.width {
+    not can_lie_along(in_lanes(ribs, Lane { ..result, width }), room.width, room.depth)
   }
 
-  for lane in reverse 1..=room.width {
-    if fits(in_lanes(ribs, lane, room.depth), room) { return lane }
+  narrowest = tightest(room, least_leeway(ribs, room))
+  for width in reverse 1..=room.width {
+    lane = Lane { ..narrowest, width }
+    if fits(in_lanes(ribs, lane), room) { return lane }
   }
 
-  0
+  narrowest
 }
 
-fn in_lanes(ribs: [Choices], lane: Int, depth: Int) -> List<Bundle> {
-  ribs.map(choices => choices[choose(choices, lane, depth)])
+// The least that ribs must be allowed to stray for their row to fit.
+fn least_leeway(ribs: [Choices], room: Room) -> Int {
+  claim is_least_leeway(result, ribs, room)
+
+  if not fits(in_lanes(ribs, tightest(room, most_leeway)), room) { return most_leeway }
+  for leeway in close_enough..most_leeway {
+    if fits(in_lanes(ribs, tightest(room, leeway)), room) { return leeway }
+  }
+
+  most_leeway
 }
 
-// Staying inside the suitcase comes first, then inside the lane, then following the line, and then
-// having few pairs.
-fn choose(choices: Choices, lane: Int, depth: Int) -> Int {
+spec fn is_least_leeway(leeway: Int, ribs: [Choices], room: Room) -> Bool {
+  if not is_enough_leeway(most_leeway, ribs, room) { return leeway == most_leeway }
+  12 <= leeway <= most_leeway
+    and is_enough_leeway(leeway, ribs, room)
+    and every less in 12..leeway { not is_enough_leeway(less, ribs, room) }
+}
+
+spec fn is_enough_leeway(leeway: Int, ribs: [Choices], room: Room) -> Bool {
+  can_lie_along(in_lanes(ribs, tightest(room, leeway)), room.width, room.depth)
+}
+
+fn tightest(room: Room, leeway: Int) -> Lane { Lane { width: 0, depth: room.depth, leeway } }
+
+fn in_lanes(ribs: [Choices], lane: Lane) -> List<Bundle> {
+  ribs.map(choices => choices[choose(choices, lane)])
+}
+
+// Staying inside the suitcase comes first, then within the leeway, then inside the lane, then
+// following the line, and then having few pairs.
+fn choose(choices: Choices, lane: Lane) -> Int {
   claim 0 <= result < choices.size
-  claim every bundle in choices {
-    excess(choices[result], lane, depth) <= excess(bundle, lane, depth)
-  }
+  claim every bundle in choices { excess(choices[result], lane) <= excess(bundle, lane) }
 
   // Of equal choices it takes the first, which has the fewest pairs.
-  claim every bundle in choices[..result] {
-    excess(choices[result], lane, depth) < excess(bundle, lane, depth)
-  }
+  claim every bundle in choices[..result] { excess(choices[result], lane) < excess(bundle, lane) }
 
-  claim is_best_in_lane(choices, result, lane, depth)
+  claim is_best_in_lane(choices, result, lane)
 
-  var best = 0, least = excess(choices[0], lane, depth)
+  var best = 0, least = excess(choices[0], lane)
   for index, bundle in choices {
-    over = excess(bundle, lane, depth)
+    over = excess(bundle, lane)
     if over < least { (best, least) = (index, over) }
   }
 
   best
 }
 
-fn excess(bundle: Bundle, lane: Int, depth: Int) -> (Int, Int, Int) {
+fn excess(bundle: Bundle, lane: Lane) -> (Int, Int, Int, Int) {
   (
-    max(Int(bundle.depth) - depth, 0),
-    max(Int(bundle.width) - lane, 0),
+    max(Int(bundle.depth) - lane.depth, 0),
+    max(Int(bundle.stray) - lane.leeway, 0),
+    max(Int(bundle.width) - lane.width, 0),
     max(Int(bundle.stray) - close_enough, 0),
   )
 }
 
-// If a rib can stay in its lane at all, it does. It then has the fewest pairs that keep it within
-// 12 mm of its line, or failing that, the fewest that bring it as near as it can be.
-spec fn is_best_in_lane(choices: Choices, pick: Int, lane: Int, depth: Int) -> Bool {
+// If a rib can stay in its lane within the leeway, it does. It then has the fewest pairs that keep
+// it within 12 mm of its line, or failing that, the fewest that bring it as near as it can be.
+spec fn is_best_in_lane(choices: Choices, pick: Int, lane: Lane) -> Bool {
   chosen = choices[pick]
   every i, other in choices {
-    if other.width <= lane and other.depth <= depth {
-      chosen.width <= lane
-        and chosen.depth <= depth
+    if other.width <= lane.width and other.depth <= lane.depth and other.stray <= lane.leeway {
+      chosen.width <= lane.width
+        and chosen.depth <= lane.depth
         and (chosen.stray <= 12 or chosen.stray <= other.stray)
         and if i < pick { other.stray > 12 and other.stray > chosen.stray }
     }
@@ -202,7 +229,7 @@ pub proof fn fits_if_any_mix_would(ribs: [Choices], suitcase: Suitcase, mix: [Bu
   claim arrange(ribs, suitcase).fits_in(suitcase)
 
   is_turned = not can_lie_along(mix, suitcase.width, suitcase.depth)
-  tightest_is_no_larger(ribs, mix, suitcase.room(is_turned).depth)
+  tightest_is_no_larger(ribs, mix, tightest(suitcase.room(is_turned), most_leeway))
 }
 
 // Nobody's sail strays further from its lines than the suitcase makes it. If some way of building
@@ -218,16 +245,26 @@ pub proof fn strays_no_more_than_any_mix(
     or can_lie_along(mix, suitcase.depth, suitcase.width)
   require worst >= 12, every bundle in mix { bundle.stray <= worst }
   claim every bundle in arrange(ribs, suitcase).bundles { bundle.stray <= worst }
+
+  is_turned = not can_lie_along(mix, suitcase.width, suitcase.depth)
+  room = suitcase.room(is_turned)
+  tightest_is_no_larger(ribs, mix, tightest(room, most_leeway))
+  tightest_is_no_larger(ribs, mix, tightest(room, worst))
+  prove is_enough_leeway(worst, ribs, room)
+  prove widest_lane(ribs, room).leeway <= worst
+  prove lay_row(ribs, suitcase, is_turned).fits_in(suitcase)
+  prove every bundle in lay_row(ribs, suitcase, is_turned).bundles { bundle.stray <= worst }
 }
 
-// With no lane at all, each rib gets the narrowest of its choices that are short enough.
-proof fn tightest_is_no_larger(ribs: [Choices], mix: [Bundle], depth: Int) {
+// In a lane of no width, each rib gets the narrowest of its choices that are short and near enough.
+proof fn tightest_is_no_larger(ribs: [Choices], mix: [Bundle], lane: Lane) {
   require mix.size == ribs.size, every i in 0..ribs.size { ribs[i].has(mix[i]) }
-  require every bundle in mix { bundle.depth <= depth }
-  claim can_lie_along(in_lanes(ribs, 0, depth), mix.sum(bundle => Int(bundle.width)), depth)
+  require lane.width == 0,
+    every bundle in mix { bundle.depth <= lane.depth and bundle.stray <= lane.leeway }
+  claim can_lie_along(in_lanes(ribs, lane), mix.sum(bundle => Int(bundle.width)), lane.depth)
 
   if ribs.size > 0 {
-    tightest_is_no_larger(ribs[..ribs.size - 1], mix[..mix.size - 1], depth)
+    tightest_is_no_larger(ribs[..ribs.size - 1], mix[..mix.size - 1], lane)
   }
 }
 
@@ -260,9 +297,9 @@ proof fn all_get_their_first(ribs: [Choices], wanted: Row, room: Room) {
     can_lie_along(wanted.bundles, room.width, room.depth),
     room.width > 0
   require every i, choices in ribs { is_first_close(choices, wanted.picks[i]) }
-  claim every i, choices in ribs { choose(choices, room.width, room.depth) == wanted.picks[i] }
-  claim in_lanes(ribs, room.width, room.depth) == wanted.bundles
-  claim lane_width(ribs, room) == room.width
+  claim widest_lane(ribs, room).width == room.width
+  claim every i, choices in ribs { choose(choices, widest_lane(ribs, room)) == wanted.picks[i] }
+  claim in_lanes(ribs, widest_lane(ribs, room)) == wanted.bundles
 }
 
 proof fn more_strips_add_up(fewer: [Bundle], more: [Bundle]) {

@@ -6,7 +6,7 @@ const rib: Choices = [
 ]
 
 fn chosen_for_two(width: Width, depth: Depth) -> Int {
-  choose(rib, lane_width([rib, rib], Room { width, depth }), depth)
+  choose(rib, widest_lane([rib, rib], Room { width, depth }))
 }
 
 // With room to spare, a rib has the fewest pairs that follow its line. Less room takes more pairs.
@@ -14,7 +14,7 @@ expect chosen_for_two(900, 500) == 1 and chosen_for_two(400, 500) == 1
 expect chosen_for_two(399, 500) == 2 and chosen_for_two(299, 220) == 3
 expect chosen_for_two(299, 219) == 2
 
-test "the ribs share one lane, so the widest gives way even if that makes it stray" {
+test "the widest rib gives way first, unless it would stray and another can make room" {
   wide: Choices = [
     Bundle { width: 200, depth: 90, stray: 10, strips: 10 },
     Bundle { width: 190, depth: 95, stray: 20, strips: 12 },
@@ -25,8 +25,13 @@ test "the ribs share one lane, so the widest gives way even if that makes it str
     Bundle { width: 100, depth: 95, stray: 5, strips: 12 },
   ]
 
-  expect lane_width([wide, narrow], Room { width: 340, depth: 100 }) == 199
-  expect arrange([wide, narrow], Suitcase { width: 340, depth: 100 }).picks == [1, 0]
+  expect widest_lane([wide, narrow], Room { width: 340, depth: 100 }).width == 149
+  for (width, picks) in [(350, [0, 0]), (340, [0, 1]), (299, [1, 1])] {
+    expect arrange([wide, narrow], Suitcase { width, depth: 100 }).picks == picks
+  }
+
+  close: Choices = [wide[0], Bundle { ..wide[1], stray: 12 }]
+  expect arrange([close, narrow], Suitcase { width: 340, depth: 100 }).picks == [1, 0]
 }
 
 // Three ribs with three choices each. Any three add up to about as much as a suitcase's side.
