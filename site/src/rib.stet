@@ -77,6 +77,9 @@ fn round_up(length: F64) -> u16 {
 // Chooses a build for each stroke, and spreads them along one side of the suitcase. If they don't
 // fit, they're folded as tightly as they can be, and stick out.
 pub fn pack(strokes: [List<Build>], suitcase: Suitcase) -> Sail {
+  // All that's proved of a row is about this suitcase, and every build of these strokes.
+  claim result.row == packing.arrange(choices_of(strokes), suitcase)
+
   // Each stroke has a rib, numbered as its sheets are, and built as the row was measured.
   claim result.ribs.size == strokes.size
   claim every i, one in result.ribs {
@@ -86,9 +89,7 @@ pub fn pack(strokes: [List<Build>], suitcase: Suitcase) -> Sail {
       and one.travel == strokes[i][result.row.picks[i]].travel
   }
 
-  var choices = List<Choices>()
-  for builds in strokes { choices.push(builds.map(one => one.bundle)) }
-  row = packing.arrange(choices, suitcase)
+  row = packing.arrange(choices_of(strokes), suitcase)
   chosen = List.filled_by(strokes.size, i => strokes[i][row.picks[i]])
 
   // The row is laid out around the middle of the suitcase, and turned about it as one piece.
@@ -122,6 +123,15 @@ pub fn pack(strokes: [List<Build>], suitcase: Suitcase) -> Sail {
   }
 
   Sail { ribs, row }
+}
+
+fn choices_of(strokes: [List<Build>]) -> List<Choices> {
+  claim result.size == strokes.size
+  claim every i, builds in strokes { result[i] == builds.map(one => one.bundle) }
+
+  var choices = List<Choices>()
+  for builds in strokes { choices.push(builds.map(one => one.bundle)) }
+  choices
 }
 
 // As a rib opens, it's also lifted out of the suitcase and over to its line.

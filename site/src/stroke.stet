@@ -52,6 +52,9 @@ pub fn nearest_dot(p: Point) -> Dot {
 pub fn add(edit strokes: Strokes, drawn: [Point]) -> Int fails Refusal {
   claim if fails { strokes == old strokes } else { strokes.size == old strokes.size + 1 }
 
+  // Drawing a line never costs another, or changes their order.
+  claim if succeeds { strokes[..result] + strokes[result + 1..] == old strokes }
+
   if strokes.size == most_strokes { fail Refusal.too_many }
   line = steadied(drawn)
   if line.size < 2 or plane.length_of(line) < shortest { fail Refusal.too_short }
