@@ -48,6 +48,14 @@ pub fn fasteners(tab: BrowserTab, rib: Int) -> List<Point> {
   path[1..].replace("h0", "").split('M').list().map(read_point)
 }
 
+// How far each rib is pulled, in percent.
+pub fn pulls(tab: BrowserTab) -> List<F64> {
+  List.filled_by(
+    tab.count(css(".handle")),
+    i => number_in(tab, "g:nth-child({i + 1} of .handle)", "aria-valuenow"),
+  )
+}
+
 pub fn number_in(tab: BrowserTab, selector: Str, attribute: Str) -> F64 {
   tab.attribute(css(selector), attribute)?.to_float() else panic("{selector} has no {attribute}")
 }

@@ -1,6 +1,6 @@
 import test_tabs { BrowserTab, css, wait }
 import ./helpers {
-  Printed, bars, drag, fasteners, lattice, open_sketch, open_straight_rib, printed_strips,
+  Printed, bars, drag, fasteners, lattice, open_sketch, open_straight_rib, printed_strips, pulls,
 }
 import ./plane { point }
 
@@ -104,4 +104,18 @@ test "a fold can be turned round, or taken over with the slider" {
   tab.type("Pull every handle", "40")
   wait(3s)
   expect tab.texts(css(".percent")) == ["40%"]
+}
+
+fn handle_of(tab: BrowserTab, rib: Int) -> plane.Point {
+  joints = fasteners(tab, rib)
+  joints[joints.size - 2].toward(joints[joints.size - 1], 0.5)
+}
+
+test "on a phone, the folded moth's first handle pulls its first rib" {
+  set_time_limit(120s)
+  tab = open_sketch("Moth")
+  tab.resize(390, 800)
+  tab.type("Pull every handle", "0")
+  drag(tab, handle_of(tab, 1), point(280.0, 1420.0))
+  expect pulls(tab) == [100.0, 0.0, 0.0, 0.0, 0.0, 0.0]
 }
