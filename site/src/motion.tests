@@ -119,3 +119,21 @@ test "on a phone, the folded moth's first handle pulls its first rib" {
   drag(tab, handle_of(tab, 1), point(280.0, 1420.0))
   expect pulls(tab) == [100.0, 0.0, 0.0, 0.0, 0.0, 0.0]
 }
+
+// The moth's handles are closest together in its turned row.
+test "on any screen, a press on a handle takes that rib and no other" {
+  set_time_limit(240s)
+  tab = open_sketch("Moth")
+  (screen, width, depth) = each((390, 550, 350), (800, 320, 440), (1280, 320, 440))
+  tab.resize(screen, 1000)
+  tab.type("Width", "{width}")
+  tab.type("Depth", "{depth}")
+  open = List.filled_by(6, i => handle_of(tab, i + 1))
+  for rib in 1..=6 {
+    tab.type("Pull every handle", "0")
+    toward_next = (handle_of(tab, if rib < 6 { rib + 1 } else { 5 }) - handle_of(tab, rib)).unit()
+    drag(tab, handle_of(tab, rib) + toward_next * 22.0, open[rib - 1])
+    expect pulls(tab).map(pull => pull > 0.0) == List.filled_by(6, i => i + 1 == rib)
+    expect tab.is_focused("Handle of rib {rib}")
+  }
+}
