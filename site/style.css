@@ -155,6 +155,5 @@ h1 { font-size: 1.7rem; font-weight: 500; color: var(--gold); }
   .studio { grid-template: "header" "stage" "panel" 1fr / minmax(0, 1fr); }
   .studio > header { padding: 1rem; }
   .stage { position: static; min-height: 0; background: var(--night); }
-  .handle { stroke: transparent; stroke-width: 110; }
   .toolbar { gap: 0.2rem; padding: 0.5rem; }
 }

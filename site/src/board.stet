@@ -11,12 +11,19 @@ import ./scenery { Foil, Lattice, OpenSuitcase, Sky }
 import ./stroke { Refusal, board_height, board_width }
 import ./track { Track }
 
+// A handle can be grabbed from 50 mm away, or on a small screen from 17 pixels.
+const knob_radius = 28.0
+const grab_radius = 50.0
+const grab_pixels = 17.0
+
 type Gesture = idle | drawing(line: List<Point>) | pulling(index: Int, track: Track)
 
 var gesture = Gesture.idle
 
 // One pointer works at a time. A second finger, or a palm, is ignored.
 var pointer = 0
+
+live poses = design.ribs.map(one => one.crossings(motion.pull_of(one.number - 1)))
 
 table explain(refusal: Refusal) -> Str {
   :too_short => "Press and drag to draw a rib. It has to be at least 15 cm long."
@@ -30,10 +37,27 @@ fn in_millimeters(event: PointerEvent) -> Point {
 
 fn on_board(event: PointerEvent) -> Point { stroke.nearest_dot(in_millimeters(event)).point() }
 
-fn begin(event: PointerEvent, take next: Gesture) {
+fn begin(event: PointerEvent) {
   if event.button != 0 or @gesture is not :idle { return }
-  @gesture = next
   @pointer = event.id
+  @gesture = if handle_at(event) is some(index) {
+    :pulling(index, Track(design.ribs[index]))
+  } else {
+    :drawing([on_board(event)])
+  }
+}
+
+// Handles crowd together in the suitcase. This is the top knob under the pointer, or else the
+// nearest.
+fn handle_at(event: PointerEvent) -> Int? {
+  var found: Int? = none
+  var nearest = max(grab_radius, grab_pixels * F64(board_width) / event.width)
+  for index, placed in @poses {
+    distance = max(pose.tip(placed).distance_to(in_millimeters(event)), knob_radius)
+    if distance <= nearest { (found, nearest) = (index, distance) }
+  }
+
+  found
 }
 
 fn move(event: PointerEvent) {
@@ -45,8 +69,10 @@ fn move(event: PointerEvent) {
 }
 
 fn release(event: PointerEvent) {
-  if event.id == @pointer and @gesture is :drawing(line) { add_rib(line) }
-  interrupt(event)
+  if event.id != @pointer { return }
+  if @gesture is :drawing(line) { add_rib(line) }
+  if @gesture is :pulling(index, _) { Window.focus("handle-{index + 1}") }
+  let_go()
 }
 
 fn interrupt(event: PointerEvent) {
@@ -79,14 +105,12 @@ fn add_rib(line: [Point]) {
 }
 
 pub view Board() {
-  live poses = design.ribs.map(one => one.crossings(motion.pull_of(one.number - 1)))
-
   <svg
     class="board"
     viewBox="0 0 {board_width} {board_height}"
     role="group"
     aria-label="Drawing board"
-    on.pointerdown={begin(event, :drawing([on_board(event)]))}
+    on.pointerdown={begin(event)}
     on.pointermove={move(event)}
     on.pointerup={release(event)}
     on.pointercancel={interrupt(event)}
@@ -112,9 +136,10 @@ pub view Board() {
 view Handle(of: Rib, placed: [Crossing]) {
   live pull = motion.pull_of(of.number - 1)
 
-  tip = placed[placed.size - 1].far.middle()
+  tip = pose.tip(placed)
 
   <g
+    id="handle-{of.number}"
     class="handle"
     transform="translate({tip.x.to_fixed(1)} {tip.y.to_fixed(1)})"
     role="slider"
@@ -122,11 +147,10 @@ view Handle(of: Rib, placed: [Crossing]) {
     aria-label="Handle of rib {of.number}"
     aria-valuenow={(@pull * 100.0).round()}
     aria-valuemax={(of.travel.most_pull() * 100.0).round()}
-    on.pointerdown={begin(event, :pulling(of.number - 1, Track(of)))}
     on.keydown={nudge(of.number - 1, event)}
   >
-    <circle class="reach" r="50"/>
-    <circle class="knob" r="28"/>
+    <circle class="reach" r={grab_radius}/>
+    <circle class="knob" r={knob_radius}/>
     <text y="12">{of.number}</text>
   </g>
   if of.travel.stop_at(@pull) is some(stop) {

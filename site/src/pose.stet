@@ -84,6 +84,8 @@ pub fn spine(placed: [Crossing]) -> List<Point> {
   [placed[0].near.middle()] + placed.map(crossing => crossing.far.middle())
 }
 
+pub fn tip(placed: [Crossing]) -> Point { placed[placed.size - 1].far.middle() }
+
 fn first_rung(bar: Tenths, reach: Tenths) -> Rung {
   require reach < bar
   claim is_rung_at(result, 0, bar, reach)

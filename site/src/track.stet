@@ -1,5 +1,6 @@
 // The path that a rib's handle follows, from the suitcase to the furthest that it can be pulled.
 import ./plane { Point }
+import ./pose
 import ./rib { Rib }
 
 const steps = 300
@@ -11,9 +12,8 @@ pub type Track { pub readonly points: List<Point>, most_pull: F64 }
 
 pub fn Track.new(of: Rib) -> Track {
   most_pull = of.travel.most_pull()
-  points = List.filled_by(steps + 1, step => {
-    of.crossings(most_pull * F64(step) / F64(steps))[of.pairs() - 1].far.middle()
-  })
+  points =
+    List.filled_by(steps + 1, step => pose.tip(of.crossings(most_pull * F64(step) / F64(steps))))
 
   Track { points, most_pull }
 }
