@@ -17,3 +17,29 @@ test "a wide arc that's pulled to its far stop can be led back into the suitcase
   for place in track.points.reversed() { pull = track.pull_toward(place, pull) }
   expect pull == 0.0
 }
+
+type Radius = Int where 50 <= it <= 700
+
+test "any handle stays under a pointer that follows its track, from stop to stop" (
+  radius: Radius,
+  start: u8,
+  sweep: i8,
+) {
+  set_time_limit(120s)
+  arc = rib_on_arc(F64(radius), F64(start) / 40.0, F64(sweep) / 18.0)
+  track = Track(arc)
+  var pull = 0.0
+  for (places, stop) in [
+    (track.points, arc.travel.stretched),
+    (track.points.reversed(), arc.travel.folded),
+  ] {
+    for place in places {
+      pull = track.pull_toward(place, pull)
+
+      // Near the drawn shape, the handle settles into it.
+      expect pull == 1.0 or pose.tip(arc.crossings(pull)).distance_to(place) < 0.01
+    }
+
+    expect arc.travel.stop_at(pull) == stop
+  }
+}
