@@ -17,6 +17,9 @@ pub fn open_straight_rib() -> BrowserTab {
   open_drawing(`[{"dots":[{"x":500,"y":1000},{"x":500,"y":200}]}]`)
 }
 
+// A short straight stroke, as it's saved.
+pub fn upright(x: Int) -> Text { "\{\"dots\":[\{\"x\":{x},\"y\":900},\{\"x\":{x},\"y\":600}]}" }
+
 // A zigzag takes the shortest bars, with pivots that are far off center both ways.
 pub fn open_zigzag() -> BrowserTab {
   dots = List.filled_by(7, i => "\{\"x\":{900 + i % 2 * 120},\"y\":{1200 - i * 60}}")

@@ -1,6 +1,7 @@
 import test_tabs { BrowserTab, css, wait }
 import ./helpers {
-  Printed, bars, drag, fasteners, lattice, open_sketch, open_straight_rib, printed_strips, pulls,
+  Printed, bars, drag, fasteners, lattice, open_drawing, open_sketch, open_straight_rib,
+  printed_strips, pulls, upright,
 }
 import ./plane { point }
 
@@ -136,4 +137,16 @@ test "on any screen, a press on a handle takes that rib and no other" {
     expect pulls(tab).map(pull => pull > 0.0) == List.filled_by(6, i => i + 1 == rib)
     expect tab.is_focused("Handle of rib {rib}")
   }
+}
+
+fn open_three_ribs() -> BrowserTab {
+  open_drawing("[{[600, 1200, 1800].map(x => upright(x)).join(",")}]")
+}
+
+test "Undo brings a rib back without folding or opening the others" {
+  tab = open_three_ribs()
+  tab.press_in("Handle of rib 3", "home")
+  tab.click("Remove rib 1")
+  tab.click("Undo")
+  expect pulls(tab) == [100.0, 100.0, 0.0]
 }
