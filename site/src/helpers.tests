@@ -51,6 +51,14 @@ pub fn fasteners(tab: BrowserTab, rib: Int) -> List<Point> {
   path[1..].replace("h0", "").split('M').list().map(read_point)
 }
 
+// The lines on the board, as their paths.
+pub fn lines(tab: BrowserTab) -> List<Text> {
+  List.filled_by(
+    tab.count(css(".sketch")),
+    i => tab.attribute(css("path:nth-child({i + 1} of .sketch)"), "d") else panic("no path"),
+  )
+}
+
 // How far each rib is pulled, in percent.
 pub fn pulls(tab: BrowserTab) -> List<F64> {
   List.filled_by(

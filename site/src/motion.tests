@@ -1,6 +1,7 @@
+import random
 import test_tabs { BrowserTab, css, wait }
 import ./helpers {
-  Printed, bars, drag, fasteners, lattice, open_drawing, open_sketch, open_straight_rib,
+  Printed, bars, drag, fasteners, lattice, lines, open_drawing, open_sketch, open_straight_rib,
   printed_strips, pulls, upright,
 }
 import ./plane { point }
@@ -149,4 +150,40 @@ test "Undo brings a rib back without folding or opening the others" {
   tab.click("Remove rib 1")
   tab.click("Undo")
   expect pulls(tab) == [100.0, 100.0, 0.0]
+}
+
+type Edit = remove_first | remove_last | undo | redo | change_in_another_tab
+
+test "whatever changes the list of ribs, those that stay keep their pulls" {
+  set_time_limit(120s)
+  tab = open_three_ribs()
+  var chance = random.new(each(1, 2))
+  for _ in 0..30 {
+    if tab.count(css(".handle")) > 0 {
+      tab.press_in("Handle of rib {chance.below(tab.count(css(".handle"))) + 1}", "left")
+    }
+
+    (lines_before, pulls_before) = (lines(tab), pulls(tab))
+    match Edit.all[chance.below(Edit.all.size)] {
+      :remove_first => if lines_before.size > 0 { tab.click("Remove rib 1") }
+      :remove_last => if lines_before.size > 0 { tab.click("Remove rib {lines_before.size}") }
+      :undo => tab.press("ctrl+z")
+      :redo => tab.press("ctrl+shift+z")
+      :change_in_another_tab => tab.store(
+        :local,
+        "strokes",
+        "[{upright(300 + chance.below(100))},{upright(1200)},{upright(1800)}]",
+      )
+    }
+
+    for index, line in lines(tab) {
+      if lines_before.find(line) is some(was) { expect pulls(tab)[index] == pulls_before[was] }
+    }
+  }
+}
+
+test "two ribs on the very same line move apart" {
+  tab = open_drawing("[{upright(600)},{upright(600)}]")
+  tab.press_in("Handle of rib 2", "home")
+  expect pulls(tab) == [100.0, 0.0]
 }
