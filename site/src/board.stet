@@ -63,7 +63,9 @@ fn handle_at(event: PointerEvent) -> Int? {
 fn move(event: PointerEvent) {
   if event.id != @pointer { return }
   if edit @gesture is :drawing(line) { line.push(on_board(event)) }
-  if @gesture is :pulling(index, path) {
+
+  // Another tab may have removed the rib.
+  if @gesture is :pulling(index, path) and index < design.ribs.size {
     motion.pull_one(index, path.pull_toward(in_millimeters(event), motion.pull_of(index)))
   }
 }

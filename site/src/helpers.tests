@@ -18,7 +18,9 @@ pub fn open_straight_rib() -> BrowserTab {
 }
 
 // A short straight stroke, as it's saved.
-pub fn upright(x: Int) -> Text { "\{\"dots\":[\{\"x\":{x},\"y\":900},\{\"x\":{x},\"y\":600}]}" }
+pub fn upright(x: Int) -> Text {
+  "\{\"dots\":[\{\"x\":{x},\"y\":900},\{\"x\":{x},\"y\":600}]}"
+}
 
 // A zigzag takes the shortest bars, with pivots that are far off center both ways.
 pub fn open_zigzag() -> BrowserTab {

@@ -2,7 +2,7 @@ import random
 import test_tabs { BrowserTab, css, wait }
 import ./helpers {
   Printed, bars, drag, fasteners, lattice, lines, open_drawing, open_sketch, open_straight_rib,
-  printed_strips, pulls, upright,
+  point_at, printed_strips, pulls, upright,
 }
 import ./plane { point }
 
@@ -186,4 +186,15 @@ test "two ribs on the very same line move apart" {
   tab = open_drawing("[{upright(600)},{upright(600)}]")
   tab.press_in("Handle of rib 2", "home")
   expect pulls(tab) == [100.0, 0.0]
+}
+
+test "a handle that's held can be removed from another tab" {
+  tab = open_three_ribs()
+  point_at(tab, 1800.0, 600.0)
+  tab.pointer_down()
+  expect tab.count(css(".track")) == 1
+  tab.store(:local, "strokes", "[{upright(600)}]")
+  point_at(tab, 1500.0, 1000.0)
+  tab.pointer_up()
+  expect pulls(tab) == [100.0]
 }

@@ -3,7 +3,6 @@ import icons { Icon }
 import ./board
 import ./chain { millimeters }
 import ./design
-import ./motion
 import ./packing { Depth, Suitcase, Width }
 import ./rib { Rib }
 import ./workshop { PrintButton, Totals }
@@ -99,7 +98,6 @@ view Verdict() {
 fn remove_rib(index: Int) {
   board.let_go()
   design.set_strokes(design.strokes[..index] + design.strokes[index + 1..])
-  motion.forget(index)
 }
 
 view RibRow(of: Rib) {
