@@ -1,4 +1,5 @@
-import test_tabs { BrowserTab, open_tab }
+import random
+import test_tabs { open_tab }
 import ./helpers { lines, open_drawing, open_straight_rib, upright }
 
 with test_tabs
@@ -26,4 +27,40 @@ test "a drawing is saved where it outlasts a crash" {
   tab = open_straight_rib()
   tab.click("Fern")
   expect tab.stored_keys(:unsent).size == 1
+}
+
+type Step = remove | clear | undo | redo | reload
+
+test "through reloads and in two tabs, Undo and Redo reach every drawing in a plain list" {
+  set_time_limit(240s)
+  first = open_drawing("[{[400, 800, 1200, 1600].map(x => upright(x)).join(",")}]")
+  tabs = [first, open_tab("/")]
+  var chance = random.new(each(1, 2)), model: List<List<Text>> = [lines(first)], at = 0
+  for _ in 0..40 {
+    (tab, now) = (tabs[chance.below(2)], copy model[at])
+    step = Step.all[chance.below(Step.all.size)]
+    match step {
+      :reload => tab.reload()
+      :undo => {
+        tab.press("ctrl+z")
+        at = max(at - 1, 0)
+      }
+      :redo => {
+        tab.press("ctrl+shift+z")
+        at = min(at + 1, model.size - 1)
+      }
+      :remove | :clear => if not now.is_empty() {
+        tab.click(if step == :clear { "Clear" } else { "Remove rib 1" })
+        model.truncate(at + 1)
+        model.push(if step == :clear { [] } else { now[1..] })
+        at += 1
+      }
+    }
+
+    for either in tabs {
+      expect lines(either) == model[at]
+      expect either.is_enabled("Undo") == (at > 0)
+        and either.is_enabled("Redo") == (at < model.size - 1)
+    }
+  }
 }
