@@ -10,7 +10,8 @@ back into your shape, with foil stretched behind it. Then print its strips, and 
   fit. The row may be turned as a whole, but ribs are never turned one by one, or stacked.
 - **Print** at 100%, and join holes that share a number. Hole 214 is the 14th joint of rib 2.
 
-The drawing and the suitcase are kept in your browser.
+The drawing and the suitcase are kept in your browser, and so are the last 100 changes to the
+drawing. Undo takes those back even after a reload, or from another tab.
 
 It's written in Stet, whose pages are experimental. It has only been tried in Chromium.
 
@@ -81,6 +82,13 @@ The page gives the folded size as the ribs lie: first along the suitcase's width
 - Only tested: measuring those sizes, that ribs which fit are drawn inside the suitcase and clear of
   each other, and what the page says.
 
+**A drawing that's replaced can be had back** (stroke.stet, drawing.stet).
+- Proved: a new line keeps the others, in their order. What a change replaces is one Undo away, and
+  the 99 drawings before that are kept. Undo and Redo each move one step, and forget nothing. As
+  usual, a new change forgets what could have been redone.
+- Only tested: saving all that, and reading it in another tab or after a reload. That it outlasts a
+  killed browser was tried by hand.
+
 Fitting a chain to a line is only tested. Each rib shows how far it strays from its line, since a
 sharp corner or a tight scribble can't be followed closely.
 
@@ -95,10 +103,10 @@ It's all in site/src, with pose's lemmas in proofs/pose.stet there. From the bot
 |-|-|
 | The linkage | chain, travel, pose, numbering, strips |
 | From a line to a rib | plane, stroke, least_squares, fit, packing, rib, track, foil, sketches |
-| State | design, motion |
+| State | drawing, design, motion |
 | Views | app, board, scenery, paths, pull_bar, panel, workshop |
 
-It uses Stet's look, icons, toasts, tooltips, shortcuts, storage and extra/undo. It leaves out
-extra/zoomable, since a drag on the board has to draw, and extra/data_table, since the ribs are a
+It uses Stet's look, icons, toasts, tooltips, shortcuts and storage. It leaves out extra/undo, whose
+history can't be saved, extra/zoomable, since a drag on the board has to draw, and extra/data_table, since the ribs are a
 short key to the handles with nothing to sort. It has no tabs, so that the sheets are always there to
 print, and no dialog, since Undo takes back Clear.

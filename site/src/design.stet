@@ -1,23 +1,23 @@
 // What the model maker has drawn and chosen, and the ribs that follow from it.
 import storage
-import extra/undo
+import ./drawing { Drawing }
 import ./packing { Suitcase }
 import ./plane { Point }
 import ./rib
 import ./sketches { Sketch }
 import ./stroke { Strokes }
 
-var history = undo.History<Strokes>.new(max_steps: 100)
+// Earlier versions of the page saved just the strokes. They stand in until the first change.
+live first_strokes = storage.slot<Strokes>("strokes", Sketch.moth.strokes())
 
-live saved_strokes =
-  storage.slot<Strokes>("strokes", Sketch.moth.strokes(), on.outside_change: @history.clear())
-
+// This area outlasts a browser's crash.
+live saved_drawing = storage.slot("drawing", Drawing(@first_strokes.value), area: :unsent)
 live saved_suitcase = storage.slot("suitcase", Suitcase { width: 550, depth: 350 })
 
-pub live strokes = @saved_strokes.value
+pub live strokes = @saved_drawing.value.strokes
 pub live suitcase = @saved_suitcase.value
-pub live can_undo = @history.can_undo()
-pub live can_redo = @history.can_redo()
+pub live can_undo = @saved_drawing.value.can_undo()
+pub live can_redo = @saved_drawing.value.can_redo()
 
 // Fitting is the slow part, and doesn't depend on the suitcase.
 live builds = @strokes.map(rib.builds_for)
@@ -34,20 +34,7 @@ pub fn add_stroke(drawn: [Point]) -> Int fails stroke.Refusal {
   place
 }
 
-pub fn set_strokes(next: Strokes) {
-  if next == @strokes { return }
-  @history.record(@strokes)
-  @saved_strokes.set(next)
-}
-
-pub fn step_back() {
-  var next: Strokes = copy @strokes
-  if @history.undo(edit next) { @saved_strokes.set(next) }
-}
-
-pub fn step_forward() {
-  var next: Strokes = copy @strokes
-  if @history.redo(edit next) { @saved_strokes.set(next) }
-}
-
+pub fn set_strokes(next: Strokes) { @saved_drawing.change(it => it.replace(next)) }
+pub fn step_back() { @saved_drawing.change(it => it.undo()) }
+pub fn step_forward() { @saved_drawing.change(it => it.redo()) }
 pub fn set_suitcase(next: Suitcase) { @saved_suitcase.set(next) }

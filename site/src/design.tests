@@ -1,5 +1,5 @@
 import random
-import test_tabs { open_tab }
+import test_tabs { open_tab, role }
 import ./helpers { lines, open_drawing, open_straight_rib, upright }
 
 with test_tabs
@@ -63,4 +63,15 @@ test "through reloads and in two tabs, Undo and Redo reach every drawing in a pl
         and either.is_enabled("Redo") == (at < model.size - 1)
     }
   }
+}
+
+test "changes that can't be saved stay on the board, and the page says so" {
+  tab = open_drawing("[{[400, 800, 1200].map(x => upright(x)).join(",")}]")
+  own = lines(tab)
+  tab.set_storage_full(true)
+  for _ in 0..2 { tab.click("Remove rib 1") }
+  expect lines(tab) == own[2..]
+  expect tab.has_text(role(:alert), "couldn't be saved")
+  tab.click("Undo")
+  expect lines(tab) == own[1..]
 }

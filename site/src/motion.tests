@@ -1,5 +1,5 @@
 import random
-import test_tabs { BrowserTab, css, wait }
+import test_tabs { BrowserTab, css, open_tab, wait }
 import ./helpers {
   Printed, bars, drag, fasteners, lattice, lines, open_drawing, open_sketch, open_straight_rib,
   point_at, printed_strips, pulls, upright,
@@ -152,11 +152,12 @@ test "Undo brings a rib back without folding or opening the others" {
   expect pulls(tab) == [100.0, 100.0, 0.0]
 }
 
-type Edit = remove_first | remove_last | undo | redo | change_in_another_tab
+type Edit = remove_first | remove_last | undo | redo | undo_in_another_tab
 
 test "whatever changes the list of ribs, those that stay keep their pulls" {
   set_time_limit(120s)
   tab = open_three_ribs()
+  other = open_tab("/")
   var chance = random.new(each(1, 2))
   for _ in 0..30 {
     if tab.count(css(".handle")) > 0 {
@@ -169,11 +170,7 @@ test "whatever changes the list of ribs, those that stay keep their pulls" {
       :remove_last => if lines_before.size > 0 { tab.click("Remove rib {lines_before.size}") }
       :undo => tab.press("ctrl+z")
       :redo => tab.press("ctrl+shift+z")
-      :change_in_another_tab => tab.store(
-        :local,
-        "strokes",
-        "[{upright(300 + chance.below(100))},{upright(1200)},{upright(1800)}]",
-      )
+      :undo_in_another_tab => other.press("ctrl+z")
     }
 
     for index, line in lines(tab) {
@@ -190,11 +187,12 @@ test "two ribs on the very same line move apart" {
 
 test "a handle that's held can be removed from another tab" {
   tab = open_three_ribs()
+  other = open_tab("/")
   point_at(tab, 1800.0, 600.0)
   tab.pointer_down()
   expect tab.count(css(".track")) == 1
-  tab.store(:local, "strokes", "[{upright(600)}]")
+  other.click("Remove rib 3")
   point_at(tab, 1500.0, 1000.0)
   tab.pointer_up()
-  expect pulls(tab) == [100.0]
+  expect pulls(tab) == [100.0, 100.0]
 }
