@@ -1,5 +1,5 @@
-import test_tabs { css, open_tab, wait }
-import ./helpers { bars, drag, open_straight_rib, point_at }
+import test_tabs { BrowserTab, css, open_tab, wait }
+import ./helpers { bars, drag, lines, open_straight_rib, point_at }
 import ./plane { point }
 
 with test_tabs
@@ -59,4 +59,21 @@ test "choosing a sketch twice is one step to undo" {
   expect tab.count(css(".board .lattice")) == 1 and tab.is_disabled("Undo")
   tab.press("ctrl+shift+z")
   expect tab.count(css(".board .lattice")) == 5
+}
+
+fn press_times(tab: BrowserTab, key: Str, times: Int) {
+  for _ in 0..times { tab.press(key) }
+}
+
+// The pen starts at (1200, 1000), and moves by 50 mm.
+test "a rib can be drawn with only the keyboard" {
+  tab = open_straight_rib()
+  tab.focus("Clear")
+  tab.press("tab")
+  tab.press("space")
+  press_times(tab, "up", 16)
+  tab.press("enter")
+  expect tab.texts(css(".make-up")) == ["5 pairs of 200 mm", "5 pairs of 200 mm"]
+  expect lines(tab)[1].starts_with("M1200.00 1000.00L")
+    and lines(tab)[1].ends_with("L1200.00 200.00")
 }

@@ -142,3 +142,9 @@ test "random use never breaks the page" {
   tab.set_frame_rate(4)
   tab.run_random_steps(40)
 }
+
+test "what a rib's ± figure means can be read without a mouse" {
+  tab = open_straight_rib()
+  expect tab.has_text(css(".panel"), "the furthest that a rib strays from your line")
+  expect tab.count(css("[data-tip]:not(button, [tabindex])")) == 0
+}
