@@ -29,6 +29,9 @@ pub view Panel() {
       <ul class="ribs" tabindex="-1">
         for one in design.ribs { <RibRow of={one}/> }
       </ul>
+      if not design.ribs.is_empty() {
+        <small class="muted">"± is the furthest that a rib strays from your line."</small>
+      }
     </section>
     <section>
       <Totals/>
@@ -106,12 +109,7 @@ view RibRow(of: Rib) {
     <span class="make-up">
       "{of.pairs()} pairs of {millimeters(of.travel.chain.bar).to_fixed(0)} mm"
     </span>
-    <small
-      class.strays={of.bundle.stray > packing.close_enough}
-      data-tip="The furthest that it strays from your line"
-    >
-      "±{of.bundle.stray} mm"
-    </small>
+    <small class.strays={of.bundle.stray > packing.close_enough}>"±{of.bundle.stray} mm"</small>
     <button
       class="ghost icon small"
       aria-label="Remove rib {of.number}"
