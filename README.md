@@ -4,6 +4,8 @@ Draw a curve, and it becomes a chain of scissor joints that collapses into a sui
 back into your shape, with foil stretched behind it. Then print its strips, and build it.
 
 - **Draw** up to nine ribs in the sky, each from 15 cm to 5 m long. The board is 2.4 m wide.
+  Without a mouse, tab to the pen: arrows move it, finely with Shift, and the line curves through
+  the points that Space pins. Enter makes the rib, and Escape drops the line.
 - **Pull** a rib by its numbered handle, or with the arrow keys. The slider moves them all.
 - **Choose a suitcase.** The folded ribs lie side by side in it, in one row and one layer. Each gets
   the fewest pairs that keep it within 12 mm of its line, or more or fewer if that's what makes them
@@ -104,7 +106,7 @@ It's all in site/src, with pose's lemmas in proofs/pose.stet there. From the bot
 | The linkage | chain, travel, pose, numbering, strips |
 | From a line to a rib | plane, stroke, least_squares, fit, packing, rib, track, foil, sketches |
 | State | drawing, design, motion |
-| Views | app, board, scenery, paths, pull_bar, panel, workshop |
+| Views | app, board, pen, scenery, paths, pull_bar, panel, workshop |
 
 It uses Stet's look, icons, toasts, tooltips, shortcuts and storage. It leaves out extra/undo, whose
 history can't be saved, extra/zoomable, since a drag on the board has to draw, and extra/data_table, since the ribs are a

@@ -64,11 +64,16 @@ h1 { font-size: 1.7rem; font-weight: 500; color: var(--gold); }
   touch-action: none;
   user-select: none;
 }
-.stars, .sketch, .ink, .lattice { fill: none; stroke-linecap: round; stroke-linejoin: round; }
+.stars, .sketch, .ink, .pins, .lattice { fill: none; stroke-linecap: round; stroke-linejoin: round; }
 .stars { stroke: #dfe8ff; stroke-width: 4.5; }
 .stars.faint { stroke-width: 3; stroke-opacity: 0.45; }
 .sketch { stroke: var(--pencil); stroke-width: 4; stroke-dasharray: 14 14; stroke-opacity: 0.55; }
 .ink { stroke: var(--pencil); stroke-width: 9; }
+.pins { stroke: var(--pencil); stroke-width: 26; }
+.pen { opacity: 0; outline: none; pointer-events: none; }
+.pen:focus { opacity: 1; }
+.pen path { stroke: #fff; stroke-width: 8; filter: drop-shadow(0 0 6px var(--night)); }
+.pen text { fill: #fff; stroke: var(--night); stroke-width: 12; paint-order: stroke; font-size: 42px; text-anchor: middle; }
 .invitation { fill: #aab6dd; font: italic 76px var(--font-heading); text-anchor: middle; }
 
 .suitcase .shell { fill: #8b4f2a; stroke: #4d2812; stroke-width: 4; }

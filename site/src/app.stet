@@ -6,6 +6,7 @@ import ./board { Board }
 import ./design
 import ./motion
 import ./panel { Panel }
+import ./pen
 import ./pull_bar { PullBar }
 import ./sketches { Sketch }
 import ./workshop { Workshop }
@@ -23,7 +24,7 @@ fn run(command: Command) {
   match command {
     :undo => design.step_back()
     :redo => design.step_forward()
-    :let_go => {}
+    :let_go => pen.drop_line()
   }
 }
 

@@ -4,6 +4,7 @@ import ./design
 import ./motion
 import ./numbering { pivot_number }
 import ./paths
+import ./pen { Pen }
 import ./plane { Point, point }
 import ./pose { Crossing }
 import ./rib { Rib }
@@ -35,7 +36,7 @@ fn in_millimeters(event: PointerEvent) -> Point {
   point(event.x, event.y) * (F64(board_width) / event.width)
 }
 
-fn on_board(event: PointerEvent) -> Point { stroke.nearest_dot(in_millimeters(event)).point() }
+fn on_board(event: PointerEvent) -> Point { stroke.keep_on_board(in_millimeters(event)) }
 
 fn begin(event: PointerEvent) {
   if event.button != 0 or @gesture is not :idle { return }
@@ -72,7 +73,7 @@ fn move(event: PointerEvent) {
 
 fn release(event: PointerEvent) {
   if event.id != @pointer { return }
-  if @gesture is :drawing(line) { add_rib(line) }
+  if @gesture is :drawing(line) { _ = add_rib(line) }
   if @gesture is :pulling(index, _) { Window.focus("handle-{index + 1}") }
   let_go()
 }
@@ -97,13 +98,15 @@ fn nudge(index: Int, event: KeyEvent) {
   motion.pull_one(index, pull)
 }
 
-fn add_rib(line: [Point]) {
+// Returns false if the line is refused.
+fn add_rib(line: [Point]) -> Bool {
   place = design.add_stroke(line) catch refusal {
     toasts.show(explain(refusal))
-    return
+    return false
   }
 
   motion.unpack_new_rib(place)
+  true
 }
 
 pub view Board() {
@@ -125,6 +128,7 @@ pub view Board() {
     }
     for one in design.ribs { <Lattice placed={@poses[one.number - 1]}/> }
     if @gesture is :pulling(_, path) { <path class="track" d={paths.line(path.points)}/> }
+    <Pen on.finish={if add_rib(pen.line) { pen.drop_line() }}/>
     for one in design.ribs { <Handle of={one} placed={@poses[one.number - 1]}/> }
     if @gesture is :drawing(line) {
       <path class="ink" d={paths.line(line)}/>

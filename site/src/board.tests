@@ -1,5 +1,5 @@
 import test_tabs { BrowserTab, css, open_tab, wait }
-import ./helpers { bars, drag, lines, open_straight_rib, point_at }
+import ./helpers { bars, drag, lines, open_drawing, open_straight_rib, point_at, read_point }
 import ./plane { point }
 
 with test_tabs
@@ -76,4 +76,36 @@ test "a rib can be drawn with only the keyboard" {
   expect tab.texts(css(".make-up")) == ["5 pairs of 200 mm", "5 pairs of 200 mm"]
   expect lines(tab)[1].starts_with("M1200.00 1000.00L")
     and lines(tab)[1].ends_with("L1200.00 200.00")
+}
+
+test "the pen's line curves through its pins, and stays on the board" {
+  tab = open_drawing("[]")
+  tab.press_in("Pen", "space")
+  press_times(tab, "up", 8)
+  press_times(tab, "space", 2)
+  tab.press("left")
+  tab.press("space")
+  tab.press("backspace")
+  press_times(tab, "right", 30)
+  tab.press("shift+left")
+  tab.press("enter")
+  expect tab.count(css(".ink")) == 0
+  line = lines(tab)[0][1..].split('L').list().map(read_point)
+  expect line[0] == point(1200.0, 1000.0) and line[line.size - 1] == point(2390.0, 600.0)
+  expect point(1200.0, 600.0).distance_from(line) < 2.0
+  expect point(1150.0, 600.0).distance_from(line) > 30.0
+  for i in 2..line.size {
+    expect (line[i] - line[i - 1]).unit().dot((line[i - 1] - line[i - 2]).unit()) > 0.95
+  }
+}
+
+test "the pen's line is kept if it's refused, and until Escape" {
+  tab = open_straight_rib()
+  tab.press_in("Pen", "enter")
+  for key in ["space", "up", "enter"] { tab.press(key) }
+  expect tab.count(css(".lattice")) == 1 and tab.count(css(".ink")) == 1
+  tab.click("Remove rib 1")
+  expect tab.count(css(".ink")) == 1
+  tab.press("escape")
+  expect tab.count(css(".ink")) == 0
 }

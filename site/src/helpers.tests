@@ -101,7 +101,7 @@ pub fn bars(tab: BrowserTab, selector: Str) -> List<(Point, Point)> {
   })
 }
 
-fn read_point(text: Str) -> Point {
+pub fn read_point(text: Str) -> Point {
   (x, y) = text.cut(' ')
   point(x.to_float() else panic("no x"), y?.to_float() else panic("no y"))
 }

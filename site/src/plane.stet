@@ -60,6 +60,33 @@ pub fn divide(line: [Point], parts: Size) -> List<Point> {
   points
 }
 
+// A cubic Bézier curve.
+pub fn curve(p: [Point; 4]) -> List<Point> {
+  List.filled_by(61, i => {
+    t = F64(i) / 60.0
+    middle = p[1].toward(p[2], t)
+    p[0].toward(p[1], t).toward(middle, t).toward(middle.toward(p[2].toward(p[3], t), t), t)
+  })
+}
+
+// A smooth line through some points, none of which is the same as the one before it.
+pub fn curve_through(points: [Point]) -> List<Point> {
+  if points.size < 2 { return copy points }
+
+  // At each point it heads midway between the way in and the way out.
+  ways = List.filled_by(points.size - 1, i => (points[i + 1] - points[i]).unit())
+  headings = List.filled_by(points.size, i => ways[max(i - 1, 0)].toward(ways[min(i, ways.size - 1)], 0.5))
+
+  var line: List<Point> = [points[0]]
+  for i in 1..points.size {
+    (from, to) = (points[i - 1], points[i])
+    third = from.distance_to(to) / 3.0
+    line.extend(curve([from, from + headings[i - 1] * third, to - headings[i] * third, to])[1..])
+  }
+
+  line
+}
+
 // The distance to the nearest place on a line.
 pub fn Point.distance_from(self, line: [Point]) -> F64 {
   var nearest = F64.infinity()

@@ -39,14 +39,9 @@ pub fn Sketch.strokes(self) -> Strokes {
   lines.map(line => Stroke(line))
 }
 
-// A cubic Bézier curve.
 fn curve(controls: [(Int, Int); 4]) -> List<Point> {
   p = controls.map(((x, y)) => point(F64(x), F64(y)))
-  List.filled_by(61, i => {
-    t = F64(i) / 60.0
-    middle = p[1].toward(p[2], t)
-    p[0].toward(p[1], t).toward(middle, t).toward(middle.toward(p[2].toward(p[3], t), t), t)
-  })
+  plane.curve([p[0], p[1], p[2], p[3]])
 }
 
 fn with_mirror_images(left: [List<Point>], middle: [List<Point>] = []) -> List<List<Point>> {

@@ -40,7 +40,9 @@ pub fn Stroke.line(self) -> List<Point> { @dots.map(dot => dot.point()) }
 
 pub fn Dot.point(self) -> Point { point(F64(@x), F64(@y)) }
 
-pub fn nearest_dot(p: Point) -> Dot {
+pub fn keep_on_board(p: Point) -> Point { nearest_dot(p).point() }
+
+fn nearest_dot(p: Point) -> Dot {
   Dot {
     x: p.x.round().to_int_clamped(0, board_width),
     y: p.y.round().to_int_clamped(0, board_height),
