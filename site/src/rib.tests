@@ -139,3 +139,27 @@ test "a wave keeps to its line in a briefcase, if its straight neighbors can mak
   expect sail.row.fits_in(briefcase)
   for rib in sail.ribs { expect rib.bundle.stray <= 12 }
 }
+
+test "any line that's accepted, up to the board's size, gets a rib that opens and folds" (
+  corners: [(u8, u8); 4],
+  pull: u8,
+) {
+  set_time_limit(120s)
+  var strokes: stroke.Strokes = []
+  drawn = corners.map(((x, y)) => point(F64(x) * 2400.0, F64(y) * 1600.0) / 255.0)
+  _ = stroke.add(edit strokes, drawn) catch _ { return }
+  rib = pack(strokes.map(builds_for), cabin_bag).ribs[0]
+  travel = rib.travel
+
+  // A rung's width shows how far a chain is open.
+  for (asked, reach) in [
+    (0.0, travel.folded.reach),
+    (travel.most_pull(), travel.stretched.reach),
+    (F64(pull) / 200.0, travel.reach_at(F64(pull) / 200.0)),
+  ] {
+    width = millimeters(1) * F64(travel.chain.bar * travel.chain.bar - reach * reach).sqrt()
+    for crossing in rib.crossings(asked) {
+      expect crossing.far.left.distance_to(crossing.far.right).is_near(width, 1e-3)
+    }
+  }
+}
