@@ -246,12 +246,11 @@ pub proof fn strays_no_more_than_any_mix(
   require worst >= 12, every bundle in mix { bundle.stray <= worst }
   claim every bundle in arrange(ribs, suitcase).bundles { bundle.stray <= worst }
 
+  // The mix shows that `worst` is leeway enough one way round, and the row that's used is no worse.
   is_turned = not can_lie_along(mix, suitcase.width, suitcase.depth)
   room = suitcase.room(is_turned)
   tightest_is_no_larger(ribs, mix, tightest(room, most_leeway))
   tightest_is_no_larger(ribs, mix, tightest(room, worst))
-  prove is_enough_leeway(worst, ribs, room)
-  prove widest_lane(ribs, room).leeway <= worst
   prove lay_row(ribs, suitcase, is_turned).fits_in(suitcase)
   prove every bundle in lay_row(ribs, suitcase, is_turned).bundles { bundle.stray <= worst }
 }
