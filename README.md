@@ -21,6 +21,19 @@ It's written in Stet, whose pages are experimental. It has only been tried in Ch
     stet prove --thorough
     stet test --thorough --scripts    # needs Chromium
 
+## Open questions
+
+The spec is silent on these.
+
+- **Should a rib stop when it runs into itself?** Only a joint's own neighbors stop it. Pulled past
+  100%, a third of some random, strongly curved ribs curled through themselves, though none of the
+  sketches does. A line that crosses itself overlaps when open, and a tight coil of four turns
+  overlaps even when folded, yet is said to fit. The page could stop there, or warn.
+- **Should "It fits" also mean that the ribs keep their shape?** It's said however far they have to
+  stray, and only the ± figure turns gold. The verdict could give the worst stray.
+- **Should a line that's refused be kept?** One that's over 5 m, or a tenth, is dropped with a
+  message once it has been drawn with a pointer. It could be cut short, or wait for a free place.
+
 ## The rules
 
 A proof here is about calls that return. It says nothing of one that panics.
@@ -66,7 +79,9 @@ sail symmetrical. So the widest rib gives way first, unless that would take it p
   stay in its lane within the leeway has the fewest pairs that keep it within 12 mm there, or
   failing that, the fewest that bring it nearest. The ways are listed a pair apart, with two strips
   to a pair, and the one that's chosen is the one that's built.
-- Only tested: measuring those sizes and strays, and where the list of ways starts and ends.
+- Only tested: measuring those sizes and strays, and where the list of ways starts and ends. It has
+  from 2 to 32 pairs, and only the counts with which straight pairs of 50 to 240 mm bars would span
+  the line. "Fewest" means among those, so a straight 16 cm gets two pairs where one would do.
 
 **The row of folded ribs runs along the suitcase's width, or is turned a quarter turn to run along
 its depth** (packing.stet). Turned, the ribs get the pairs that they'd get unturned in a suitcase
@@ -91,8 +106,10 @@ The page gives the folded size as the ribs lie: first along the suitcase's width
 - Only tested: saving all that, and reading it in another tab or after a reload. That it outlasts a
   killed browser was tried by hand.
 
-Fitting a chain to a line is only tested. Each rib shows how far it strays from its line, since a
-sharp corner or a tight scribble can't be followed closely.
+Following the pointer, and fitting a chain to a line, are only tested. A pointer's moves of less than
+20 mm are passed over, so that trembling adds no length. Each rib shows how far it strays from its
+line, found to 0.25 mm and rounded up, since a sharp corner or a tight scribble can't be followed
+closely. A press takes the nearest handle, which then stays under a pointer that follows its track.
 
 Nobody has built one from cardboard yet. The model leaves out thickness and sag, ribs or distant
 parts of a rib pass over each other, and the foil and its cords are only a picture.
@@ -109,6 +126,6 @@ It's all in site/src, with pose's lemmas in proofs/pose.stet there. From the bot
 | Views | app, board, pen, scenery, paths, pull_bar, panel, workshop |
 
 It uses Stet's look, icons, toasts, tooltips, shortcuts and storage. It leaves out extra/undo, whose
-history can't be saved, extra/zoomable, since a drag on the board has to draw, and extra/data_table, since the ribs are a
-short key to the handles with nothing to sort. It has no tabs, so that the sheets are always there to
-print, and no dialog, since Undo takes back Clear.
+history can't be saved, extra/zoomable, since a drag on the board has to draw, and extra/data_table,
+since the ribs are a short key to the handles with nothing to sort. It has no tabs, so that the
+sheets are always there to print, and no dialog, since Undo takes back Clear.

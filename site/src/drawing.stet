@@ -29,6 +29,8 @@ pub fn Drawing.replace(edit self, next: Strokes) {
     @earlier == (old @earlier)[old @earlier.size - kept..] + [old @strokes]
   }
 
+  claim if next != old @strokes { @later.is_empty() }
+
   if next == @strokes { return }
   @earlier = @earlier[max(@earlier.size + 1 - most_steps, 0)..] + [@strokes]
   @strokes = next

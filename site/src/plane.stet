@@ -75,7 +75,8 @@ pub fn curve_through(points: [Point]) -> List<Point> {
 
   // At each point it heads midway between the way in and the way out.
   ways = List.filled_by(points.size - 1, i => (points[i + 1] - points[i]).unit())
-  headings = List.filled_by(points.size, i => ways[max(i - 1, 0)].toward(ways[min(i, ways.size - 1)], 0.5))
+  headings =
+    List.filled_by(points.size, i => ways[max(i - 1, 0)].toward(ways[min(i, ways.size - 1)], 0.5))
 
   var line: List<Point> = [points[0]]
   for i in 1..points.size {
