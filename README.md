@@ -11,6 +11,7 @@ back into your shape, with foil stretched behind it. Then print its strips, and 
   the fewest pairs that keep it within 12 mm of its line, or more or fewer if that's what makes them
   fit. The row may be turned as a whole, but ribs are never turned one by one, or stacked.
 - **Print** at 100%, and join holes that share a number. Hole 214 is the 14th joint of rib 2.
+- **Rig** the ribs and their foil by the plan that's printed after the strips.
 
 The drawing and the suitcase are kept in your browser, and so are the last 100 changes to the
 drawing. Undo takes those back even after a reload, or from another tab.
@@ -21,18 +22,35 @@ It's written in Stet, whose pages are experimental. It has only been tried in Ch
     stet prove --thorough
     stet test --thorough --scripts    # needs Chromium
 
-## Open questions
+## Limits
 
-The spec is silent on these.
+- **A rib doesn't stop where it runs into itself.** Only a joint's own neighbors stop it. Pulled past
+  100%, a strongly curved rib can curl through itself. A line that crosses itself overlaps when
+  open, and a tight coil of four turns overlaps even when folded, yet is said to fit.
+- **"It fits" is only about the suitcase.** It's said however far the ribs have to stray, and only
+  the ± figure turns gold.
+- **A refused line is dropped with its message.** That's one under 15 cm or over 5 m, or a tenth.
 
-- **Should a rib stop when it runs into itself?** Only a joint's own neighbors stop it. Pulled past
-  100%, a third of some random, strongly curved ribs curled through themselves, though none of the
-  sketches does. A line that crosses itself overlaps when open, and a tight coil of four turns
-  overlaps even when folded, yet is said to fit. The page could stop there, or warn.
-- **Should "It fits" also mean that the ribs keep their shape?** It's said however far they have to
-  stray, and only the ± figure turns gold. The verdict could give the worst stray.
-- **Should a line that's refused be kept?** One that's over 5 m, or a tenth, is dropped with a
-  message once it has been drawn with a pointer. It could be cut short, or wait for a free place.
+## The rigging plan
+
+After the strips come the stays, a map, the foil patterns, and last a sheet of the building steps.
+They always describe the sail at 100%, however it's pulled and whether or not it fits its suitcase.
+With no ribs there's no plan, and no step about rigging.
+
+- **A stay** is a card link, 10 mm wide, that holds a rib open. Each rib has one for the two free
+  holes at its root, and one for those at its tip. They're printed full size, never with strips, and
+  need no more fasteners.
+- **The map** shows the numbered ribs, the foil pieces, the suitcase, and a mark at the middle of
+  the suitcase's bottom edge. It's at the largest scale of 1 to a whole number at which it fits
+  beside its table, with its numbers clear of its lines. The table has each rib's four free holes,
+  in whole millimeters right of and above the mark.
+- **A piece of foil** joins each rib to the next. Its outline runs out through the holes on the
+  first rib's right side, and back through those on the next one's left. Its sheet has the rectangle
+  to start from, with 20 mm to spare on every side, a drawing, and each hole's place in that
+  rectangle. A lone rib has no pattern.
+- **An outline that crosses itself** can't be cut, so it has no sheet and isn't drawn, and the page
+  and the map say so. It's judged by the whole millimeters that would be printed. One that touches
+  itself or doubles back counts as crossing, but two holes in a row may share a place.
 
 ## The rules
 
