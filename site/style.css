@@ -138,9 +138,10 @@ h1 { font-size: 1.7rem; font-weight: 500; color: var(--gold); }
 .sheet .title { font-size: 5px; font-weight: 600; }
 .sheet :is(path, circle, rect) { fill: none; stroke: #000; stroke-width: 0.2; }
 .sheet .back rect { fill: #e4e4e4; }
-.sheet .ruler-label, .strip text { text-anchor: middle; }
-.strip .hole-number { font-weight: 600; }
-.strip .name { fill: #555; font-size: 2.3px; }
+.sheet .ruler-label, :is(.strip, .stay) text { text-anchor: middle; }
+.sheet .hole-number { font-weight: 600; }
+.sheet .name { fill: #555; font-size: 2.3px; }
+.stay .reminder { font-size: 2.3px; }
 
 @page { size: landscape; margin: 10mm; }
 

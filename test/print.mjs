@@ -14,16 +14,18 @@ import { inflateSync } from "node:zlib";
 const papers = { A4: [297, 210], Letter: [279.4, 215.9], A2: [594, 420] };
 const margin = 10;
 
-// Each page is given as its number of strips, and their length with 5 mm beyond each end hole.
+// Each page of strips is given as their number, and their length with 5 mm beyond each end hole.
+// Each page of stays is given as the distance between the holes of each.
 const across = (y) => ({ dots: [{ x: 200, y }, { x: 1736, y }] });
 const upright = (x, length) => ({ dots: [{ x, y: 1400 }, { x, y: 1400 - length }] });
 const drawings = [
-  { strokes: [upright(500, 800)], width: 550, pages: [[10, 210]] },
-  { strokes: [across(600)], width: 550, pages: [[14, 250], [2, 250]] },
+  { strokes: [upright(500, 800)], width: 550, pages: [[10, 210]], stays: [[120, 120]] },
+  { strokes: [across(600)], width: 550, pages: [[14, 250], [2, 250]], stays: [[144, 144]] },
   {
     strokes: [upright(500, 1280), upright(1900, 1280)],
     width: 100,
     pages: [[56, 60], [8, 60], [56, 60], [8, 60]],
+    stays: [[30, 30, 30, 30]],
   },
 ];
 
@@ -123,13 +125,27 @@ function strokedBoxes(commands) {
 
 const isNear = (a, b) => Math.abs(a - b) < 0.05;
 
-function checkPage(boxes, [count, length], [paperWidth, paperHeight]) {
-  const sized = (width, height) =>
-    boxes.filter((box) => isNear(box.width, width) && isNear(box.height, height)).length;
-  assert.equal(sized(100, 3), 1, "there's one ruler, 100 mm long");
-  assert.equal(sized(length, 10), count, "every strip is at its true size");
-  assert.equal(sized(3, 3), 6 * count, "each has three holes, which are a circle and a cross");
+const sized = (boxes, width, height) =>
+  boxes.filter((box) => isNear(box.width, width) && isNear(box.height, height));
+
+function checkStrips(boxes, [count, length]) {
+  assert.equal(sized(boxes, length, 10).length, count, "every strip is at its true size");
+  assert.equal(sized(boxes, 3, 3).length, 6 * count, "each has three holes: circles and crosses");
   assert.equal(boxes.length, 1 + 7 * count, "nothing else is drawn");
+}
+
+// After the ruler, each stay is its outline, and then a circle and a cross for each hole.
+function checkStays(boxes, spans) {
+  assert.equal(boxes.length, 1 + 5 * spans.length, "there are just these stays");
+  spans.forEach((span, index) => {
+    const [outline, , first, , second] = boxes.slice(1 + 5 * index);
+    assert.equal(sized([outline], span + 10, 10).length, 1, "the stay is at its true size");
+    assert.ok(isNear(second.x - first.x, span), `its holes are ${span} mm apart`);
+  });
+}
+
+function checkPage(boxes, [paperWidth, paperHeight]) {
+  assert.equal(sized(boxes, 100, 3).length, 1, "there's one ruler, 100 mm long");
   for (const { x, y, width, height } of boxes) {
     assert.ok(margin <= x && x + width <= paperWidth - margin, "it's inside the side margins");
     assert.ok(margin <= y && y + height <= paperHeight - margin, "it's inside the others");
@@ -148,8 +164,15 @@ try {
       const settings = { paperWidth, paperHeight, preferCSSPageSize: true };
       const { data } = await tab("Page.printToPDF", settings);
       const pages = pagesOf(Buffer.from(data, "base64"));
-      assert.equal(pages.length, drawing.pages.length, "each sheet has a page, and none is blank");
-      pages.forEach((page, index) => checkPage(strokedBoxes(page), drawing.pages[index], paper));
+      const checks = [
+        ...drawing.pages.map((strips) => (boxes) => checkStrips(boxes, strips)),
+        ...drawing.stays.map((spans) => (boxes) => checkStays(boxes, spans)),
+      ];
+      assert.equal(pages.length, checks.length, "each sheet has a page, and none is blank");
+      pages.map(strokedBoxes).forEach((boxes, index) => {
+        checkPage(boxes, paper);
+        checks[index](boxes);
+      });
     }
   }
 } finally {

@@ -1,5 +1,5 @@
 // Ways for page tests to use the board, and to read its drawing back.
-import test_tabs { BrowserTab, css, open_tab, wait }
+import test_tabs { BoundingBox, BrowserTab, css, open_tab, wait }
 import ./plane { Point, point }
 
 // Moves the pointer to a place on the board, given in millimeters.
@@ -35,6 +35,18 @@ pub fn open_drawing(strokes: Str) -> BrowserTab {
   tab.set_frame_rate(4)
   wait(4s)
   tab
+}
+
+// Straight lines from (right, above) to (right, above), measured from the map's mark.
+pub fn open_lines(lines: [((Int, Int), (Int, Int))]) -> BrowserTab {
+  strokes = lines.map(((from, to)) => "\{\"dots\":[{saved_dot(from)},{saved_dot(to)}]}")
+  open_drawing("[{strokes.join(",")}]")
+}
+
+fn saved_dot(at: (Int, Int)) -> Text { "\{\"x\":{1200 + at.0},\"y\":{1560 - at.1}}" }
+
+pub fn open_two_uprights() -> BrowserTab {
+  open_lines([((-300, 500), (-300, 1300)), ((300, 500), (300, 1300))])
 }
 
 pub fn open_sketch(label: Str) -> BrowserTab {
@@ -104,4 +116,29 @@ pub fn bars(tab: BrowserTab, selector: Str) -> List<(Point, Point)> {
 pub fn read_point(text: Str) -> Point {
   (x, y) = text.cut(' ')
   point(x.to_float() else panic("no x"), y?.to_float() else panic("no y"))
+}
+
+// Where each match is on a printed sheet, in millimeters from the sheet's top left corner.
+pub fn boxes_on(tab: BrowserTab, sheet: Int, selector: Str) -> List<BoundingBox> {
+  paper = ".paper:nth-child({sheet})"
+  (origin, scale) = (tab.bounding_box(css("{paper} .sheet")), 25.4 / 96.0)
+  tab.bounding_boxes(css("{paper} :is({selector})")).map(box => BoundingBox {
+    x: (box.x - origin.x) * scale,
+    y: (box.y - origin.y) * scale,
+    width: box.width * scale,
+    height: box.height * scale,
+  })
+}
+
+pub fn is_inside(inner: BoundingBox, outer: BoundingBox) -> Bool {
+  outer.x <= inner.x
+    and inner.x + inner.width <= outer.x + outer.width
+    and outer.y <= inner.y
+    and inner.y + inner.height <= outer.y + outer.height
+}
+
+pub fn expect_apart(boxes: [BoundingBox]) {
+  for i, box in boxes {
+    expect boxes[..i].filter(earlier => earlier.overlaps(box)) == []
+  }
 }

@@ -34,6 +34,10 @@ pub fn Point.unit(self) -> Point {
   point(@x / length, @y / length)
 }
 
+pub fn nearest_whole(length: F64) -> Int {
+  length.round().to_int() else panic("a length isn't a number")
+}
+
 pub fn length_of(line: [Point]) -> F64 {
   var length = 0.0
   for i in 1..line.size { length += line[i - 1].distance_to(line[i]) }

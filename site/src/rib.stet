@@ -144,4 +144,7 @@ pub fn Rib.crossings(self, pull: F64) -> List<Crossing> {
   pose.carried(placed, @stowed.root.toward(@drawn.root, share), @stowed.heading + @swing * share)
 }
 
+// Where the board has each joint at 100%.
+pub fn Rib.open_joints(self) -> List<Point> { pose.joints(@crossings(1.0)) }
+
 pub fn Rib.pairs(self) -> Size { @travel.chain.pairs.size }

@@ -93,7 +93,8 @@ pub proof fn strips_fit_the_board(rib: Int, of: Chain, placed: [Crossing], index
 pub const room_width = 2550
 pub const room_height = 1680
 const gap = 20
-const rows = 14
+pub const rows = 14
+pub const row_height = strip_width + gap
 
 fn columns(bar: BarLength) -> Int { (room_width + gap) / (bar + strip_width + gap) }
 
@@ -169,5 +170,5 @@ fn lay_out(rib: Int, bar: BarLength, held: [Strip]) -> Sheet {
 
 // The top left corner of a sheet's strip, by its place on the sheet.
 fn corner(bar: BarLength, place: Size) -> (Int, Int) {
-  (place / rows * (bar + strip_width + gap), place % rows * (strip_width + gap))
+  (place / rows * (bar + strip_width + gap), place % rows * row_height)
 }

@@ -2,12 +2,14 @@
 import icons { Icon }
 import ./chain { millimeters, strip_width }
 import ./design
-import ./strips { Cutout, Strip }
+import ./paper { Paper, heading_height }
+import ./printout
+import ./stays { Stay }
+import ./strips { Strip }
 
-const heading_height = 16.0
-
-live sheets = strips.sheets_for(design.ribs.map(rib => rib.travel.chain))
-live strip_count = @sheets.sum(sheet => sheet.cutouts.size)
+live sheets = printout.sheets_for(design.ribs)
+live strip_count = @sheets.sum(sheet => sheet.strip_count())
+live stay_count = @sheets.sum(sheet => sheet.stay_count())
 live fastener_count = design.ribs.sum(rib => 3 * rib.pairs() + 2)
 
 pub view PrintButton() {
@@ -18,7 +20,7 @@ pub view PrintButton() {
 
 pub view Totals() {
   <p class="totals">
-    "{@strip_count} strips · {@fastener_count} fasteners · {@sheets.size.with_noun("sheet", "sheets")}"
+    "{@strip_count} strips · {@stay_count} stays · {@fastener_count} fasteners · {@sheets.size} sheets"
   </p>
 }
 
@@ -48,36 +50,44 @@ pub view Workshop() {
     }
     <div class="sheets">
       for index, sheet in @sheets key index {
-        <Sheet title="Rib {sheet.rib} · sheet {index + 1} of {@sheets.size}" held={sheet.cutouts}/>
+        place = "sheet {index + 1} of {@sheets.size}"
+        match sheet {
+          :strips(held) => <StripSheet sheet={held} place={place}/>
+          :stays(held) => <StaySheet held={held} place={place}/>
+        }
       }
     </div>
   </section>
 }
 
-view Sheet(title: Str, held: [Cutout]) {
-  width = millimeters(strips.room_width)
-  height = millimeters(strips.room_height) + heading_height
+view StripSheet(sheet: strips.Sheet, place: Str) {
+  length = millimeters(sheet.cutouts[0].strip.length)
 
-  <div class="paper">
-    <svg
-      class="sheet"
-      viewBox="-1 0 {width + 2.0} {height}"
-      width="{width + 2.0}mm"
-      role="img"
-      aria-label={title}
-    >
-      <text class="title" y="6">{title}</text>
-      <text class="caption" y="11.5">
-        "Lines That Fold Away · {held.size} strips · {millimeters(held[0].strip.length).to_fixed(0)} mm between end holes"
-      </text>
-      <path class="ruler" d="M{width - 100.0} 3v3h100v-3m-50 1v2"/>
-      <text class="ruler-label" x={width - 50.0} y="11.5">"This ruler should be 100 mm long"</text>
-      for place, cutout in held key place {
-        (x, y) = (millimeters(cutout.left), millimeters(cutout.top) + heading_height)
-        <g transform="translate({x} {y})"><Outline strip={cutout.strip}/></g>
-      }
-    </svg>
-  </div>
+  <Paper
+    subject="Rib {sheet.rib}"
+    place={place}
+    caption="{sheet.cutouts.size} strips · {length.to_fixed(0)} mm between end holes"
+    role="img"
+  >
+    for index, cutout in sheet.cutouts key index {
+      (x, y) = (millimeters(cutout.left), millimeters(cutout.top) + heading_height)
+      <g transform="translate({x} {y})"><Outline strip={cutout.strip}/></g>
+    }
+  </Paper>
+}
+
+view StaySheet(held: [Stay], place: Str) {
+  <Paper
+    subject="Stays"
+    place={place}
+    caption="{held.size} stays, which hold the ribs open"
+    role="img"
+  >
+    for row, stay in held key row {
+      y = millimeters(row * strips.row_height) + heading_height
+      <g transform="translate(0 {y})"><StayOutline stay={stay}/></g>
+    }
+  </Paper>
 }
 
 // The first hole is at x = 0. The pivot's number and the strip's name go on the longer arm.
@@ -97,6 +107,21 @@ view Outline(strip: Strip) {
     <Hole x={length} number={strip.holes[2]} side={-1.0}/>
     <text class="name" x={name_x} y="-0.5">"pair {strip.pair + 1}"</text>
     <text class="name" x={name_x} y="2.2">{strip.layer.name}</text>
+  </g>
+}
+
+// The shortest stay has no room between its numbers, so its words go above and below them.
+view StayOutline(stay: Stay) {
+  (span, rim) = (millimeters(stay.span), millimeters(strip_width) / 2.0)
+
+  <g class="stay" transform="translate({rim} {rim})">
+    <rect x={-rim} y={-rim} width={span + 2.0 * rim} height={2.0 * rim} rx={rim}/>
+    <Hole x={0.0} number={stay.holes[0]} side={1.0}/>
+    <Hole x={span} number={stay.holes[1]} side={-1.0}/>
+    <text class="name" x={span / 2.0} y="-2.5">
+      "rib {stay.rib} {stay.end.name} · {span.to_fixed(1)} mm"
+    </text>
+    <text class="reminder" x={span / 2.0} y="4.1">"stay: take off to fold"</text>
   </g>
 }
 
