@@ -38,6 +38,11 @@ pub fn nearest_whole(length: F64) -> Int {
   length.round().to_int() else panic("a length isn't a number")
 }
 
+// A speck of rounding error mustn't cost a whole millimeter.
+pub fn round_up(length: F64) -> Int {
+  (length - 1e-6).ceil().to_int() else panic("a length isn't a number")
+}
+
 pub fn length_of(line: [Point]) -> F64 {
   var length = 0.0
   for i in 1..line.size { length += line[i - 1].distance_to(line[i]) }

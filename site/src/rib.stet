@@ -2,7 +2,7 @@
 import ./chain { millimeters }
 import ./fit
 import ./packing { Bundle, Choices, Row, Suitcase }
-import ./plane { Point, point }
+import ./plane { Point, point, round_up }
 import ./pose { Crossing }
 import ./stroke { Stroke }
 import ./travel { Travel }
@@ -61,17 +61,12 @@ fn build(line: [Point], pairs: Size) -> Build {
     drawn: Placement { root: found.root, heading: found.heading },
     folded: Placement { root: -low + rim, heading },
     bundle: Bundle {
-      width: round_up(size.x),
-      depth: round_up(size.y),
-      stray: round_up(found.stray),
+      width: u16(round_up(size.x)),
+      depth: u16(round_up(size.y)),
+      stray: u16(round_up(found.stray)),
       strips: u16(2 * pairs),
     },
   }
-}
-
-// A speck of rounding error mustn't cost a whole millimeter.
-fn round_up(length: F64) -> u16 {
-  u16((length - 1e-6).ceil().to_int() else panic("a length isn't a number"))
 }
 
 // Chooses a build for each stroke, and spreads them along one side of the suitcase. If they don't
