@@ -143,6 +143,16 @@ h1 { font-size: 1.7rem; font-weight: 500; color: var(--gold); }
 .sheet .name { fill: #555; font-size: 2.3px; }
 .stay .reminder { font-size: 2.3px; }
 
+.figure :is(.bars, .dots) { stroke-linecap: round; }
+.figure .bars { stroke-width: 0.3; }
+.figure .dots { stroke-width: 1.1; }
+.figure .case { stroke-width: 0.6; }
+.figure .leader { stroke-dasharray: 0.6 0.5; }
+.figure .label { font-weight: 600; text-anchor: middle; }
+.hole-table text { font-variant-numeric: tabular-nums; text-anchor: end; }
+.hole-table .entry text:first-child { font-weight: 600; }
+.hole-table path { stroke: #888; }
+
 @page { size: landscape; margin: 10mm; }
 
 @media print {

@@ -86,6 +86,11 @@ async function open({ strokes, width }) {
   return tab;
 }
 
+async function textsOf(tab, selector) {
+  const expression = `[...document.querySelectorAll("${selector}")].map((it) => it.textContent)`;
+  return (await tab("Runtime.evaluate", { expression, returnByValue: true })).result.value;
+}
+
 // Returns the drawing commands of each page of a PDF that Chromium wrote.
 function pagesOf(pdf) {
   const text = pdf.toString("latin1");
@@ -144,6 +149,10 @@ function checkStays(boxes, spans) {
   });
 }
 
+function checkMap(boxes, scale, width) {
+  assert.equal(sized(boxes, width / scale, 350 / scale).length, 1, "the suitcase is to scale");
+}
+
 function checkPage(boxes, [paperWidth, paperHeight]) {
   assert.equal(sized(boxes, 100, 3).length, 1, "there's one ruler, 100 mm long");
   for (const { x, y, width, height } of boxes) {
@@ -156,6 +165,7 @@ try {
   await once(server.listen(0, "127.0.0.1"), "listening");
   for (const drawing of drawings) {
     const tab = await open(drawing);
+    const scales = (await textsOf(tab, ".caption")).map((text) => text.match(/scale 1:(\d+) /)?.[1]);
     for (const [name, paper] of Object.entries(papers)) {
       console.log(`${name}, expecting ${JSON.stringify(drawing.pages)}`);
 
@@ -167,11 +177,12 @@ try {
       const checks = [
         ...drawing.pages.map((strips) => (boxes) => checkStrips(boxes, strips)),
         ...drawing.stays.map((spans) => (boxes) => checkStays(boxes, spans)),
+        (boxes, sheet) => checkMap(boxes, scales[sheet], drawing.width),
       ];
       assert.equal(pages.length, checks.length, "each sheet has a page, and none is blank");
       pages.map(strokedBoxes).forEach((boxes, index) => {
         checkPage(boxes, paper);
-        checks[index](boxes);
+        checks[index](boxes, index);
       });
     }
   }

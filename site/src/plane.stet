@@ -109,6 +109,12 @@ pub fn Point.distance_from(self, line: [Point]) -> F64 {
   nearest.sqrt()
 }
 
+// An upright rectangle, as a line that ends where it starts.
+pub fn rectangle(bottom_left: Point, width: F64, height: F64) -> List<Point> {
+  steps = [(0.0, 0.0), (width, 0.0), (width, height), (0.0, height), (0.0, 0.0)]
+  steps.map(((right, above)) => bottom_left + point(right, -above))
+}
+
 // The top left and bottom right corners of the smallest box round some points.
 pub fn bounds(points: [Point]) -> (Point, Point) {
   var low = points[0], high = points[0]

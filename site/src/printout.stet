@@ -1,17 +1,22 @@
 // Everything that's printed for a sail, sheet by sheet.
+import ./packing { Suitcase }
 import ./rib { Rib }
+import ./sail_map { SailMap }
 import ./stays { Stay }
 import ./strips
 
-pub type Sheet = strips(strips.Sheet) | stays(List<Stay>)
+pub type Sheet = strips(strips.Sheet) | stays(List<Stay>) | map(SailMap)
 
-pub fn sheets_for(ribs: [Rib]) -> List<Sheet> {
+pub fn sheets_for(ribs: [Rib], suitcase: Suitcase) -> List<Sheet> {
+  if ribs.is_empty() { return [] }
+
   var sheets = List<Sheet>()
   for sheet in strips.sheets_for(ribs.map(one => one.travel.chain)) { sheets.push(:strips(sheet)) }
 
   // The longest stays are too long to go side by side, so a sheet has one column.
   for held in ribs.flat_map(stays.stays_for).chunks(strips.rows) { sheets.push(:stays(held)) }
 
+  sheets.push(:map(SailMap(ribs, suitcase)))
   sheets
 }
 

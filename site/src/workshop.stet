@@ -3,11 +3,12 @@ import icons { Icon }
 import ./chain { millimeters, strip_width }
 import ./design
 import ./paper { Paper, heading_height }
+import ./plan_sheets { MapSheet }
 import ./printout
 import ./stays { Stay }
 import ./strips { Strip }
 
-live sheets = printout.sheets_for(design.ribs)
+live sheets = printout.sheets_for(design.ribs, design.suitcase)
 live strip_count = @sheets.sum(sheet => sheet.strip_count())
 live stay_count = @sheets.sum(sheet => sheet.stay_count())
 live fastener_count = design.ribs.sum(rib => 3 * rib.pairs() + 2)
@@ -54,6 +55,7 @@ pub view Workshop() {
         match sheet {
           :strips(held) => <StripSheet sheet={held} place={place}/>
           :stays(held) => <StaySheet held={held} place={place}/>
+          :map(map) => <MapSheet map={map} place={place}/>
         }
       }
     </div>

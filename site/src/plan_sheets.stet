@@ -1,0 +1,84 @@
+// The rigging plan's drawings and tables. A unit here is a millimeter of paper.
+import ./chain { millimeters }
+import ./figure { Figure, mark_radius }
+import ./paper { Paper, heading_height }
+import ./paths
+import ./plane { Point, point }
+import ./sail_map { SailMap }
+import ./stroke { hub }
+import ./strips
+import ./survey { Hole }
+
+const room = point(millimeters(strips.room_width), millimeters(strips.room_height))
+
+// The room has 38 lines, and nine ribs' free holes take 37 with their heading.
+const line_height = 4.4
+const table_width = 37.0
+const table_gap = 5.0
+
+const legend = "The ringed cross is the mark, at the middle of the suitcase's bottom edge. Numbers point to the ribs' tips."
+
+pub view MapSheet(map: SailMap, place: Str) {
+  notes: List<Text> = [legend]
+  space = room - point(table_width + table_gap, line_height * F64(notes.size))
+  drawn = Figure(map.bars + [map.suitcase], hub, map.tips, space)
+
+  <Paper
+    subject="Map"
+    place={place}
+    caption="scale 1:{drawn.scale} · holes are in mm from the mark, negative for left and below"
+    role="group"
+  >
+    <g transform="translate(0 {heading_height})">
+      <g class="figure" role="img" aria-label="The open sail">
+        <path class="case" d={path_of(drawn, map.suitcase)}/>
+        <path class="bars" d={map.bars.map(bar => path_of(drawn, bar)).join("")}/>
+        <Spots holes={map.free_holes} origin={hub} drawn={drawn}/>
+      </g>
+      for row, note in notes key row {
+        <text class="note" y={space.y + baseline(row)}>{note}</text>
+      }
+      <HoleTable holes={map.free_holes} left={room.x - table_width} label="Free holes"/>
+    </g>
+  </Paper>
+}
+
+fn path_of(drawn: Figure, line: [Point]) -> Text { paths.line(line.map(p => drawn.on_paper(p))) }
+
+fn baseline(row: Int) -> F64 { line_height * F64(row) + 3.3 }
+
+// A dot for each hole, the mark that they're measured from, and the figure's labels.
+view Spots(holes: [Hole], origin: Point, drawn: Figure) {
+  (mark, r) = (drawn.on_paper(origin), mark_radius)
+
+  <path class="dots" d={paths.dots(holes.map(hole => drawn.on_paper(hole.at.on_board(origin))))}/>
+  <g class="mark" transform="translate({mark.x} {mark.y})">
+    <circle r={r * 0.6}/>
+    <path d="M{-r} 0H{r}M0 {-r}V{r}"/>
+  </g>
+  for label in drawn.labels key label.number {
+    <path class="leader" d={paths.line(label.leader())}/>
+    <text class="label" x={label.at.x} y={label.at.y + 1.1}>{label.number}</text>
+  }
+}
+
+// A rule goes above every fourth row, which on the map is where a rib begins.
+view HoleTable(holes: [Hole], left: F64, label: Str) {
+  <g class="hole-table" transform="translate({left} 0)" role="table" aria-label={label}>
+    <g role="row">
+      for column, heading in ["hole", "right", "above"] key column {
+        <text role="columnheader" x={column_end(column)} y={baseline(0)}>{heading}</text>
+      }
+    </g>
+    for index, hole in holes key index {
+      if index % 4 == 0 { <path d="M0 {line_height * F64(index + 1)}h{table_width}"/> }
+      <g class="entry" role="row">
+        for column, value in [hole.number, hole.at.right, hole.at.above] key column {
+          <text role="cell" x={column_end(column)} y={baseline(index + 1)}>{value}</text>
+        }
+      </g>
+    }
+  </g>
+}
+
+fn column_end(column: Int) -> F64 { table_width - 1.0 - 13.5 * F64(2 - column) }
