@@ -131,6 +131,7 @@ h1 { font-size: 1.7rem; font-weight: 500; color: var(--gold); }
 .workshop .totals { color: #5b4a30; }
 .workshop ol { display: grid; grid-template-columns: repeat(auto-fit, minmax(14rem, 1fr)); gap: 0.75rem 2.5rem; margin-block: 1.75rem; }
 .workshop li { margin: 0; }
+.no-foil { margin-bottom: 1rem; font-weight: 600; }
 .sheets { display: grid; grid-template-columns: repeat(auto-fit, minmax(min(100%, 30rem), 1fr)); gap: 1.5rem; }
 .paper { padding: 4%; background: #fff; box-shadow: 0 2px 10px #4a351533; }
 
@@ -147,6 +148,7 @@ h1 { font-size: 1.7rem; font-weight: 500; color: var(--gold); }
 .figure .bars { stroke-width: 0.3; }
 .figure .dots { stroke-width: 1.1; }
 .figure .case { stroke-width: 0.6; }
+.figure .piece { fill: #0000001a; }
 .figure .leader { stroke-dasharray: 0.6 0.5; }
 .figure .label { font-weight: 600; text-anchor: middle; }
 .hole-table text { font-variant-numeric: tabular-nums; text-anchor: end; }

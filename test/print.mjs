@@ -15,17 +15,19 @@ const papers = { A4: [297, 210], Letter: [279.4, 215.9], A2: [594, 420] };
 const margin = 10;
 
 // Each page of strips is given as their number, and their length with 5 mm beyond each end hole.
-// Each page of stays is given as the distance between the holes of each.
+// Each page of stays is given as the distance between the holes of each, and each of foil as its
+// rectangle.
 const across = (y) => ({ dots: [{ x: 200, y }, { x: 1736, y }] });
 const upright = (x, length) => ({ dots: [{ x, y: 1400 }, { x, y: 1400 - length }] });
 const drawings = [
-  { strokes: [upright(500, 800)], width: 550, pages: [[10, 210]], stays: [[120, 120]] },
-  { strokes: [across(600)], width: 550, pages: [[14, 250], [2, 250]], stays: [[144, 144]] },
+  { strokes: [upright(500, 800)], width: 550, pages: [[10, 210]], stays: [[120, 120]], foil: [] },
+  { strokes: [across(600)], width: 550, pages: [[14, 250], [2, 250]], stays: [[144, 144]], foil: [] },
   {
     strokes: [upright(500, 1280), upright(1900, 1280)],
     width: 100,
     pages: [[56, 60], [8, 60], [56, 60], [8, 60]],
     stays: [[30, 30, 30, 30]],
+    foil: [[1410, 1320]],
   },
 ];
 
@@ -153,6 +155,10 @@ function checkMap(boxes, scale, width) {
   assert.equal(sized(boxes, width / scale, 350 / scale).length, 1, "the suitcase is to scale");
 }
 
+function checkFoil(boxes, scale, [width, height]) {
+  assert.equal(sized(boxes, width / scale, height / scale).length, 1, "the rectangle is to scale");
+}
+
 function checkPage(boxes, [paperWidth, paperHeight]) {
   assert.equal(sized(boxes, 100, 3).length, 1, "there's one ruler, 100 mm long");
   for (const { x, y, width, height } of boxes) {
@@ -165,7 +171,7 @@ try {
   await once(server.listen(0, "127.0.0.1"), "listening");
   for (const drawing of drawings) {
     const tab = await open(drawing);
-    const scales = (await textsOf(tab, ".caption")).map((text) => text.match(/scale 1:(\d+) /)?.[1]);
+    const scales = (await textsOf(tab, ".caption")).map((text) => text.match(/scale 1:(\d+)/)?.[1]);
     for (const [name, paper] of Object.entries(papers)) {
       console.log(`${name}, expecting ${JSON.stringify(drawing.pages)}`);
 
@@ -178,6 +184,7 @@ try {
         ...drawing.pages.map((strips) => (boxes) => checkStrips(boxes, strips)),
         ...drawing.stays.map((spans) => (boxes) => checkStays(boxes, spans)),
         (boxes, sheet) => checkMap(boxes, scales[sheet], drawing.width),
+        ...drawing.foil.map((size) => (boxes, sheet) => checkFoil(boxes, scales[sheet], size)),
       ];
       assert.equal(pages.length, checks.length, "each sheet has a page, and none is blank");
       pages.map(strokedBoxes).forEach((boxes, index) => {

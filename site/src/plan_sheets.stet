@@ -1,8 +1,9 @@
 // The rigging plan's drawings and tables. A unit here is a millimeter of paper.
 import ./chain { millimeters }
-import ./figure { Figure, mark_radius }
+import ./figure { Figure, Target, mark_radius }
 import ./paper { Paper, heading_height }
 import ./paths
+import ./pattern { Pattern }
 import ./plane { Point, point }
 import ./sail_map { SailMap }
 import ./stroke { hub }
@@ -16,12 +17,12 @@ const line_height = 4.4
 const table_width = 37.0
 const table_gap = 5.0
 
-const legend = "The ringed cross is the mark, at the middle of the suitcase's bottom edge. Numbers point to the ribs' tips."
+const legend: Text = "The ringed cross is the mark, at the middle of the suitcase's bottom edge. Numbers point to the ribs' tips."
 
 pub view MapSheet(map: SailMap, place: Str) {
-  notes: List<Text> = [legend]
+  notes = [legend] + map.notes
   space = room - point(table_width + table_gap, line_height * F64(notes.size))
-  drawn = Figure(map.bars + [map.suitcase], hub, map.tips, space)
+  drawn = Figure(map.bars + map.foil + [map.suitcase], hub, map.tips, space)
 
   <Paper
     subject="Map"
@@ -31,6 +32,7 @@ pub view MapSheet(map: SailMap, place: Str) {
   >
     <g transform="translate(0 {heading_height})">
       <g class="figure" role="img" aria-label="The open sail">
+        for index, line in map.foil key index { <path class="piece" d={path_of(drawn, line)}/> }
         <path class="case" d={path_of(drawn, map.suitcase)}/>
         <path class="bars" d={map.bars.map(bar => path_of(drawn, bar)).join("")}/>
         <Spots holes={map.free_holes} origin={hub} drawn={drawn}/>
@@ -39,6 +41,36 @@ pub view MapSheet(map: SailMap, place: Str) {
         <text class="note" y={space.y + baseline(row)}>{note}</text>
       }
       <HoleTable holes={map.free_holes} left={room.x - table_width} label="Free holes"/>
+    </g>
+  </Paper>
+}
+
+// Each of the two ribs has a table, and the drawing numbers the holes at their ends.
+pub view FoilSheet(piece: Pattern, place: Str) {
+  column = table_width + table_gap
+  blank = plane.rectangle(piece.origin, F64(piece.width), F64(piece.height))
+  ends = [piece.out, piece.back].flat_map(side => [side[0], side[side.size - 1]])
+  targets = ends.map(hole => Target { number: hole.number, at: hole.at.on_board(piece.origin) })
+  space = room - point(2.0 * column, line_height)
+  drawn = Figure([blank, piece.line()], piece.origin, targets, space)
+
+  <Paper
+    subject="Foil between ribs {piece.rib} and {piece.rib + 1}"
+    place={place}
+    caption="start from {piece.width} × {piece.height} mm of foil · scale 1:{drawn.scale}"
+    role="group"
+  >
+    <g transform="translate(0 {heading_height})">
+      <g class="figure" role="img" aria-label="The piece in its rectangle">
+        <path class="piece" d={path_of(drawn, piece.line())}/>
+        <path class="blank" d={path_of(drawn, blank)}/>
+        <Spots holes={piece.holes()} origin={piece.origin} drawn={drawn}/>
+      </g>
+      <text class="note" y={space.y + baseline(0)}>
+        "The outline runs down one table, then the other. Holes are in mm from the bottom left corner."
+      </text>
+      <HoleTable holes={piece.out} left={room.x - table_width - column} label="Rib {piece.rib}"/>
+      <HoleTable holes={piece.back} left={room.x - table_width} label="Rib {piece.rib + 1}"/>
     </g>
   </Paper>
 }

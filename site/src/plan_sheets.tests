@@ -1,6 +1,6 @@
 import test_tabs { BrowserTab, css, open_tab, wait }
 import ./helpers {
-  bars, boxes_on, expect_apart, fasteners, is_inside, lattice, open_lines, open_sketch,
+  bars, boxes_on, drag, expect_apart, fasteners, is_inside, lattice, open_lines, open_sketch,
   open_two_uprights, read_point,
 }
 
@@ -42,6 +42,20 @@ fn on_board(tab: BrowserTab, hole: Int) -> Point {
   fasteners(tab, hole / 100)[hole % 100 - 1] - point(1200.0, 1560.0)
 }
 
+// The page and the map both say just these things of missing foil.
+fn expect_notes(tab: BrowserTab, notes: [Text]) {
+  expect tab.texts(css(".no-foil")) == notes and tab.texts(css("{map} .note"))[1..] == notes
+}
+
+fn foil_after(rib: Int) -> Text {
+  ".sheet[aria-label^='Foil between ribs {rib} and {rib + 1} ']"
+}
+
+fn rectangle_on(tab: BrowserTab, sheet: Str) -> (Int, Int) {
+  numbers = tab.texts(css("{sheet} .caption"))[0].words().list().filter_map(word => word.to_int())
+  (numbers[0], numbers[1])
+}
+
 fn as_point(row: (Int, Int, Int)) -> Point { point(F64(row.1), -F64(row.2)) }
 
 test "the map lists two upright ribs' free holes" {
@@ -74,12 +88,14 @@ test "the map has the moth's third rib" {
     == [(301, -114, 518), (302, -66, 522), (361, -871, 1346), (362, -868, 1394)]
 }
 
-test "a fern that won't fit still has a map" {
+test "a fern that won't fit still has a map, but no foil" {
   set_time_limit(120s)
   tab = open_sketch("Fern")
   tab.click("Lunch box")
   rows = rows_on(tab, map)
   expect rows.size == 4 and rows[0] == (101, -568, 367) and rows[3] == (159, 17, 912)
+  expect_notes(tab, ["A lone rib has no foil pattern."])
+  expect tab.count(css(".piece, .blank")) == 0
 }
 
 test "the map draws and lists each rib where the board has it, and numbers its tip" {
@@ -104,4 +120,93 @@ test "the map draws and lists each rib where the board has it, and numbers its t
 
   expect_near(measured(tab, map, ".bars"), ends, 0.1)
   expect tab.texts(css("{map} .label")) == List.filled_by(ribs, i => "{i + 1}")
+}
+
+test "the foil between two upright ribs goes up one and down the other" {
+  tab = open_two_uprights()
+  expect tab.texts(css(".sheet:has(.blank) :is(.title, .caption)")) == [
+    "Foil between ribs 1 and 2 · sheet 5 of 5",
+    "Lines That Fold Away · start from 520 × 840 mm of foil · scale 1:6",
+  ]
+  expect rows_on(tab, foil_after(1)) == [
+    (102, 20, 20), (105, 20, 180), (108, 20, 340), (111, 20, 500), (114, 20, 660), (117, 20, 820),
+    (216, 500, 820), (213, 500, 660), (210, 500, 500), (207, 500, 340), (204, 500, 180),
+    (201, 500, 20),
+  ]
+  expect tab.texts(css("{foil_after(1)} .label")) == ["102", "117", "216", "201"]
+  expect_notes(tab, [])
+}
+
+test "the moth has five pieces, whatever is pulled, and they follow its suitcase" {
+  set_time_limit(120s)
+  tab = open_sketch("Moth")
+  rows = rows_on(tab, foil_after(3))
+  expect tab.count(css(".blank")) == 5 and rectangle_on(tab, foil_after(3)) == (1777, 912)
+  expect rows.size == 42 and rows[0] == (302, 822, 20) and rows[21] == (461, 1756, 892)
+
+  plan = whole_plan(tab)
+  tab.click("Fold away")
+  wait(1s)
+  expect whole_plan(tab) == plan
+  wait(2s)
+  expect whole_plan(tab) == plan
+  for _ in 0..40 { tab.press_in("Handle of rib 3", "up") }
+  expect tab.count(css(".stop.stretched")) == 1 and whole_plan(tab) == plan
+
+  tab.click("Trunk")
+  expect rows_on(tab, foil_after(3)).size == 26
+}
+
+// Every word and number after the strips, and the map's ribs.
+fn whole_plan(tab: BrowserTab) -> List<Text> {
+  tab.texts(css(".paper:not(:has(.strip))"))
+    + [tab.attribute(css("{map} .bars"), "d") else panic("no map")]
+}
+
+test "each piece lists and draws its holes where the board has them, with 20 mm to spare" {
+  set_time_limit(120s)
+  tab = open_sketch(each("Lily", "Moth", "Comet"))
+  for rib in 1..tab.count(css(".lattice")) {
+    (sheet, rows) = (foil_after(rib), rows_on(tab, foil_after(rib)))
+    rights = List.filled_by(fasteners(tab, rib).size / 3 + 1, i => 100 * rib + 3 * i + 2)
+    lefts = List.filled_by(fasteners(tab, rib + 1).size / 3 + 1, i => 100 * rib + 3 * i + 101)
+    expect rows.map(row => row.0) == rights + lefts.reversed()
+
+    holes = rows.map(row => on_board(tab, row.0))
+    (low, high) = plane.bounds(holes)
+    (width, height) = rectangle_on(tab, sheet)
+    expect 39.99 <= F64(width) - (high.x - low.x) < 41.01
+    expect 39.99 <= F64(height) - (high.y - low.y) < 41.01
+    listed = rows.map(as_point)
+    expect_near(listed, holes.map(p => p - point(low.x - 20.0, high.y + 20.0)), 0.72)
+
+    expect_near(measured(tab, sheet, ".piece"), listed + [listed[0]], 0.1)
+    expect_near(measured(tab, sheet, ".blank")[2..3], [point(F64(width), -F64(height))], 0.1)
+    expect_near(measured(tab, map, "path:nth-child({rib} of .piece)"), holes + [holes[0]], 0.82)
+  }
+}
+
+test "ribs that cross get no foil between them, and the other piece still prints" {
+  tab = open_lines([])
+  for (from, to) in [
+    ((500, 500), (800, 1300)), ((0, 500), (-600, 1300)), ((-400, 500), (200, 1300)),
+  ] {
+    ends = [from, to].map(((right, above)) => point(F64(1200 + right), F64(1560 - above)))
+    drag(tab, ends[0], ends[1])
+    wait(3s)
+  }
+
+  expect tab.count(css(".stay")) == 6
+  expect_notes(tab, ["No foil pattern between ribs 1 and 2: its outline crosses itself."])
+  expect tab.count(css(".blank")) == 1 and tab.count(css("{map} .piece")) == 1
+  rows = rows_on(tab, foil_after(2))
+  expect rows.size == 16 and rows[0] == (202, 20, 20)
+}
+
+test "ribs whose sides lie along each other get no foil between them" {
+  tab = open_lines([((0, 500), (0, 1300)), ((120, 500), (120, 1300)), ((241, 500), (241, 1300))])
+  tab.click("Trunk")
+  expect tab.texts(css(".stay .name")).all(name => name.ends_with("120.0 mm"))
+  expect_notes(tab, ["No foil pattern between ribs 1 and 2: its outline crosses itself."])
+  expect rectangle_on(tab, foil_after(2)) == (41, 840)
 }

@@ -1,11 +1,12 @@
 // Everything that's printed for a sail, sheet by sheet.
 import ./packing { Suitcase }
+import ./pattern { Pattern }
 import ./rib { Rib }
 import ./sail_map { SailMap }
 import ./stays { Stay }
 import ./strips
 
-pub type Sheet = strips(strips.Sheet) | stays(List<Stay>) | map(SailMap)
+pub type Sheet = strips(strips.Sheet) | stays(List<Stay>) | map(SailMap) | foil(Pattern)
 
 pub fn sheets_for(ribs: [Rib], suitcase: Suitcase) -> List<Sheet> {
   if ribs.is_empty() { return [] }
@@ -16,7 +17,12 @@ pub fn sheets_for(ribs: [Rib], suitcase: Suitcase) -> List<Sheet> {
   // The longest stays are too long to go side by side, so a sheet has one column.
   for held in ribs.flat_map(stays.stays_for).chunks(strips.rows) { sheets.push(:stays(held)) }
 
-  sheets.push(:map(SailMap(ribs, suitcase)))
+  patterns = pattern.patterns_for(ribs)
+  sheets.push(:map(SailMap(ribs, suitcase, patterns)))
+  for found in patterns {
+    if found is some(piece) { sheets.push(:foil(piece)) }
+  }
+
   sheets
 }
 
@@ -26,4 +32,8 @@ pub fn Sheet.strip_count(self) -> Size {
 
 pub fn Sheet.stay_count(self) -> Size {
   if self is :stays(held) { held.size } else { 0 }
+}
+
+pub fn Sheet.notes(self) -> List<Text> {
+  if self is :map(map) { map.notes } else { [] }
 }

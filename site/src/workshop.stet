@@ -3,7 +3,7 @@ import icons { Icon }
 import ./chain { millimeters, strip_width }
 import ./design
 import ./paper { Paper, heading_height }
-import ./plan_sheets { MapSheet }
+import ./plan_sheets { FoilSheet, MapSheet }
 import ./printout
 import ./stays { Stay }
 import ./strips { Strip }
@@ -49,6 +49,7 @@ pub view Workshop() {
     if @sheets.is_empty() {
       <p class="empty">"Draw a rib, and its strips will appear here."</p>
     }
+    for note in @sheets.flat_map(sheet => sheet.notes()) { <p class="no-foil">{note}</p> }
     <div class="sheets">
       for index, sheet in @sheets key index {
         place = "sheet {index + 1} of {@sheets.size}"
@@ -56,6 +57,7 @@ pub view Workshop() {
           :strips(held) => <StripSheet sheet={held} place={place}/>
           :stays(held) => <StaySheet held={held} place={place}/>
           :map(map) => <MapSheet map={map} place={place}/>
+          :foil(piece) => <FoilSheet piece={piece} place={place}/>
         }
       }
     </div>

@@ -27,7 +27,7 @@ test "every number is on two holes, but for the four at each rib's ends" {
 
   // Each wing has ribs of 22, 30 and 40 strips, and a sheet holds 28 of them.
   expect tab.texts(css(".workshop .totals")) == [
-    "{tab.count(css(".strip"))} strips · 12 stays · {Set.of(numbers).size} fasteners · 12 sheets",
+    "{tab.count(css(".strip"))} strips · 12 stays · {Set.of(numbers).size} fasteners · 17 sheets",
   ]
 }
 
@@ -133,7 +133,7 @@ test "curved ribs are printed whole and apart, on sheets that name them" {
     == ["13 pairs of 169 mm", "12 pairs of 166 mm", "9 pairs of 166 mm"]
   expect_fit_to_cut(tab, [14, 12, 14, 10, 14, 4])
   expect tab.texts(css(".sheet .title"))[..6]
-    == List.filled_by(6, i => "Rib {i / 2 + 1} · sheet {i + 1} of 8")
+    == List.filled_by(6, i => "Rib {i / 2 + 1} · sheet {i + 1} of 10")
   expect tab.texts(css(".sheet .caption"))[3]
     == "Lines That Fold Away · 10 strips · 166 mm between end holes"
   for sheet in 1..=6 {
