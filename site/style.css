@@ -154,6 +154,8 @@ h1 { font-size: 1.7rem; font-weight: 500; color: var(--gold); }
 .hole-table text { font-variant-numeric: tabular-nums; text-anchor: end; }
 .hole-table .entry text:first-child { font-weight: 600; }
 .hole-table path { stroke: #888; }
+.step { font-size: 4px; }
+.step tspan { font-weight: 600; }
 
 @page { size: landscape; margin: 10mm; }
 

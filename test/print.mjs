@@ -185,6 +185,7 @@ try {
         ...drawing.stays.map((spans) => (boxes) => checkStays(boxes, spans)),
         (boxes, sheet) => checkMap(boxes, scales[sheet], drawing.width),
         ...drawing.foil.map((size) => (boxes, sheet) => checkFoil(boxes, scales[sheet], size)),
+        (boxes) => assert.equal(boxes.length, 1, "the steps have only the ruler and words"),
       ];
       assert.equal(pages.length, checks.length, "each sheet has a page, and none is blank");
       pages.map(strokedBoxes).forEach((boxes, index) => {

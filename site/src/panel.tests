@@ -51,7 +51,7 @@ test "the fern fits the briefcase once it's turned, and strays less so in the ca
       "It fits, folded to 38 × 21 cm.",
       "24 pairs of 184 mm",
       "±12 mm",
-      "48 strips · 2 stays · 74 fasteners · 6 sheets",
+      "48 strips · 2 stays · 74 fasteners · 7 sheets",
     ]
     expect tab.count(css(".strip")) == 48 and tab.count(css(".too-small")) == 0
   }

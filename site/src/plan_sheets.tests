@@ -125,7 +125,7 @@ test "the map draws and lists each rib where the board has it, and numbers its t
 test "the foil between two upright ribs goes up one and down the other" {
   tab = open_two_uprights()
   expect tab.texts(css(".sheet:has(.blank) :is(.title, .caption)")) == [
-    "Foil between ribs 1 and 2 · sheet 5 of 5",
+    "Foil between ribs 1 and 2 · sheet 5 of 6",
     "Lines That Fold Away · start from 520 × 840 mm of foil · scale 1:6",
   ]
   expect rows_on(tab, foil_after(1)) == [
@@ -209,4 +209,17 @@ test "ribs whose sides lie along each other get no foil between them" {
   expect tab.texts(css(".stay .name")).all(name => name.ends_with("120.0 mm"))
   expect_notes(tab, ["No foil pattern between ribs 1 and 2: its outline crosses itself."])
   expect rectangle_on(tab, foil_after(2)) == (41, 840)
+}
+
+test "Clear leaves no sheet and no word about foil, and Undo brings the plan back" {
+  set_time_limit(120s)
+  tab = open_sketch(each("Moth", "Fern"))
+  plan = whole_plan(tab)
+  expect tab.has_text(css("main"), "foil") and tab.is_enabled(css(".workshop button"))
+  tab.click("Clear")
+  expect tab.count(css(".paper")) == 0 and not tab.screen().lower_ascii().contains("foil")
+  expect tab.is_disabled(css(".workshop button")) and tab.is_disabled(css(".panel .row button"))
+  expect tab.texts(css(".workshop .totals")) == ["0 strips · 0 stays · 0 fasteners · 0 sheets"]
+  tab.click("Undo")
+  expect whole_plan(tab) == plan
 }

@@ -6,7 +6,7 @@ import ./sail_map { SailMap }
 import ./stays { Stay }
 import ./strips
 
-pub type Sheet = strips(strips.Sheet) | stays(List<Stay>) | map(SailMap) | foil(Pattern)
+pub type Sheet = strips(strips.Sheet) | stays(List<Stay>) | map(SailMap) | foil(Pattern) | steps
 
 pub fn sheets_for(ribs: [Rib], suitcase: Suitcase) -> List<Sheet> {
   if ribs.is_empty() { return [] }
@@ -23,6 +23,7 @@ pub fn sheets_for(ribs: [Rib], suitcase: Suitcase) -> List<Sheet> {
     if found is some(piece) { sheets.push(:foil(piece)) }
   }
 
+  sheets.push(:steps)
   sheets
 }
 

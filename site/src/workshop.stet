@@ -6,6 +6,7 @@ import ./paper { Paper, heading_height }
 import ./plan_sheets { FoilSheet, MapSheet }
 import ./printout
 import ./stays { Stay }
+import ./steps { StepList, StepSheet }
 import ./strips { Strip }
 
 live sheets = printout.sheets_for(design.ribs, design.suitcase)
@@ -15,7 +16,7 @@ live fastener_count = design.ribs.sum(rib => 3 * rib.pairs() + 2)
 
 pub view PrintButton() {
   <button disabled={@sheets.is_empty()} on.click={Window.print()}>
-    <Icon name={icons.printer}/>"Print the strips"
+    <Icon name={icons.printer}/>"Print everything"
   </button>
 }
 
@@ -31,21 +32,7 @@ pub view Workshop() {
       <hgroup><h2>"Build it from cardboard"</h2><Totals/></hgroup>
       <PrintButton/>
     </header>
-    <ol>
-      <li>
-        <b>"Print"</b>
-        " sideways at 100%, on A4 or Letter, and check the ruler. Glue the sheets to cardboard."
-      </li>
-      <li><b>"Cut"</b>" out each strip, and punch its three holes exactly on their crosses."</li>
-      <li>
-        <b>"Lay"</b>
-        " each white strip over the gray one of its pair, in an X. Seen from the root, white starts on the left."
-      </li>
-      <li>
-        <b>"Join"</b>
-        " holes that share a number with a loose paper fastener. The four that are left, at a rib's ends, hold its foil."
-      </li>
-    </ol>
+    <StepList has_plan={not @sheets.is_empty()}/>
     if @sheets.is_empty() {
       <p class="empty">"Draw a rib, and its strips will appear here."</p>
     }
@@ -58,6 +45,7 @@ pub view Workshop() {
           :stays(held) => <StaySheet held={held} place={place}/>
           :map(map) => <MapSheet map={map} place={place}/>
           :foil(piece) => <FoilSheet piece={piece} place={place}/>
+          :steps => <StepSheet place={place}/>
         }
       }
     </div>

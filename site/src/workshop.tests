@@ -9,7 +9,7 @@ with test_tabs
 
 test "five pairs print as ten strips, numbered from the root" {
   tab = open_straight_rib()
-  expect tab.texts(css(".workshop .totals")) == ["10 strips · 2 stays · 17 fasteners · 3 sheets"]
+  expect tab.texts(css(".workshop .totals")) == ["10 strips · 2 stays · 17 fasteners · 4 sheets"]
   numbers = tab.texts(css(".strip .hole-number"))
   expect numbers[..9].join(" ") == "101 103 105 102 103 104 104 106 108"
   expect numbers[24..].join(" ") == "113 115 117 114 115 116"
@@ -27,7 +27,7 @@ test "every number is on two holes, but for the four at each rib's ends" {
 
   // Each wing has ribs of 22, 30 and 40 strips, and a sheet holds 28 of them.
   expect tab.texts(css(".workshop .totals")) == [
-    "{tab.count(css(".strip"))} strips · 12 stays · {Set.of(numbers).size} fasteners · 17 sheets",
+    "{tab.count(css(".strip"))} strips · 12 stays · {Set.of(numbers).size} fasteners · 18 sheets",
   ]
 }
 
@@ -133,7 +133,7 @@ test "curved ribs are printed whole and apart, on sheets that name them" {
     == ["13 pairs of 169 mm", "12 pairs of 166 mm", "9 pairs of 166 mm"]
   expect_fit_to_cut(tab, [14, 12, 14, 10, 14, 4])
   expect tab.texts(css(".sheet .title"))[..6]
-    == List.filled_by(6, i => "Rib {i / 2 + 1} · sheet {i + 1} of 10")
+    == List.filled_by(6, i => "Rib {i / 2 + 1} · sheet {i + 1} of 11")
   expect tab.texts(css(".sheet .caption"))[3]
     == "Lines That Fold Away · 10 strips · 166 mm between end holes"
   for sheet in 1..=6 {
@@ -248,4 +248,29 @@ test "the shortest and the longest stays are printed whole and apart, with room 
     expect marks.all(box => is_inside(box, outline))
     expect_apart(marks)
   }
+}
+
+test "the moth's plan follows its strips, and every sheet is counted" {
+  set_time_limit(120s)
+  tab = open_sketch("Moth")
+  expect tab.texts(css(".totals"))
+    == List.filled(2, "184 strips · 12 stays · 288 fasteners · 18 sheets")
+  subjects = [1, 2, 2, 3, 3, 4, 4, 5, 5, 6].map(rib => "Rib {rib}")
+    + ["Stays", "Map"]
+    + List.filled_by(5, i => "Foil between ribs {i + 1} and {i + 2}")
+    + ["Steps"]
+  expect tab.texts(css(".sheet .title"))
+    == List.filled_by(18, i => "{subjects[i]} · sheet {i + 1} of 18")
+  expect List.filled_by(18, i => tab.count(css(".paper:nth-child({i + 1}) .strip")))
+    == [22, 28, 2, 28, 12, 28, 12, 28, 2, 22] + List.filled(8, 0)
+}
+
+test "the steps go on to rigging and folding away, and are printed as they're shown" {
+  tab = open_straight_rib()
+  expect tab.texts(css(".workshop li b")).join(" ")
+    == "Print Cut Lay Join Open Place Plot Fasten Fold"
+  shown = tab.texts(css(".workshop li"))
+  tab.set_printing(true)
+  expect tab.texts(css(".step text")).join(" ")
+    == List.filled_by(9, i => "{i + 1}. {shown[i]}").join(" ")
 }
