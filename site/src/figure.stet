@@ -81,15 +81,11 @@ fn nearest_clearing(
         and inked.all(line => at.distance_from(line) >= label_radius)
     })
 
-    if places.max_by(at => clearance(at, inked)) is some(at) { return at }
+    if places.max_by(at => at.distance_from_any(inked)) is some(at) { return at }
     radius += ring_step
   }
 
   none
-}
-
-fn clearance(at: Point, inked: [List<Point>]) -> F64 {
-  inked.map(line => at.distance_from(line)).min() else F64.infinity()
 }
 
 // Whether a new label and its leader would leave an earlier one alone.

@@ -17,12 +17,13 @@ const line_height = 4.4
 const table_width = 37.0
 const table_gap = 5.0
 
-const legend: Text = "The ringed cross is the mark, at the middle of the suitcase's bottom edge. Numbers point to the ribs' tips."
+const legend: Text =
+  "The ringed cross is the mark, at the middle of the suitcase's bottom edge. Foil is gray."
 
 pub view MapSheet(map: SailMap, place: Str) {
   notes = [legend] + map.notes
   space = room - point(table_width + table_gap, line_height * F64(notes.size))
-  drawn = Figure(map.bars + map.foil + [map.suitcase], hub, map.tips, space)
+  drawn = Figure(map.bars + map.foil + [map.suitcase], hub, map.numbers, space)
 
   <Paper
     subject="Map"

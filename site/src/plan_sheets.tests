@@ -223,3 +223,14 @@ test "Clear leaves no sheet and no word about foil, and Undo brings the plan bac
   tab.click("Undo")
   expect whole_plan(tab) == plan
 }
+
+test "where tips meet, each rib's number points to a part that's plainly its own" {
+  tab = open_lines([((-800, 500), (0, 1300)), ((0, 500), (0, 1300)), ((800, 500), (0, 1300))])
+  for rib in 1..=3 {
+    pointed = measured(tab, map, "path:nth-child({rib} of .leader)")[0] + point(1200.0, 1560.0)
+    for other in 1..=3 {
+      nearest = fasteners(tab, other).map(p => p.distance_to(pointed)).min() else panic("no joints")
+      expect if other == rib { nearest < 0.1 } else { nearest > 100.0 }
+    }
+  }
+}

@@ -109,6 +109,10 @@ pub fn Point.distance_from(self, line: [Point]) -> F64 {
   nearest.sqrt()
 }
 
+pub fn Point.distance_from_any(self, lines: [List<Point>]) -> F64 {
+  lines.map(line => @distance_from(line)).min() else F64.infinity()
+}
+
 // An upright rectangle, as a line that ends where it starts.
 pub fn rectangle(bottom_left: Point, width: F64, height: F64) -> List<Point> {
   steps = [(0.0, 0.0), (width, 0.0), (width, height), (0.0, height), (0.0, 0.0)]

@@ -9,9 +9,12 @@ import ./rib { Rib }
 import ./stroke { hub }
 import ./survey { Hole }
 
+// A point that's this far from the middle of every other rib can't be taken for one of theirs.
+const well_apart = 150.0
+
 pub data SailMap {
   bars: List<List<Point>>,
-  tips: List<Target>,
+  numbers: List<Target>,
   suitcase: List<Point>,
   free_holes: List<Hole>,
   foil: List<List<Point>>,
@@ -20,14 +23,31 @@ pub data SailMap {
 
 pub fn SailMap.new(ribs: [Rib], suitcase: Suitcase, patterns: [Pattern?]) -> SailMap {
   (width, depth) = (F64(suitcase.width), F64(suitcase.depth))
+  poses = ribs.map(one => one.crossings(1.0))
   SailMap {
-    bars: ribs.flat_map(one => one.crossings(1.0)).flat_map(bars_of),
-    tips: ribs.map(one => Target { number: one.number, at: pose.tip(one.crossings(1.0)) }),
+    bars: poses.flat_map(placed => placed.flat_map(bars_of)),
+    numbers: List.filled_by(ribs.size, i => Target {
+      number: ribs[i].number,
+      at: telling_point(poses[i], poses[..i] + poses[i + 1..]),
+    }),
     suitcase: plane.rectangle(hub - point(width / 2.0, 0.0), width, depth),
     free_holes: ribs.flat_map(free_holes_of),
     foil: patterns.filter_map(piece => piece?.line()),
     notes: pattern.notes_on(patterns),
   }
+}
+
+// A rib's number points to its tip, or if others crowd that, to a pivot that's clear of them.
+fn telling_point(placed: [Crossing], others: [List<Crossing>]) -> Point {
+  spines = others.map(other => pose.spine(other))
+  var best = pose.tip(placed)
+  for crossing in reverse placed {
+    room = best.distance_from_any(spines)
+    if room >= well_apart { break }
+    if crossing.pivot.distance_from_any(spines) > room { best = crossing.pivot }
+  }
+
+  best
 }
 
 fn bars_of(crossing: Crossing) -> List<List<Point>> {
