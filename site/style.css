@@ -169,6 +169,9 @@ h1 { font-size: 1.7rem; font-weight: 500; color: var(--gold); }
 
 @media screen {
   .sheet { width: 100%; }
+
+  /* Without this, every sheet is painted again on each frame of a pull. */
+  .workshop { contain: content; }
 }
 
 @media screen and (max-width: 56rem) {
