@@ -19,6 +19,7 @@ const margin = 10;
 // rectangle.
 const across = (y) => ({ dots: [{ x: 200, y }, { x: 1736, y }] });
 const upright = (x, length) => ({ dots: [{ x, y: 1400 }, { x, y: 1400 - length }] });
+const mirrored = (wing) => [...wing, ...wing.toReversed()];
 const drawings = [
   { strokes: [upright(500, 800)], width: 550, pages: [[10, 210]], stays: [[120, 120]], foil: [] },
   { strokes: [across(600)], width: 550, pages: [[14, 250], [2, 250]], stays: [[144, 144]], foil: [] },
@@ -28,6 +29,20 @@ const drawings = [
     pages: [[56, 60], [8, 60], [56, 60], [8, 60]],
     stays: [[30, 30, 30, 30]],
     foil: [[1410, 1320]],
+  },
+  {
+    strokes: Array.from({ length: 9 }, (_, i) => upright(200 + 250 * i, 1280)),
+    width: 540,
+    pages: Array(9).fill([[56, 60], [8, 60]]).flat(),
+    stays: [Array(14).fill(30), Array(4).fill(30)],
+    foil: Array(8).fill([260, 1320]),
+  },
+  // With no strokes saved, the page starts with the moth.
+  {
+    width: 550,
+    pages: mirrored([[[22, 87]], [[28, 88], [2, 88]], [[28, 89], [12, 89]]]).flat(),
+    stays: [mirrored([46.2, 46.2, 46.8, 46.8, 47.4, 47.4])],
+    foil: [[844, 640], [986, 912], [1777, 912], [986, 912], [844, 640]],
   },
 ];
 
@@ -80,7 +95,7 @@ async function open({ strokes, width }) {
   const saved = { strokes: JSON.stringify(strokes), suitcase: JSON.stringify(suitcase) };
   await tab("Page.enable");
   await tab("Page.addScriptToEvaluateOnNewDocument", {
-    source: `Object.assign(localStorage, ${JSON.stringify(saved)})`,
+    source: `localStorage.clear(); Object.assign(localStorage, ${JSON.stringify(saved)})`,
   });
   await tab("Page.navigate", { url: `http://127.0.0.1:${server.address().port}/` });
   const expression = `document.querySelector(".strip") !== null`;
@@ -172,8 +187,9 @@ try {
   for (const drawing of drawings) {
     const tab = await open(drawing);
     const scales = (await textsOf(tab, ".caption")).map((text) => text.match(/scale 1:(\d+)/)?.[1]);
+    const [totals] = await textsOf(tab, ".totals");
     for (const [name, paper] of Object.entries(papers)) {
-      console.log(`${name}, expecting ${JSON.stringify(drawing.pages)}`);
+      console.log(`${name}: ${totals}`);
 
       // The paper is fed upright, and it's the page that has to ask for it sideways.
       const [paperHeight, paperWidth] = paper.map((side) => side / 25.4);
@@ -188,6 +204,7 @@ try {
         (boxes) => assert.equal(boxes.length, 1, "the steps have only the ruler and words"),
       ];
       assert.equal(pages.length, checks.length, "each sheet has a page, and none is blank");
+      assert.ok(totals.endsWith(` ${pages.length} sheets`), "the totals count every page");
       pages.map(strokedBoxes).forEach((boxes, index) => {
         checkPage(boxes, paper);
         checks[index](boxes, index);

@@ -19,17 +19,17 @@ fn scale_on(tab: BrowserTab, sheet: Str) -> F64 {
   F64(stated.cut(' ').0.to_int() else panic("the scale isn't whole"))
 }
 
-// The corners of the one path that has this selector.
-fn corners(tab: BrowserTab, selector: Str) -> List<Point> {
+// The lines of the one path that has this selector.
+fn lines_of(tab: BrowserTab, selector: Str) -> List<List<Point>> {
   path = tab.attribute(css(selector), "d") else panic("there's no such path")
-  path[1..].replace("h0", "").replace("M", "L").split('L').list().map(read_point)
+  path[1..].replace("h0", "").split('M').list().map(line => line.split('L').list().map(read_point))
 }
 
 // Where a figure's points are in the model, going by its mark and the scale that it states.
 fn measured(tab: BrowserTab, sheet: Str, selector: Str) -> List<Point> {
   moved = tab.attribute(css("{sheet} .mark"), "transform") else panic("there's no mark")
   (mark, scale) = (read_point(moved["translate(".size..moved.size - 1]), scale_on(tab, sheet))
-  corners(tab, "{sheet} {selector}").map(p => (p - mark) * scale)
+  lines_of(tab, "{sheet} {selector}").flat_map(line => line.map(p => (p - mark) * scale))
 }
 
 fn expect_near(found: [Point], expected: [Point], within: F64) {
@@ -233,4 +233,56 @@ test "where tips meet, each rib's number points to a part that's plainly its own
       expect if other == rib { nearest < 0.1 } else { nearest > 100.0 }
     }
   }
+}
+
+// All the words on each sheet of the plan are large enough to read, on the paper, and clear of the
+// other words and of the lines.
+fn expect_plan_legible(tab: BrowserTab) {
+  tab.set_printing(true)
+  for sheet in tab.count(css(".paper:has(.strip)")) + 1..=tab.count(css(".paper")) {
+    paper = ".paper:nth-child({sheet})"
+    (whole, words) = (boxes_on(tab, sheet, ".sheet")[0], boxes_on(tab, sheet, "text"))
+    expect boxes_on(tab, sheet, "text, path, rect, circle").all(box => is_inside(box, whole))
+    expect words.all(box => box.height > 2.3)
+    expect_apart(words + boxes_on(tab, sheet, ".ruler, .mark, .hole-table path"))
+    if tab.count(css("{paper} .figure")) == 0 { continue }
+
+    expect_apart(
+      boxes_on(tab, sheet, ".title, .caption, .ruler-label, .note, .figure, .hole-table")
+    )
+    drawn = "{paper} .figure > path:not(.dots)"
+    lines = List
+      .filled_by(
+        tab.count(css(drawn)),
+        i => "{paper} .figure > :nth-child({i + 1} of path:not(.dots))",
+      )
+      .flat_map(path => lines_of(tab, path))
+    for box in boxes_on(tab, sheet, ".label") {
+      // The figure's corner is 1 mm in from the sheet's, and below its heading.
+      middle = point(box.x + box.width / 2.0 - 1.0, box.y + box.height / 2.0 - 16.0)
+      expect middle.distance_from_any(lines) > point(box.width, box.height).squared().sqrt() / 2.0
+    }
+  }
+}
+
+test "the plan for nine ribs of 32 pairs is legible" {
+  set_time_limit(240s)
+  tab = open_lines(List.filled_by(9, i => ((250 * i - 1000, 160), (250 * i - 1000, 1440))))
+  tab.type("Width", "540")
+  expect tab.texts(css(".workshop .totals"))
+    == ["576 strips · 18 stays · 882 fasteners · 30 sheets"]
+  expect rows_on(tab, map).size == 36 and rows_on(tab, foil_after(8)).size == 66
+  expect_plan_legible(tab)
+}
+
+test "the map is legible with nine ribs that meet, and eight pieces that can't be cut" {
+  set_time_limit(240s)
+  tab = open_lines(List.filled_by(9, i => ((250 * i - 1000, 160), (0, 1440))))
+  expect tab.count(css(".no-foil")) == 8 and tab.count(css(".label")) == 9
+  expect_plan_legible(tab)
+}
+
+test "a sketch's plan is legible" {
+  set_time_limit(240s)
+  expect_plan_legible(open_sketch(each("Moth", "Fern")))
 }
