@@ -1,7 +1,7 @@
 // Whether a closed outline can be cut. Its corners are whole numbers, so every test here is exact.
 import ./survey { Place }
 
-data Edge { from: Place, to: Place }
+pub data Edge { from: Place, to: Place }
 
 // An outline that touches itself, or doubles back along itself, counts as crossing.
 pub fn crosses_itself(corners: [Place]) -> Bool {
@@ -52,4 +52,49 @@ fn is_before(a: Edge, b: Edge) -> Bool {
 fn Edge.side_of(self, p: Place) -> Int {
   (@to.right - @from.right) * (p.above - @from.above)
     - (@to.above - @from.above) * (p.right - @from.right)
+}
+
+// No crossing is missed. Two edges are said to meet if they share a point, which is `s` parts in
+// `whole` of the way along one, and `t` along the other.
+pub proof fn sees_every_crossing(a: Edge, b: Edge, s: Int, t: Int, whole: Int) {
+  require share_a_point(a, b, s, t, whole)
+  claim if meet(a, b) returns met { met }
+
+  rules_out_a_gap(a, b, s, t, whole)
+  rules_out_a_gap(b, a, t, s, whole)
+}
+
+spec fn share_a_point(a: Edge, b: Edge, s: Int, t: Int, whole: Int) -> Bool {
+  whole > 0
+    and 0 <= s <= whole
+    and 0 <= t <= whole
+    and blend(a.from.right, a.to.right, s, whole) == blend(b.from.right, b.to.right, t, whole)
+    and blend(a.from.above, a.to.above, s, whole) == blend(b.from.above, b.to.above, t, whole)
+}
+
+// The number that's `part` of the way between two others, times `whole`.
+spec fn blend(from: Int, to: Int, part: Int, whole: Int) -> Int {
+  from * (whole - part) + to * part
+}
+
+// The shared point is on b's line and in b's box, and it's between a's ends.
+proof fn rules_out_a_gap(a: Edge, b: Edge, s: Int, t: Int, whole: Int) {
+  require share_a_point(a, b, s, t, whole)
+  claim if is_beside(a, b) returns beside { not beside }
+  claim not is_before(a, b)
+
+  spec (run, rise) = (b.to.right - b.from.right, b.to.above - b.from.above)
+  spec first = run * (a.from.above - b.from.above) - rise * (a.from.right - b.from.right)
+  spec last = run * (a.to.above - b.from.above) - rise * (a.to.right - b.from.right)
+  prove blend(first, last, s, whole) == 0
+  stays_between(first, last, s, whole)
+  stays_between(a.from.right, a.to.right, s, whole)
+  stays_between(a.from.above, a.to.above, s, whole)
+  stays_between(b.from.right, b.to.right, t, whole)
+  stays_between(b.from.above, b.to.above, t, whole)
+}
+
+proof fn stays_between(from: Int, to: Int, part: Int, whole: Int) {
+  require 0 <= part <= whole
+  claim min(from, to) * whole <= blend(from, to, part, whole) <= max(from, to) * whole
 }

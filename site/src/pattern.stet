@@ -26,6 +26,11 @@ pub fn Pattern.line(self) -> List<Point> {
 
 // A pattern for each gap between ribs, or none where its outline crosses itself.
 pub fn patterns_for(ribs: [Rib]) -> List<Pattern?> {
+  claim result.size == max(ribs.size - 1, 0)
+  claim every i, found in result {
+    if found is some(piece) { piece.joins(ribs[i], ribs[i + 1]) }
+  }
+
   List.filled_by(max(ribs.size - 1, 0), i => {
     piece = between(ribs[i], ribs[i + 1])
     if outline.crosses_itself(piece.holes().map(hole => hole.at)) { none } else { piece }
@@ -34,6 +39,8 @@ pub fn patterns_for(ribs: [Rib]) -> List<Pattern?> {
 
 // A rib's joints come in threes: left, right and pivot.
 fn between(first: Rib, next: Rib) -> Pattern {
+  claim result.joins(first, next)
+
   (near, far) = (first.open_joints(), next.open_joints())
   rights = List.filled_by(first.pairs() + 1, rung => 3 * rung + 1)
   lefts = List.filled_by(next.pairs() + 1, rung => 3 * (next.pairs() - rung))
@@ -47,6 +54,20 @@ fn between(first: Rib, next: Rib) -> Pattern {
     out: rights.map(i => survey.locate(first.number, near, i, origin)),
     back: lefts.map(i => survey.locate(next.number, far, i, origin)),
   }
+}
+
+// It has every hole on the one rib's right from the root, and on the other's left from the tip.
+spec fn Pattern.joins(self, first: Rib, next: Rib) -> Bool {
+  @rib == first.number
+    and @out.size == first.pairs() + 1
+    and @back.size == next.pairs() + 1
+    and (every i, hole in @out {
+      hole.number == 100 * first.number + 3 * i + 2 and hole.is_true_to(first, @origin)
+    })
+    and every i, hole in @back {
+      hole.number == 100 * next.number + 3 * (next.pairs() - i) + 1
+        and hole.is_true_to(next, @origin)
+    }
 }
 
 // What to say of the foil that has no pattern.

@@ -35,6 +35,9 @@ pub fn Point.unit(self) -> Point {
 }
 
 pub fn nearest_whole(length: F64) -> Int {
+  require length.abs() <= 1e9
+  claim (F64(result) - length).abs() <= 0.501
+
   length.round().to_int() else panic("a length isn't a number")
 }
 

@@ -9,12 +9,31 @@ import ./strips
 pub type Sheet = strips(strips.Sheet) | stays(List<Stay>) | map(SailMap) | foil(Pattern) | steps
 
 pub fn sheets_for(ribs: [Rib], suitcase: Suitcase) -> List<Sheet> {
+  claim result.is_empty() == ribs.is_empty()
+
+  // The strips' sheets come first, unchanged, and no later sheet has a strip.
+  spec first = strips.sheets_for(ribs.map(one => one.travel.chain))
+  claim if not ribs.is_empty() {
+    first.size < result.size and every i, sheet in result {
+      if i < first.size {
+        sheet is :strips(held) and held == first[i]
+      } else {
+        sheet is not :strips(_)
+      }
+    }
+  }
+
   if ribs.is_empty() { return [] }
 
-  var sheets = List<Sheet>()
-  for sheet in strips.sheets_for(ribs.map(one => one.travel.chain)) { sheets.push(:strips(sheet)) }
+  cut = strips.sheets_for(ribs.map(one => one.travel.chain))
+  cut.map(sheet => Sheet.strips(sheet)) + plan_for(ribs, suitcase)
+}
+
+fn plan_for(ribs: [Rib], suitcase: Suitcase) -> List<Sheet> {
+  claim result.size > 0 and every sheet in result { sheet is not :strips(_) }
 
   // The longest stays are too long to go side by side, so a sheet has one column.
+  var sheets = List<Sheet>()
   for held in ribs.flat_map(stays.stays_for).chunks(strips.rows) { sheets.push(:stays(held)) }
 
   patterns = pattern.patterns_for(ribs)

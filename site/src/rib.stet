@@ -140,6 +140,10 @@ pub fn Rib.crossings(self, pull: F64) -> List<Crossing> {
 }
 
 // Where the board has each joint at 100%.
-pub fn Rib.open_joints(self) -> List<Point> { pose.joints(@crossings(1.0)) }
+pub fn Rib.open_joints(self) -> List<Point> {
+  claim identical(result, pose.joints(@crossings(1.0))) and result.size == 3 * @pairs() + 2
+
+  pose.joints(@crossings(1.0))
+}
 
 pub fn Rib.pairs(self) -> Size { @travel.chain.pairs.size }

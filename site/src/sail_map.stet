@@ -22,6 +22,8 @@ pub data SailMap {
 }
 
 pub fn SailMap.new(ribs: [Rib], suitcase: Suitcase, patterns: [Pattern?]) -> SailMap {
+  claim result.free_holes == ribs.flat_map(free_holes_of)
+
   (width, depth) = (F64(suitcase.width), F64(suitcase.depth))
   poses = ribs.map(one => one.crossings(1.0))
   SailMap {
@@ -55,6 +57,11 @@ fn bars_of(crossing: Crossing) -> List<List<Point>> {
 }
 
 fn free_holes_of(of: Rib) -> List<Hole> {
+  spec first = 100 * of.number + 1
+  spec last = 100 * of.number + 3 * of.pairs() + 2
+  claim result.map(hole => hole.number) == [first, first + 1, last - 1, last]
+  claim every hole in result { hole.is_true_to(of, hub) }
+
   joints = of.open_joints()
   [0, 1, joints.size - 2, joints.size - 1].map(
     index => survey.locate(of.number, joints, index, hub)
