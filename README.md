@@ -42,12 +42,14 @@ With no ribs there's no plan, and no step about rigging.
   need no more fasteners.
 - **The map** shows the numbered ribs, the foil pieces, the suitcase, and a mark at the middle of
   the suitcase's bottom edge. It's at the largest scale of 1 to a whole number at which it fits
-  beside its table, with its numbers clear of its lines. The table has each rib's four free holes,
-  in whole millimeters right of and above the mark.
+  beside its table, with its numbers clear of its lines. A rib's number points to its tip, or to a
+  pivot if other ribs crowd that. The table has each rib's four free holes, in whole millimeters
+  right of and above the mark.
 - **A piece of foil** joins each rib to the next. Its outline runs out through the holes on the
   first rib's right side, and back through those on the next one's left. Its sheet has the rectangle
   to start from, with 20 mm to spare on every side, a drawing, and each hole's place in that
-  rectangle. A lone rib has no pattern.
+  rectangle. It's cut outside its outline, so that the holes stay whole, and comes off for folding.
+  A lone rib has no pattern.
 - **An outline that crosses itself** can't be cut, so it has no sheet and isn't drawn, and the page
   and the map say so. It's judged by the whole millimeters that would be printed. One that touches
   itself or doubles back counts as crossing, but two holes in a row may share a place.
@@ -84,8 +86,36 @@ within 30° of lying in line.
   hundred. In any pose, a strip's holes are as far apart as the joints that have their numbers. No
   sheet is blank, and each strip is placed whole inside its sheet's room, clear of the others.
 - Only tested: that the page draws those sheets, with their titles, and each number clear of the
-  rest and beside its hole. test/print.mjs prints straight ribs to PDF on A4, Letter and A2, and
-  measures the page breaks, the margins, the strips and the 100 mm ruler.
+  rest and beside its hole. test/print.mjs prints straight ribs and the moth to PDF on A4, Letter
+  and A2, and measures the page breaks, the margins, the strips and the 100 mm ruler.
+
+**A stay is never counted as a strip** (printout.stet).
+- Proved: the printout starts with just those sheets of strips, and no later sheet is one. It's
+  empty just when there are no ribs.
+- Only tested: the totals, and that the rest has every stay, the map, each pattern and the steps.
+
+**Ribs that are held by their stays have the shape that the board shows at 100%** (stays.stet).
+- Proved: a rib has two stays. They have the numbers of its strips' four free holes, and of no
+  others. A stay's holes are as far apart as the board has those joints at 100%, to the nearest
+  0.1 mm.
+- Only tested: that this gives the rest of the rib its shape. The moth, the comet and the fern are
+  rebuilt from their printed strips and stays, and land within 0.05 mm of the board. Bars are whole
+  millimeters, so a stay needs no rounding. test/print.mjs measures the stays on paper.
+
+**Every hole on the plan has its number from the strips, and is within a millimeter of its place at
+100%** (survey.stet, sail_map.stet, pattern.stet).
+- Proved: the map's table has each rib's four free holes. A pattern has every hole on one rib's
+  right from root to tip, and then on the next one's left from tip to root. Each is given to the
+  nearest millimeter, from the mark or from the pattern's corner, for the joint that the strips give
+  that number.
+- Only tested: the size of a pattern's rectangle and where its corner is, the drawings and their
+  scales, and that the page shows those figures. So is that the plan's print is legible, whole and
+  apart, which is tried with nine ribs of 32 pairs.
+
+**An outline that crosses itself gets no sheet** (outline.stet).
+- Proved: two edges that share a point are always found to meet.
+- Only tested: that the right edges are compared, that no other outline is refused, and the notes.
+  Small outlines are compared with a walk round them.
 
 **Each rib gets the fewest pairs that keep it within 12 mm of its line, if there's room**
 (packing.stet). Otherwise the ribs are given the least *leeway* to stray with which their row fits.
@@ -130,7 +160,8 @@ line, found to 0.25 mm and rounded up, since a sharp corner or a tight scribble 
 closely. A press takes the nearest handle, which then stays under a pointer that follows its track.
 
 Nobody has built one from cardboard yet. The model leaves out thickness and sag, ribs or distant
-parts of a rib pass over each other, and the foil and its cords are only a picture.
+parts of a rib pass over each other, and the board's foil and its cords are only a picture. The
+patterns have straight free edges where that foil sags, and pieces may overlap each other or a rib.
 
 ## The code
 
@@ -140,10 +171,12 @@ It's all in site/src, with pose's lemmas in proofs/pose.stet there. From the bot
 |-|-|
 | The linkage | chain, travel, pose, numbering, strips |
 | From a line to a rib | plane, stroke, least_squares, fit, packing, rib, track, foil, sketches |
+| The rigging plan | stays, survey, outline, pattern, sail_map, figure, printout |
 | State | drawing, design, motion |
-| Views | app, board, pen, scenery, paths, pull_bar, panel, workshop |
+| Views | app, board, pen, scenery, paths, pull_bar, panel, workshop, paper, plan_sheets, steps |
 
 It uses Stet's look, icons, toasts, tooltips, shortcuts and storage. It leaves out extra/undo, whose
 history can't be saved, extra/zoomable, since a drag on the board has to draw, and extra/data_table,
-since the ribs are a short key to the handles with nothing to sort. It has no tabs, so that the
-sheets are always there to print, and no dialog, since Undo takes back Clear.
+since the ribs are a short key to the handles with nothing to sort, and the plan's tables are drawn
+in a fixed order inside its SVG sheets. It has no tabs, so that the sheets are always there to
+print, and no dialog, since Undo takes back Clear.
