@@ -50,9 +50,16 @@ With no ribs there's no plan, and no step about rigging.
   to start from, with 20 mm to spare on every side, a drawing, and each hole's place in that
   rectangle. It's cut outside its outline, so that the holes stay whole, and comes off for folding.
   A lone rib has no pattern.
+- **Ribs overlap at the root,** as in a fan, if those two sides cross at a place that's less than
+  halfway from root to tip on both, counted in pairs. Each side is taken as a line through its holes
+  at 100%, to 0.01 mm, and touching counts as crossing. The piece then leaves out each side's holes
+  up to its last such place, and any that's right on it, and closes straight across. Its rectangle,
+  drawing and tables are those of the shorter piece, and its sheet says which two holes it starts
+  at. A piece that can be cut whole stays whole, as when two root holes share a place.
 - **An outline that crosses itself** can't be cut, so it has no sheet and isn't drawn, and the page
-  and the map say so. It's judged by the whole millimeters that would be printed. One that touches
-  itself or doubles back counts as crossing, but two holes in a row may share a place.
+  and the map say so. That goes for a shortened one too, as when ribs cross again near their tips.
+  It's judged by the whole millimeters that would be printed. One that touches itself or doubles
+  back counts as crossing, but two holes in a row may share a place.
 
 ## The rules
 
