@@ -48,6 +48,18 @@ fn is_before(a: Edge, b: Edge) -> Bool {
     or max(a.from.above, a.to.above) < min(b.from.above, b.to.above)
 }
 
+// A point that's `s` parts in `whole` of the way along one edge, and `t` along another.
+pub data Meeting { s: Int, t: Int, whole: Int }
+
+// Where two edges cross or touch, unless they're parallel. An edge's far end doesn't count, since
+// it belongs to the edge that follows.
+pub fn meeting_of(a: Edge, b: Edge) -> Meeting? {
+  (s, t) = (b.side_of(a.from), -a.side_of(b.from))
+  whole = s - b.side_of(a.to)
+  at = if whole < 0 { Meeting { s: -s, t: -t, whole: -whole } } else { Meeting { s, t, whole } }
+  if 0 <= at.s < at.whole and 0 <= at.t < at.whole { at } else { none }
+}
+
 // Positive on the left of the edge's line, negative on its right, and 0 on it.
 fn Edge.side_of(self, p: Place) -> Int {
   (@to.right - @from.right) * (p.above - @from.above)

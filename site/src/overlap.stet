@@ -1,0 +1,29 @@
+// Where two ribs that overlap at the root part. A *side* is a line through a rib's holes from root
+// to tip, with an edge for each pair. Its corners are whole numbers, so every test here is exact.
+import ./outline { Edge }
+import ./survey { Place }
+
+// Each side's first hole beyond the overlap, counted from 0 at its root.
+pub data Start { first: Size, next: Size }
+
+// Returns none if the sides don't overlap at the root.
+pub fn start_beyond(first: [Place], next: [Place]) -> Start? {
+  var start = Start { first: 0, next: 0 }
+  for i in 1..first.size {
+    for j in 1..next.size {
+      if cross_before_halfway(first, next, i, j) {
+        start = Start { first: max(start.first, i), next: max(start.next, j) }
+      }
+    }
+  }
+
+  if start.first == 0 { none } else { start }
+}
+
+// Tries the edge that leads to the first side's hole `i` against the one to the next's hole `j`.
+fn cross_before_halfway(first: [Place], next: [Place], i: Size, j: Size) -> Bool {
+  (a, b) = (Edge { from: first[i - 1], to: first[i] }, Edge { from: next[j - 1], to: next[j] })
+  at = outline.meeting_of(a, b) else return false
+  2 * ((i - 1) * at.whole + at.s) < (first.size - 1) * at.whole
+    and 2 * ((j - 1) * at.whole + at.t) < (next.size - 1) * at.whole
+}
