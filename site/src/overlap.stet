@@ -3,12 +3,14 @@
 import ./outline { Edge }
 import ./survey { Place }
 
-// Each side's first hole beyond the overlap, counted from 0 at its root.
+// The hole that a piece starts at on each side, counted from 0 at its root.
 pub data Start { first: Size, next: Size }
+
+pub const at_roots = Start { first: 0, next: 0 }
 
 // Returns none if the sides don't overlap at the root.
 pub fn start_beyond(first: [Place], next: [Place]) -> Start? {
-  var start = Start { first: 0, next: 0 }
+  var start = at_roots
   for i in 1..first.size {
     for j in 1..next.size {
       if cross_before_halfway(first, next, i, j) {
@@ -17,7 +19,7 @@ pub fn start_beyond(first: [Place], next: [Place]) -> Start? {
     }
   }
 
-  if start.first == 0 { none } else { start }
+  if start == at_roots { none } else { start }
 }
 
 // Tries the edge that leads to the first side's hole `i` against the one to the next's hole `j`.

@@ -1,8 +1,9 @@
 // The pattern for a piece of foil, which joins one rib to the next.
 import ./outline
-import ./plane { Point, point, round_up }
+import ./overlap { Start, at_roots }
+import ./plane { Point, nearest_whole, point, round_up }
 import ./rib { Rib }
-import ./survey { Hole }
+import ./survey { Hole, Place }
 
 const spare = 20.0
 
@@ -27,23 +28,50 @@ pub fn Pattern.line(self) -> List<Point> {
 // A pattern for each gap between ribs, or none where its outline crosses itself.
 pub fn patterns_for(ribs: [Rib]) -> List<Pattern?> {
   claim result.size == max(ribs.size - 1, 0)
-  claim every i, found in result {
-    if found is some(piece) { piece.joins(ribs[i], ribs[i + 1]) }
+  claim every i, found in result { identical(found, pattern_for(ribs[i], ribs[i + 1])) }
+
+  List.filled_by(max(ribs.size - 1, 0), i => pattern_for(ribs[i], ribs[i + 1]))
+}
+
+// The whole piece is tried first, since sides that only share their root holes can be cut as they
+// are.
+fn pattern_for(first: Rib, next: Rib) -> Pattern? {
+  claim if result is some(piece) {
+    piece.joins(first, next, at_roots)
+      or (start_for(first, next) is some(start) and piece.joins(first, next, start))
   }
 
-  List.filled_by(max(ribs.size - 1, 0), i => {
-    piece = between(ribs[i], ribs[i + 1])
-    if outline.crosses_itself(piece.holes().map(hole => hole.at)) { none } else { piece }
+  whole = between(first, next, at_roots)
+  if whole.can_be_cut() { return whole }
+  shorter = between(first, next, try start_for(first, next))
+  if shorter.can_be_cut() { shorter } else { none }
+}
+
+fn Pattern.can_be_cut(self) -> Bool { not outline.crosses_itself(@holes().map(hole => hole.at)) }
+
+fn start_for(first: Rib, next: Rib) -> Start? {
+  overlap.start_beyond(side_of(first, 1), side_of(next, 0))
+}
+
+// A rib's left holes from joint 0, or its right ones from joint 1, in hundredths of a millimeter.
+// Whole millimeters could put a hole on the wrong side of a crossing, and floats would miss one
+// that's right on it.
+fn side_of(of: Rib, root_joint: Size) -> List<Place> {
+  joints = of.open_joints()
+  List.filled_by(of.pairs() + 1, rung => {
+    at = joints[3 * rung + root_joint] * 100.0
+    Place { right: nearest_whole(at.x), above: nearest_whole(-at.y) }
   })
 }
 
 // A rib's joints come in threes: left, right and pivot.
-fn between(first: Rib, next: Rib) -> Pattern {
-  claim result.joins(first, next)
+fn between(first: Rib, next: Rib, start: Start) -> Pattern {
+  require start.first <= first.pairs(), start.next <= next.pairs()
+  claim result.joins(first, next, start)
 
   (near, far) = (first.open_joints(), next.open_joints())
-  rights = List.filled_by(first.pairs() + 1, rung => 3 * rung + 1)
-  lefts = List.filled_by(next.pairs() + 1, rung => 3 * (next.pairs() - rung))
+  rights = List.filled_by(first.pairs() + 1 - start.first, i => 3 * (start.first + i) + 1)
+  lefts = List.filled_by(next.pairs() + 1 - start.next, i => 3 * (next.pairs() - i))
   (low, high) = plane.bounds(rights.map(i => near[i]) + lefts.map(i => far[i]))
   origin = point(low.x - spare, high.y + spare)
   Pattern {
@@ -56,13 +84,15 @@ fn between(first: Rib, next: Rib) -> Pattern {
   }
 }
 
-// It has every hole on the one rib's right from the root, and on the other's left from the tip.
-spec fn Pattern.joins(self, first: Rib, next: Rib) -> Bool {
+// It has every hole on the one rib's right from its start to its tip, and on the other's left from
+// its tip to its start.
+spec fn Pattern.joins(self, first: Rib, next: Rib, start: Start) -> Bool {
   @rib == first.number
-    and @out.size == first.pairs() + 1
-    and @back.size == next.pairs() + 1
+    and @out.size == first.pairs() + 1 - start.first
+    and @back.size == next.pairs() + 1 - start.next
     and (every i, hole in @out {
-      hole.number == 100 * first.number + 3 * i + 2 and hole.is_true_to(first, @origin)
+      hole.number == 100 * first.number + 3 * (start.first + i) + 2
+        and hole.is_true_to(first, @origin)
     })
     and every i, hole in @back {
       hole.number == 100 * next.number + 3 * (next.pairs() - i) + 1

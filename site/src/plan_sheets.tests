@@ -186,28 +186,100 @@ test "each piece lists and draws its holes where the board has them, with 20 mm 
   }
 }
 
-test "ribs that cross get no foil between them, and the other piece still prints" {
-  tab = open_lines([])
-  for (from, to) in [
-    ((500, 500), (800, 1300)), ((0, 500), (-600, 1300)), ((-400, 500), (200, 1300)),
-  ] {
-    ends = [from, to].map(((right, above)) => point(F64(1200 + right), F64(1560 - above)))
-    drag(tab, ends[0], ends[1])
-    wait(3s)
-  }
+const no_foil: Text = "No foil pattern between ribs 1 and 2: its outline crosses itself."
 
-  expect tab.count(css(".stay")) == 6
-  expect_notes(tab, ["No foil pattern between ribs 1 and 2: its outline crosses itself."])
-  expect tab.count(css(".blank")) == 1 and tab.count(css("{map} .piece")) == 1
+fn holes_on(tab: BrowserTab, sheet: Str) -> List<Int> { rows_on(tab, sheet).map(row => row.0) }
+
+fn open_fan() -> BrowserTab {
+  open_lines([((0, 500), (-480, 1140)), ((0, 500), (480, 1140))])
+}
+
+// Draws a straight line with the pointer, given from the map's mark.
+fn draw(tab: BrowserTab, from: (Int, Int), to: (Int, Int)) {
+  ends = [from, to].map(((right, above)) => point(F64(1200 + right), F64(1560 - above)))
+  drag(tab, ends[0], ends[1])
+  wait(3s)
+}
+
+test "a fan's piece starts where its ribs part, and the map draws it" {
+  tab = open_fan()
+  expect tab.texts(css(".workshop .totals")) == ["20 strips · 4 stays · 34 fasteners · 6 sheets"]
+  expect_notes(tab, [])
+  expect tab.texts(css("{foil_after(1)} .title")) == ["Foil between ribs 1 and 2 · sheet 5 of 6"]
+  expect rectangle_on(tab, foil_after(1)) == (904, 552)
+  rows = rows_on(tab, foil_after(1))
+  expect rows == [
+    (105, 404, 20), (108, 308, 148), (111, 212, 276), (114, 116, 404), (117, 20, 532),
+    (216, 884, 532), (213, 788, 404), (210, 692, 276), (207, 596, 148), (204, 500, 20),
+  ]
+  expect tab.texts(css("{foil_after(1)} .label")) == ["105", "117", "216", "204"]
+
+  closed = rows + [rows[0]]
+  expect_near(measured(tab, foil_after(1), ".piece"), closed.map(as_point), 0.1)
+  expect_near(measured(tab, map, ".piece"), closed.map(row => on_board(tab, row.0)), 0.1)
+  expect rows_on(tab, map).has((102, 48, 536)) and rows_on(tab, map).has((201, -48, 536))
+}
+
+test "a fan of three has two pieces, even when it's folded away" {
+  tab = open_fan()
+  draw(tab, (0, 500), (0, 1300))
+  tab.click("Trunk")
+  expect tab.count(css(".paper")) == 8
+  expect [1, 2].all(rib => rectangle_on(tab, foil_after(rib)) == (412, 548))
+  expect holes_on(tab, foil_after(1)) == [108, 111, 114, 117, 216, 213, 210, 207]
+  rows = rows_on(tab, foil_after(1))
+  expect rows[0] == (108, 308, 20) and rows[7] == (207, 392, 48)
+  expect holes_on(tab, foil_after(2)) == [208, 211, 214, 217, 316, 313, 310, 307]
+
+  plan = whole_plan(tab)
+  tab.click("Fold away")
+  wait(3s)
+  expect whole_plan(tab) == plan
+}
+
+test "the two sides may lose different numbers of holes" {
+  tab = open_lines([((0, 500), (0, 1300)), ((0, 700), (480, 1340))])
+  expect rectangle_on(tab, foil_after(1)) == (412, 436)
+  expect holes_on(tab, foil_after(1)) == [111, 114, 117, 216, 213, 210, 207]
+  rows = rows_on(tab, foil_after(1))
+  expect rows[0] == (111, 20, 20) and rows[6] == (207, 104, 32)
+}
+
+test "ribs that cross past halfway along one of them get no foil" {
+  tab = open_lines([((0, 500), (0, 1300)), ((-60, 380), (240, 780))])
+  expect tab.texts(css(".workshop .totals")) == ["16 strips · 4 stays · 28 fasteners · 5 sheets"]
+  expect_notes(tab, [no_foil])
+  expect tab.count(css(".piece, .blank")) == 0
+}
+
+test "ribs that cross before halfway get a shorter piece, and the other piece stays whole" {
+  tab = open_lines([])
+  draw(tab, (500, 500), (800, 1300))
+  draw(tab, (0, 500), (-600, 1300))
+  draw(tab, (-400, 500), (200, 1300))
+  expect tab.count(css(".stay")) == 6 and tab.count(css(".paper")) == 10
+  expect_notes(tab, [])
+  expect tab.count(css(".blank")) == 2 and tab.count(css("{map} .piece")) == 2
+  expect rectangle_on(tab, foil_after(1)) == (764, 440)
+  expect holes_on(tab, foil_after(1)) == [114, 117, 120, 123, 126, 225, 222, 219, 216, 213]
   rows = rows_on(tab, foil_after(2))
   expect rows.size == 16 and rows[0] == (202, 20, 20)
+}
+
+test "ribs that cross near their tips get no foil between them, and the other piece still prints" {
+  tab = open_lines([
+    ((100, 500), (-380, 1140)), ((-500, 500), (-20, 1140)), ((500, 500), (800, 1300)),
+  ])
+  expect_notes(tab, [no_foil])
+  expect tab.count(css(".blank")) == 1 and tab.count(css("{map} .piece")) == 1
+  expect rows_on(tab, foil_after(2))[0] == (202, 20, 20)
 }
 
 test "ribs whose sides lie along each other get no foil between them" {
   tab = open_lines([((0, 500), (0, 1300)), ((120, 500), (120, 1300)), ((241, 500), (241, 1300))])
   tab.click("Trunk")
   expect tab.texts(css(".stay .name")).all(name => name.ends_with("120.0 mm"))
-  expect_notes(tab, ["No foil pattern between ribs 1 and 2: its outline crosses itself."])
+  expect_notes(tab, [no_foil])
   expect rectangle_on(tab, foil_after(2)) == (41, 840)
 }
 

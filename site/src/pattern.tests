@@ -1,0 +1,48 @@
+import ./packing { Suitcase }
+import ./stroke { Stroke, hub }
+
+// Each line is given by its corners, as (right, above) from the map's mark.
+fn ribs_on(lines: [List<(Int, Int)>]) -> List<Rib> {
+  strokes = lines.map(line => Stroke(line.map(((x, y)) => hub + point(F64(x), -F64(y)))))
+  rib.pack(strokes.map(rib.builds_for), Suitcase { width: 800, depth: 500 }).ribs
+}
+
+// The piece's two holes that are nearest the roots.
+fn starts(ribs: [Rib]) -> (Int, Int)? {
+  piece = try pattern_for(ribs[0], ribs[1])
+  (piece.out[0].number, piece.back[piece.back.size - 1].number)
+}
+
+// Its right side has a hole at (60, 500), and then one every 160 mm up to (60, 1300).
+const upright: List<(Int, Int)> = [(0, 500), (0, 1300)]
+
+// The upright rib, and one whose left side is the same but for where it starts and heads.
+fn starts_with_slant(right: Int, above: Int) -> (Int, Int)? {
+  starts(ribs_on([upright, [(right + 48, above - 36), (right + 528, above + 604)]]))
+}
+
+test "a hole that's right on the crossing is left out, and one that's just beyond it isn't" {
+  expect starts_with_slant(-36, 532) == (108, 207)
+  expect starts_with_slant(-36, 531) == (105, 207)
+  expect starts_with_slant(-35, 534) == (108, 204)
+
+  // These sides cross a third of a millimeter below hole 105.
+  expect starts_with_slant(-35, 533) == (105, 204)
+}
+
+test "sides that cross exactly halfway along either get no piece" {
+  expect starts_with_slant(-36, 771) == (111, 207)
+  expect starts_with_slant(-36, 772) is none
+  expect starts_with_slant(-179, 400) == (108, 210)
+  expect starts_with_slant(-180, 400) is none
+}
+
+test "a root hole on the other side is left out, unless the piece can be cut with it" {
+  expect starts_with_slant(60, 600) == (105, 204)
+  expect starts_with_slant(60, 500) == (102, 201)
+}
+
+test "ribs that overlap at the root and cross again near their tips get no piece" {
+  ribs = ribs_on([upright, [(0, 500), (300, 800), (300, 1000), (-100, 1200)]])
+  expect start_for(ribs[0], ribs[1]) is not none and starts(ribs) is none
+}
