@@ -37,6 +37,13 @@ const drawings = [
     stays: [Array(14).fill(30), Array(4).fill(30)],
     foil: Array(8).fill([260, 1320]),
   },
+  {
+    strokes: [720, 1680].map((x) => ({ dots: [{ x: 1200, y: 1060 }, { x, y: 420 }] })),
+    width: 550,
+    pages: [[10, 210], [10, 210]],
+    stays: [[120, 120, 120, 120]],
+    foil: [[904, 552]],
+  },
   // With no strokes saved, the page starts with the moth.
   {
     width: 550,

@@ -1,4 +1,5 @@
 // The pattern for a piece of foil, which joins one rib to the next.
+import ./numbering { joint_number }
 import ./outline
 import ./overlap { Start, at_roots }
 import ./plane { Point, nearest_whole, point, round_up }
@@ -23,6 +24,13 @@ pub fn Pattern.holes(self) -> List<Hole> { @out + @back }
 // The outline on the board, as a line that ends where it starts.
 pub fn Pattern.line(self) -> List<Point> {
   (@holes() + [@out[0]]).map(hole => hole.at.on_board(@origin))
+}
+
+// What the sheet says of a piece that leaves out holes at the roots.
+pub fn Pattern.notes(self) -> List<Text> {
+  (first, next) = (@out[0].number, @back[@back.size - 1].number)
+  if first == joint_number(@rib, 1) { return [] }
+  ["Starts at holes {first} and {next}, where the ribs part."]
 }
 
 // A pattern for each gap between ribs, or none where its outline crosses itself.

@@ -17,11 +17,14 @@ const line_height = 4.4
 const table_width = 37.0
 const table_gap = 5.0
 
-const legend: Text =
+const map_legend: Text =
   "The ringed cross is the mark, at the middle of the suitcase's bottom edge. Foil is gray."
 
+const foil_legend: Text =
+  "The outline runs down one table, then the other. Holes are in mm from the bottom left corner."
+
 pub view MapSheet(map: SailMap, place: Str) {
-  notes = [legend] + map.notes
+  notes = [map_legend] + map.notes
   space = room - point(table_width + table_gap, line_height * F64(notes.size))
   drawn = Figure(map.bars + map.foil + [map.suitcase], hub, map.numbers, space)
 
@@ -38,9 +41,7 @@ pub view MapSheet(map: SailMap, place: Str) {
         <path class="bars" d={map.bars.map(bar => path_of(drawn, bar)).join("")}/>
         <Spots holes={map.free_holes} origin={hub} drawn={drawn}/>
       </g>
-      for row, note in notes key row {
-        <text class="note" y={space.y + baseline(row)}>{note}</text>
-      }
+      <Notes notes={notes} top={space.y}/>
       <HoleTable holes={map.free_holes} left={room.x - table_width} label="Free holes"/>
     </g>
   </Paper>
@@ -52,7 +53,8 @@ pub view FoilSheet(piece: Pattern, place: Str) {
   blank = plane.rectangle(piece.origin, F64(piece.width), F64(piece.height))
   ends = [piece.out, piece.back].flat_map(side => [side[0], side[side.size - 1]])
   targets = ends.map(hole => Target { number: hole.number, at: hole.at.on_board(piece.origin) })
-  space = room - point(2.0 * column, line_height)
+  notes = [foil_legend] + piece.notes()
+  space = room - point(2.0 * column, line_height * F64(notes.size))
   drawn = Figure([blank, piece.line()], piece.origin, targets, space)
 
   <Paper
@@ -67,9 +69,7 @@ pub view FoilSheet(piece: Pattern, place: Str) {
         <path class="blank" d={path_of(drawn, blank)}/>
         <Spots holes={piece.holes()} origin={piece.origin} drawn={drawn}/>
       </g>
-      <text class="note" y={space.y + baseline(0)}>
-        "The outline runs down one table, then the other. Holes are in mm from the bottom left corner."
-      </text>
+      <Notes notes={notes} top={space.y}/>
       <HoleTable holes={piece.out} left={room.x - table_width - column} label="Rib {piece.rib}"/>
       <HoleTable holes={piece.back} left={room.x - table_width} label="Rib {piece.rib + 1}"/>
     </g>
@@ -79,6 +79,10 @@ pub view FoilSheet(piece: Pattern, place: Str) {
 fn path_of(drawn: Figure, line: [Point]) -> Text { paths.line(line.map(p => drawn.on_paper(p))) }
 
 fn baseline(row: Int) -> F64 { line_height * F64(row) + 3.3 }
+
+view Notes(notes: [Text], top: F64) {
+  for row, note in notes key row { <text class="note" y={top + baseline(row)}>{note}</text> }
+}
 
 // A dot for each hole, the mark that they're measured from, and the figure's labels.
 view Spots(holes: [Hole], origin: Point, drawn: Figure) {

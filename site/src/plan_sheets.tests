@@ -51,6 +51,13 @@ fn foil_after(rib: Int) -> Text {
   ".sheet[aria-label^='Foil between ribs {rib} and {rib + 1} ']"
 }
 
+// What the sheets of foil say below their legends.
+fn start_lines(tab: BrowserTab) -> List<Text> { tab.texts(css(".sheet:has(.blank) .note ~ .note")) }
+
+fn starts_at(first: Int, next: Int) -> Text {
+  "Starts at holes {first} and {next}, where the ribs part."
+}
+
 fn rectangle_on(tab: BrowserTab, sheet: Str) -> (Int, Int) {
   numbers = tab.texts(css("{sheet} .caption"))[0].words().list().filter_map(word => word.to_int())
   (numbers[0], numbers[1])
@@ -143,6 +150,7 @@ test "the moth has five pieces, whatever is pulled, and they follow its suitcase
   rows = rows_on(tab, foil_after(3))
   expect tab.count(css(".blank")) == 5 and rectangle_on(tab, foil_after(3)) == (1777, 912)
   expect rows.size == 42 and rows[0] == (302, 822, 20) and rows[21] == (461, 1756, 892)
+  expect tab.count(css(".paper")) == 18 and not tab.screen().contains("Starts at")
 
   plan = whole_plan(tab)
   tab.click("Fold away")
@@ -213,6 +221,7 @@ test "a fan's piece starts where its ribs part, and the map draws it" {
     (216, 884, 532), (213, 788, 404), (210, 692, 276), (207, 596, 148), (204, 500, 20),
   ]
   expect tab.texts(css("{foil_after(1)} .label")) == ["105", "117", "216", "204"]
+  expect start_lines(tab) == ["Starts at holes 105 and 204, where the ribs part."]
 
   closed = rows + [rows[0]]
   expect_near(measured(tab, foil_after(1), ".piece"), closed.map(as_point), 0.1)
@@ -230,6 +239,7 @@ test "a fan of three has two pieces, even when it's folded away" {
   rows = rows_on(tab, foil_after(1))
   expect rows[0] == (108, 308, 20) and rows[7] == (207, 392, 48)
   expect holes_on(tab, foil_after(2)) == [208, 211, 214, 217, 316, 313, 310, 307]
+  expect start_lines(tab) == [starts_at(108, 207), starts_at(208, 307)]
 
   plan = whole_plan(tab)
   tab.click("Fold away")
@@ -243,6 +253,7 @@ test "the two sides may lose different numbers of holes" {
   expect holes_on(tab, foil_after(1)) == [111, 114, 117, 216, 213, 210, 207]
   rows = rows_on(tab, foil_after(1))
   expect rows[0] == (111, 20, 20) and rows[6] == (207, 104, 32)
+  expect start_lines(tab) == [starts_at(111, 207)]
 }
 
 test "ribs that cross past halfway along one of them get no foil" {
@@ -264,6 +275,7 @@ test "ribs that cross before halfway get a shorter piece, and the other piece st
   expect holes_on(tab, foil_after(1)) == [114, 117, 120, 123, 126, 225, 222, 219, 216, 213]
   rows = rows_on(tab, foil_after(2))
   expect rows.size == 16 and rows[0] == (202, 20, 20)
+  expect start_lines(tab) == [starts_at(114, 213)]
 }
 
 test "ribs that cross near their tips get no foil between them, and the other piece still prints" {
@@ -351,6 +363,28 @@ test "the map is legible with nine ribs that meet, and eight pieces that can't b
   set_time_limit(240s)
   tab = open_lines(List.filled_by(9, i => ((250 * i - 1000, 160), (0, 1440))))
   expect tab.count(css(".no-foil")) == 8 and tab.count(css(".label")) == 9
+  expect_plan_legible(tab)
+}
+
+test "the plan for a fan of nine ribs of 32 pairs is legible" {
+  set_time_limit(240s)
+  tips = List.filled_by(9, i => plane.direction(F64(17 * i - 158).to_radians()) * 1282.0)
+  tab = open_lines(
+    tips.map(tip => ((0, 160), (plane.nearest_whole(tip.x), 160 - plane.nearest_whole(tip.y))))
+  )
+  tab.type("Width", "540")
+  expect tab.texts(css(".workshop .totals"))
+    == ["576 strips · 18 stays · 882 fasteners · 30 sheets"]
+  expect start_lines(tab) == List.filled_by(8, i => starts_at(100 * i + 111, 100 * i + 210))
+  expect_plan_legible(tab)
+}
+
+// At 1:7, this piece would fill the room that a sheet has with just its legend.
+test "a tall piece is drawn smaller, to stay clear of the line about where it starts" {
+  set_time_limit(120s)
+  tab = open_lines([((0, 100), (0, 1440)), ((0, 100), (480, 740))])
+  expect 1080 <= rectangle_on(tab, foil_after(1)).1 <= 1110 and scale_on(tab, foil_after(1)) == 8.0
+  expect start_lines(tab) == [starts_at(108, 207)]
   expect_plan_legible(tab)
 }
 
