@@ -54,6 +54,10 @@ pub data Meeting { s: Int, t: Int, whole: Int }
 // Where two edges cross or touch, unless they're parallel. An edge's far end doesn't count, since
 // it belongs to the edge that follows.
 pub fn meeting_of(a: Edge, b: Edge) -> Meeting? {
+  claim if result is some(found) {
+    share_a_point(a, b, found.s, found.t, found.whole) and max(found.s, found.t) < found.whole
+  }
+
   (s, t) = (b.side_of(a.from), -a.side_of(b.from))
   whole = s - b.side_of(a.to)
   at = if whole < 0 { Meeting { s: -s, t: -t, whole: -whole } } else { Meeting { s, t, whole } }
@@ -74,6 +78,29 @@ pub proof fn sees_every_crossing(a: Edge, b: Edge, s: Int, t: Int, whole: Int) {
 
   rules_out_a_gap(a, b, s, t, whole)
   rules_out_a_gap(b, a, t, s, whole)
+}
+
+// Where edges that aren't parallel share a point, it's found, and as far along each as it is.
+pub proof fn finds_every_meeting(a: Edge, b: Edge, s: Int, t: Int, whole: Int) {
+  require share_a_point(a, b, s, t, whole), s < whole, t < whole
+  require (a.to.right - a.from.right) * (b.to.above - b.from.above)
+    != (a.to.above - a.from.above) * (b.to.right - b.from.right)
+  claim if meeting_of(a, b) returns found {
+    found is some(at) and at.s * whole == s * at.whole and at.t * whole == t * at.whole
+  }
+
+  // The shared point is on each edge's line, so it divides the other as that line does.
+  spec (a_run, a_rise) = (a.to.right - a.from.right, a.to.above - a.from.above)
+  spec (b_run, b_rise) = (b.to.right - b.from.right, b.to.above - b.from.above)
+  spec (right, above) = (a.from.right - b.from.right, a.from.above - b.from.above)
+  spec turn = a_run * b_rise - a_rise * b_run
+  is_the_same_share(b_run * above - b_rise * right, turn, s, whole)
+  is_the_same_share(a_run * above - a_rise * right, turn, t, whole)
+}
+
+proof fn is_the_same_share(part: Int, of: Int, s: Int, whole: Int) {
+  require part * whole == s * of, 0 <= s < whole, of != 0
+  claim if of > 0 { 0 <= part < of } else { of < part <= 0 }
 }
 
 spec fn share_a_point(a: Edge, b: Edge, s: Int, t: Int, whole: Int) -> Bool {

@@ -10,6 +10,17 @@ pub const at_roots = Start { first: 0, next: 0 }
 
 // Returns none if the sides don't overlap at the root.
 pub fn start_beyond(first: [Place], next: [Place]) -> Start? {
+  // Each side starts beyond every crossing that's before halfway, and just beyond one of them.
+  claim every i in 1..first.size {
+    every j in 1..next.size {
+      if cross_before_halfway(first, next, i, j) {
+        result is some(found) and i <= found.first and j <= found.next
+      }
+    }
+  }
+
+  claim if result is some(found) { is_just_beyond(found, first, next) }
+
   var start = at_roots
   for i in 1..first.size {
     for j in 1..next.size {
@@ -28,4 +39,11 @@ fn cross_before_halfway(first: [Place], next: [Place], i: Size, j: Size) -> Bool
   at = outline.meeting_of(a, b) else return false
   2 * ((i - 1) * at.whole + at.s) < (first.size - 1) * at.whole
     and 2 * ((j - 1) * at.whole + at.t) < (next.size - 1) * at.whole
+}
+
+spec fn is_just_beyond(start: Start, first: [Place], next: [Place]) -> Bool {
+  1 <= start.first <= first.size / 2
+    and 1 <= start.next <= next.size / 2
+    and (any j in 1..next.size { cross_before_halfway(first, next, start.first, j) })
+    and any i in 1..first.size { cross_before_halfway(first, next, i, start.next) }
 }

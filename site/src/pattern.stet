@@ -2,7 +2,7 @@
 import ./numbering { joint_number }
 import ./outline
 import ./overlap { Start, at_roots }
-import ./plane { Point, nearest_whole, point, round_up }
+import ./plane { Point, point, round_up }
 import ./rib { Rib }
 import ./survey { Hole, Place }
 
@@ -44,9 +44,22 @@ pub fn patterns_for(ribs: [Rib]) -> List<Pattern?> {
 // The whole piece is tried first, since sides that only share their root holes can be cut as they
 // are.
 fn pattern_for(first: Rib, next: Rib) -> Pattern? {
+  // A piece that can be cut whole is. Any other starts beyond the overlap, or has no pattern.
+  spec all_of_it = between(first, next, at_roots)
+  claim if all_of_it.can_be_cut() {
+    result is some(piece) and identical(piece, all_of_it) and piece.joins(first, next, at_roots)
+  } else if start_for(first, next) is some(start) {
+    (result is not none) == between(first, next, start).can_be_cut()
+      and if result is some(piece) { piece.joins(first, next, start) }
+  } else {
+    result is none
+  }
+
+  // Nobody is given a piece that can't be cut, or that has lost over half of a side's pairs.
   claim if result is some(piece) {
-    piece.joins(first, next, at_roots)
-      or (start_for(first, next) is some(start) and piece.joins(first, next, start))
+    piece.can_be_cut()
+      and piece.out.size - 1 >= first.pairs() / 2
+      and piece.back.size - 1 >= next.pairs() / 2
   }
 
   whole = between(first, next, at_roots)
@@ -65,11 +78,16 @@ fn start_for(first: Rib, next: Rib) -> Start? {
 // Whole millimeters could put a hole on the wrong side of a crossing, and floats would miss one
 // that's right on it.
 fn side_of(of: Rib, root_joint: Size) -> List<Place> {
-  joints = of.open_joints()
-  List.filled_by(of.pairs() + 1, rung => {
-    at = joints[3 * rung + root_joint] * 100.0
-    Place { right: nearest_whole(at.x), above: nearest_whole(-at.y) }
-  })
+  claim result.size == of.pairs() + 1
+  claim every rung, place in result {
+    place.is_near(of.open_joints()[3 * rung + root_joint] * 100.0, point(0.0, 0.0))
+  }
+
+  joints = of.open_joints().map(joint => joint * 100.0)
+  List.filled_by(
+    of.pairs() + 1,
+    rung => survey.locate(of.number, joints, 3 * rung + root_joint, point(0.0, 0.0)).at,
+  )
 }
 
 // A rib's joints come in threes: left, right and pivot.
