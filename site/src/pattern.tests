@@ -46,3 +46,35 @@ test "ribs that overlap at the root and cross again near their tips get no piece
   ribs = ribs_on([upright, [(0, 500), (300, 800), (300, 1000), (-100, 1200)]])
   expect start_for(ribs[0], ribs[1]) is not none and starts(ribs) is none
 }
+
+// In fifths, from left to right. A line that heads one of these ways gets a perfectly straight rib.
+const ways: List<(Int, Int)> = [(-5, 0), (-4, 3), (-3, 4), (0, 5), (3, 4), (4, 3)]
+
+test "a straight fan's piece starts where the angle between its ribs says" {
+  set_time_limit(120s)
+  (left, lengths) = (each(0..5), [each(200, 500, 1000), each(300, 800)])
+  for right in ways[left + 1..] {
+    pair = [ways[left], right]
+    ribs = ribs_on(List.filled_by(2, i => [
+      (0, 500),
+      (pair[i].0 * lengths[i] / 5, 500 + pair[i].1 * lengths[i] / 5),
+    ]))
+    cosine = pair[0].0 * right.0 + pair[0].1 * right.1
+    sine = pair[0].1 * right.0 - pair[0].0 * right.1
+
+    // A side is 3/10 of a bar from its rib's middle, and a pair is 8/10 of a bar long. So the sides
+    // cross at `part / whole` pairs.
+    var beyond = List<Int>()
+    for i, one in ribs {
+      (bar, other_bar) = (Int(one.travel.chain.bar), Int(ribs[1 - i].travel.chain.bar))
+      (part, whole) = (3 * (bar * cosine + 25 * other_bar), 8 * bar * sine)
+      if 0 <= 2 * part < one.pairs() * whole { beyond.push(part / whole + 1) }
+    }
+
+    if beyond is [first, next] {
+      expect starts(ribs) == (102 + 3 * first, 201 + 3 * next)
+    } else {
+      expect starts(ribs) is none | some((102, 201))
+    }
+  }
+}
