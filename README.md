@@ -22,6 +22,11 @@ It's written in Stet, whose pages are experimental. It has only been tried in Ch
     stet prove --thorough
     stet test --thorough --scripts    # needs Chromium
 
+## Open question
+
+- **Should ribs that overlap at the root get foil if the shorter outline still crosses itself?**
+  They get none, and the usual note, since it can't be cut and no other hole may be left out.
+
 ## Limits
 
 - **A rib doesn't stop where it runs into itself.** Only a joint's own neighbors stop it. Pulled past
@@ -93,8 +98,8 @@ within 30° of lying in line.
   hundred. In any pose, a strip's holes are as far apart as the joints that have their numbers. No
   sheet is blank, and each strip is placed whole inside its sheet's room, clear of the others.
 - Only tested: that the page draws those sheets, with their titles, and each number clear of the
-  rest and beside its hole. test/print.mjs prints straight ribs and the moth to PDF on A4, Letter
-  and A2, and measures the page breaks, the margins, the strips and the 100 mm ruler.
+  rest and beside its hole. test/print.mjs prints straight ribs, a fan and the moth to PDF on A4,
+  Letter and A2, and measures the page breaks, the margins, the strips and the 100 mm ruler.
 
 **A stay is never counted as a strip** (printout.stet).
 - Proved: the printout starts with just those sheets of strips, and no later sheet is one. It's
@@ -112,15 +117,27 @@ within 30° of lying in line.
 **Every hole on the plan has its number from the strips, and is within a millimeter of its place at
 100%** (survey.stet, sail_map.stet, pattern.stet).
 - Proved: the map's table has each rib's four free holes. A pattern has every hole on one rib's
-  right from root to tip, and then on the next one's left from tip to root. Each is given to the
-  nearest millimeter, from the mark or from the pattern's corner, for the joint that the strips give
-  that number.
+  right from the piece's start to the tip, and then on the next one's left from the tip to the
+  start. Each is given to the nearest millimeter, from the mark or from the pattern's corner, for
+  the joint that the strips give that number.
 - Only tested: the size of a pattern's rectangle and where its corner is, the drawings and their
   scales, and that the page shows those figures. So is that the plan's print is legible, whole and
   apart, which is tried with nine ribs of 32 pairs.
 
-**An outline that crosses itself gets no sheet** (outline.stet).
-- Proved: two edges that share a point are always found to meet.
+**A piece leaves out only the holes where its ribs overlap at the root** (pattern.stet,
+overlap.stet, outline.stet).
+- Proved: a piece whose whole outline isn't found to cross itself keeps every hole, and its whole
+  rectangle. Any other starts, on each side, at the hole after the last crossing that's found before
+  halfway. It has no pattern just when there's no such crossing, or the shorter outline is found to
+  cross itself too. No side loses more than half of its pairs, rounded up. Two edges that aren't
+  parallel are found to cross just when they share a point before their far ends, and at that point.
+- Only tested: that the right two sides are compared, the test for halfway, and the line about where
+  a piece starts, which is tried for legibility on a fan of nine ribs of 32 pairs. Small sides are
+  compared with a walk along them, and straight fans with the angle between their ribs.
+
+**An outline that crosses itself gets no sheet** (outline.stet, pattern.stet).
+- Proved: two edges that share a point are always found to meet. No piece, whole or shortened, has a
+  pattern if its outline is found to cross itself.
 - Only tested: that the right edges are compared, that no other outline is refused, and the notes.
   Small outlines are compared with a walk round them.
 
@@ -178,7 +195,7 @@ It's all in site/src, with pose's lemmas in proofs/pose.stet there. From the bot
 |-|-|
 | The linkage | chain, travel, pose, numbering, strips |
 | From a line to a rib | plane, stroke, least_squares, fit, packing, rib, track, foil, sketches |
-| The rigging plan | stays, survey, outline, pattern, sail_map, figure, printout |
+| The rigging plan | stays, survey, outline, overlap, pattern, sail_map, figure, printout |
 | State | drawing, design, motion |
 | Views | app, board, pen, scenery, paths, pull_bar, panel, workshop, paper, plan_sheets, steps |
 
