@@ -55,7 +55,7 @@ fn pattern_for(first: Rib, next: Rib) -> Pattern? {
     result is none
   }
 
-  // Nobody is given a piece that can't be cut, or that has lost over half of a side's pairs.
+  // Nobody is given a piece that can't be cut, or that lacks a hole beyond a side's halfway point.
   claim if result is some(piece) {
     piece.can_be_cut()
       and piece.out.size - 1 >= first.pairs() / 2
