@@ -62,98 +62,91 @@ With no ribs there's no plan, and no step about rigging.
   drawing and tables are those of the shorter piece, and its sheet says which two holes it starts
   at. A piece that can be cut whole stays whole, as when two root holes share a place.
 - **An outline that crosses itself** can't be cut, so it has no sheet and isn't drawn, and the page
-  and the map say so. That goes for a shortened one too, as when ribs cross again near their tips.
-  It's judged by the whole millimeters that would be printed. One that touches itself or doubles
-  back counts as crossing, but two holes in a row may share a place.
+  and the map say so. That goes for a shortened one too, as when ribs cross again near their tips,
+  or arch apart so far that the edge from tip to tip cuts through them. It's judged by the whole
+  millimeters that would be printed. One that touches itself or doubles back counts as crossing, but
+  two holes in a row may share a place.
 
 ## The rules
 
-A proof here is about calls that return. It says nothing of one that panics.
+Each rule says which part of it is proved. These gaps are shared by all of them:
+- **The proofs stop at the figures.** That the page draws, prints and saves those figures is only
+  tested. So are the totals, the scales, the messages, and that the print is legible.
+- **That a rib follows your line is only tested,** and so is its ± figure. That's measured along the
+  rib's middle, to 0.25 mm, and rounded up.
+- **Nothing proves that foil joins neighbors, or fills the gap between them.** Ribs are numbered from
+  left to right by where their middles are, as seen from the mark, and a rib's root is the end that's
+  nearer the mark. Both go wrong for some fans (REVIEWS.md), so look at the map before you cut.
+- **A proof doesn't rule out a panic,** which is the page stopping with an error, unless it says so.
 
 **No bar changes length while the model moves** (pose.stet, rib.stet).
-- Proved, of the joints that the board is given to draw, however far a rib is pulled and wherever it
-  has been carried: each bar's ends are its length apart, and a pair's pivot is an arm's length from
-  each of its four ends, all to 0.00001 mm. Each pair starts exactly where the one before it ends.
-  Laying a chain out between its stops never panics.
+- Proved: however a rib is pulled, each bar keeps its length and its pivot's place, to 0.00001 mm.
+  Each pair starts exactly where the one before it ends. Laying out a rib's joints between its stops
+  never panics.
 - Checked on every call: that a rib's root stays within 100 m of the board, so rounding is small.
-- Only tested: drawing those joints, and that no pair is turned inside out. Page tests measure a
-  straight rib, the comet and the fern on every frame as they fold and unfold.
+- Only tested: that no pair is turned inside out. A straight rib, the comet and the fern are measured
+  on every frame as they fold and unfold.
 
-**Motion stops at the first joint that would lock or flip** (chain.stet, travel.stet). A joint
-*locks* when its 10 mm strips would run into their neighbors. It could *flip* when its bars open to
-within 30° of lying in line.
-- Proved: no pair locks or flips at any 0.1 mm step between a rib's two stops, and no pull goes past
-  them. One step beyond each, the pair that's named does, and none nearer the root. A pull of 0%
-  reaches the folded stop, and 100% the drawn shape. A stop is reported just when the rib rests
-  against it. The whole-number tests are those two rules by the law of cosines, with cos 30° taken
-  as 0.866.
-- Only tested: that the board opens a rib as far as it's pulled, that it can be pulled to its far
-  stop, and the stop's ring, number and message. Those are compared with stops that are worked out
-  from the printed strips.
+**Motion stops at the first joint that would lock or flip** (chain.stet, travel.stet). A pair *locks*
+when the end of one bar comes within 10 mm, a strip's width, of the other bar's line. It could *flip*
+when its bars open to within 30° of lying in line.
+- Proved: a rib has two stops, and no pull goes past them. No pair locks or flips at any 0.1 mm step
+  between them. One step beyond either, a pair would, and the stop names the first such pair from
+  the root. A stop is reported just when the rib rests against it. A pull of 0% reaches the folded
+  stop, and 100% the opening that the rib was designed for.
+- Only tested: that those 10 mm keep each strip clear of the next, that the board opens a rib as far
+  as it's pulled, and that it can be pulled to its far stop.
 
 **The sheets hold exactly one strip for every bar, with matching numbers on holes that join**
 (strips.stet).
-- Proved: a sail's sheets list each bar of each rib once, with its length and its pivot's place. Two
-  of a rib's holes have the same number just when they join, and its numbers stay within its own
-  hundred. In any pose, a strip's holes are as far apart as the joints that have their numbers. No
-  sheet is blank, and each strip is placed whole inside its sheet's room, clear of the others.
-- Only tested: that the page draws those sheets, with their titles, and each number clear of the
-  rest and beside its hole. test/print.mjs prints straight ribs, a fan and the moth to PDF on A4,
-  Letter and A2, and measures the page breaks, the margins, the strips and the 100 mm ruler.
+- Proved: the sheets list each bar of each rib once, with its length and its pivot's place. Two holes
+  have the same number just when they join. However a rib is pulled, a strip's holes are as far apart
+  as the joints with their numbers. No sheet of strips is blank, and each strip is placed whole, and
+  clear of the others.
+- Only tested: the size on paper. test/print.mjs prints straight ribs, a fan and the moth to PDF on
+  A4, Letter and A2, and measures the page breaks, the margins, the strips, the stays and the ruler.
 
 **A stay is never counted as a strip** (printout.stet).
-- Proved: the printout starts with just those sheets of strips, and no later sheet is one. It's
-  empty just when there are no ribs.
-- Only tested: the totals, and that the rest has every stay, the map, each pattern and the steps.
+- Proved: the sheets of strips come first, and no later sheet has a strip. There's nothing to print
+  just when there are no ribs.
+- Only tested: that the later sheets have every stay, the map, each pattern and the steps.
 
 **Ribs that are held by their stays have the shape that the board shows at 100%** (stays.stet).
-- Proved: a rib has two stays. They have the numbers of its strips' four free holes, and of no
-  others. A stay's holes are as far apart as the board has those joints at 100%, to the nearest
-  0.1 mm.
+- Proved: a rib has two stays, numbered for its four free holes. A stay's holes are as far apart as
+  the board has those joints at 100%, to the nearest 0.1 mm.
 - Only tested: that this gives the rest of the rib its shape. The moth, the comet and the fern are
-  rebuilt from their printed strips and stays, and land within 0.05 mm of the board. Bars are whole
-  millimeters, so a stay needs no rounding. test/print.mjs measures the stays on paper.
+  rebuilt from their printed strips and stays, and land within 0.05 mm of the board.
 
 **Every hole on the plan has its number from the strips, and is within a millimeter of its place at
 100%** (survey.stet, sail_map.stet, pattern.stet).
-- Proved: the map's table has each rib's four free holes. A pattern has every hole on one rib's
-  right from the piece's start to the tip, and then on the next one's left from the tip to the
-  start. Each is given to the nearest millimeter, from the mark or from the pattern's corner, for
-  the joint that the strips give that number.
-- Only tested: the size of a pattern's rectangle and where its corner is, the drawings and their
-  scales, and that the page shows those figures. So is that the plan's print is legible, whole and
-  apart, which is tried with nine ribs of 32 pairs.
+- Proved: the map's table has each rib's four free holes. A pattern has every hole on its two sides,
+  in order, from where the piece starts to the tips. Each hole has the strips' number, and its place
+  to the nearest millimeter, from the mark or from the pattern's corner.
+- Only tested: the size of a pattern's rectangle, and where its corner is.
 
-**A piece leaves out only the holes where its ribs overlap at the root** (pattern.stet,
-overlap.stet, outline.stet).
-- Proved: a piece whose whole outline isn't found to cross itself keeps every hole, and its whole
-  rectangle. Any other starts, on each side, at the hole after the last crossing that's found before
-  halfway. It has no pattern just when there's no such crossing, or the shorter outline is found to
-  cross itself too. No side loses more than half of its pairs, rounded up. Two edges that aren't
-  parallel are found to cross just when they share a point before their far ends, and at that point.
-- Only tested: that the right two sides are compared, the test for halfway, and the line about where
-  a piece starts, which is tried for legibility on a fan of nine ribs of 32 pairs. Small sides are
-  compared with a walk along them, and straight fans with the angle between their ribs.
-
-**An outline that crosses itself gets no sheet** (outline.stet, pattern.stet).
-- Proved: two edges that share a point are always found to meet. No piece, whole or shortened, has a
-  pattern if its outline is found to cross itself.
-- Only tested: that the right edges are compared, that no other outline is refused, and the notes.
-  Small outlines are compared with a walk round them.
+**A piece leaves out only the holes where its ribs overlap at the root, and an outline that crosses
+itself gets no sheet** (pattern.stet, overlap.stet, outline.stet).
+- Only tested: finding the crossings, both of an outline and of two sides before halfway. So it isn't
+  proved that a fan gets its foil, or that every printed piece can be cut. Only the step that compares
+  two straight edges is proved to miss no crossing.
+- Proved, from the crossings that are found: a piece that can be cut whole stays whole. Otherwise,
+  each side starts at the hole after its last crossing before halfway, and so loses no more than half
+  of its pairs, rounded up. There's no pattern just when that finds nowhere to start, or the shorter
+  outline crosses itself too.
 
 **Each rib gets the fewest pairs that keep it within 12 mm of its line, if there's room**
-(packing.stet). Otherwise the ribs are given the least *leeway* to stray with which their row fits.
-Every rib is then offered the same *lane*, the widest with which it fits, which keeps a symmetrical
-sail symmetrical. So the widest rib gives way first, unless that would take it past the leeway.
-- Proved, from the size and the stray of each way to build each rib: if the ribs would fit along
-  either side with those fewest pairs, they get just those. No mix of ways that fits has a worst rib
-  that strays less, counting anything within 12 mm as 12. No wider lane would fit. A rib that can
-  stay in its lane within the leeway has the fewest pairs that keep it within 12 mm there, or
-  failing that, the fewest that bring it nearest. The ways are listed a pair apart, with two strips
-  to a pair, and the one that's chosen is the one that's built.
-- Only tested: measuring those sizes and strays, and where the list of ways starts and ends. It has
-  from 2 to 32 pairs, and only the counts with which straight pairs of 50 to 240 mm bars would span
-  the line. "Fewest" means among those, so a straight 16 cm gets two pairs where one would do.
+(packing.stet). If there isn't, the ribs stray as little as they must for their row to fit. Within
+that, they're all held to one limit on folded width, the largest with which the row fits. So the
+widest rib gives way first, and a symmetrical sail stays symmetrical.
+- Only tested: which ways to build a rib are tried, and measuring each one's folded size. One way is
+  tried for each count of 2 to 32 pairs with which straight pairs of 50 to 240 mm bars would span the
+  line. "Fewest" and "won't fit" mean among those, so a straight 16 cm gets two pairs where one would
+  do.
+- Proved, from those ways and their measurements: if the ribs would fit with their fewest pairs, they
+  get just those. No other choice that fits has a worst rib that strays less, counting anything within
+  12 mm as 12. No larger limit on width would fit. A rib that can keep to both limits has the fewest
+  pairs that keep it within 12 mm there, or else the fewest that bring it nearest. The way that's
+  chosen is the one that's built.
 
 **The row of folded ribs runs along the suitcase's width, or is turned a quarter turn to run along
 its depth** (packing.stet). Turned, the ribs get the pairs that they'd get unturned in a suitcase
@@ -164,24 +157,23 @@ with its sides swapped.
 - If neither fits, the row isn't turned, and the ribs are folded as tightly as they can be.
 
 The page gives the folded size as the ribs lie: first along the suitcase's width, then its depth.
-- Proved, from the folded size of each way to build each rib: the ribs are found to fit just when
-  some mix of those ways would go side by side along either side, and just when the size that's
-  given is within the suitcase's. Swapping its width and depth never changes whether they fit, or
-  how many strips a sail that fits has. The row is turned just when the rules above say so.
-- Only tested: measuring those sizes, that ribs which fit are drawn inside the suitcase and clear of
-  each other, and what the page says.
+- Proved, from the same ways and measurements: the ribs are said to fit just when some choice of ways
+  would go side by side along either side, each rib in a rectangle of its own. That verdict agrees
+  with the size that's given. Swapping the suitcase's width and depth never changes whether they fit,
+  or how many strips a sail that fits has. The row is turned just when the rules above say so.
+- Only tested: that ribs which fit are stowed inside the suitcase, and clear of each other.
 
 **A drawing that's replaced can be had back** (stroke.stet, drawing.stet).
 - Proved: a new line keeps the others, in their order. What a change replaces is one Undo away, and
   the 99 drawings before that are kept. Undo and Redo each move one step, and forget nothing. As
   usual, a new change forgets what could have been redone.
-- Only tested: saving all that, and reading it in another tab or after a reload. That it outlasts a
-  killed browser was tried by hand.
+- Only tested: reading all that in another tab, or after a reload. That it outlasts a killed browser
+  was tried by hand. The suitcase isn't covered: Undo doesn't change it, and a crash can lose a choice
+  that was made in the last few seconds.
 
-Following the pointer, and fitting a chain to a line, are only tested. A pointer's moves of less than
-20 mm are passed over, so that trembling adds no length. Each rib shows how far it strays from its
-line, found to 0.25 mm and rounded up, since a sharp corner or a tight scribble can't be followed
-closely. A press takes the nearest handle, which then stays under a pointer that follows its track.
+Following the pointer is only tested. Its moves of less than 20 mm are passed over, so that trembling
+adds no length. A press takes the nearest handle, which then stays under a pointer that follows its
+track. A sharp corner or a tight scribble can't be followed closely, and the rib's ± figure shows it.
 
 Nobody has built one from cardboard yet. The model leaves out thickness and sag, ribs or distant
 parts of a rib pass over each other, and the board's foil and its cords are only a picture. The
