@@ -247,6 +247,19 @@ test "a fan of three has two pieces, even when it's folded away" {
   expect whole_plan(tab) == plan
 }
 
+test "a fan's rib that ends nearer the mark still has its root on the fan's spot" {
+  set_time_limit(120s)
+  tab = open_lines([])
+  for tip in [(520, 600), (0, 1500), (520, 1200)] { draw(tab, (0, 900), tip) }
+  expect rows_on(tab, map).has((301, 22, 939)) and rows_on(tab, map).has((317, 497, 561))
+  expect [1, 2].map(rib => rectangle_on(tab, foil_after(rib))) == [(493, 542), (456, 562)]
+  expect start_lines(tab)[1] == starts_at(205, 304)
+
+  // No handle is in the way of the next line.
+  draw(tab, (0, 900), (-520, 1200))
+  expect tab.count(css(".lattice")) == 4
+}
+
 test "the two sides may lose different numbers of holes" {
   tab = open_lines([((0, 500), (0, 1300)), ((0, 700), (480, 1340))])
   expect rectangle_on(tab, foil_after(1)) == (412, 436)
