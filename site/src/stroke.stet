@@ -13,6 +13,9 @@ pub const longest = 5000.0
 const most_parts = 160
 const dot_spacing = 20.0
 
+// A line that ends this near a rib's root grows from the same spot.
+pub const spot_radius = 50
+
 // The suitcase stands here, and the ribs grow away from it.
 pub const hub = point(1200.0, 1560.0)
 
@@ -38,7 +41,14 @@ pub fn Stroke.new(drawn: [Point]) -> Stroke {
 
 pub fn Stroke.line(self) -> List<Point> { @dots.map(dot => dot.point()) }
 
+pub fn Stroke.root(self) -> Dot { @dots[0] }
+pub fn Stroke.tip(self) -> Dot { @dots[@dots.size - 1] }
+
 pub fn Dot.point(self) -> Point { point(F64(@x), F64(@y)) }
+
+pub fn Dot.squared_distance_to(self, other: Dot) -> Int {
+  (@x - other.x) * (@x - other.x) + (@y - other.y) * (@y - other.y)
+}
 
 pub fn keep_on_board(p: Point) -> Point { nearest_dot(p).point() }
 
@@ -57,6 +67,12 @@ pub fn add(edit strokes: Strokes, drawn: [Point]) -> Int fails Refusal {
   // Drawing a line never costs another, or changes their order.
   claim if succeeds { strokes[..result] + strokes[result + 1..] == old strokes }
 
+  // A new rib's handle isn't left on a spot that others grow from, unless both of its ends are on
+  // one.
+  claim if succeeds and is_on_a_spot(strokes[result].tip(), old strokes) {
+    is_on_a_spot(strokes[result].root(), old strokes)
+  }
+
   if strokes.size == most_strokes { fail Refusal.too_many }
   line = steadied(drawn)
   if line.size < 2 or plane.length_of(line) < shortest { fail Refusal.too_short }
@@ -66,6 +82,10 @@ pub fn add(edit strokes: Strokes, drawn: [Point]) -> Int fails Refusal {
   place = strokes.find_where(other => bearing(other) > bearing(stroke)) else strokes.size
   strokes = strokes[..place] + [stroke] + strokes[place..]
   place
+}
+
+fn is_on_a_spot(end: Dot, strokes: [Stroke]) -> Bool {
+  strokes.any(other => end.squared_distance_to(other.root()) <= spot_radius * spot_radius)
 }
 
 // A pointer trembles, and moves by whole pixels. Steps that small would add length but no shape.

@@ -9,6 +9,36 @@ test "strokes go from left to right, and start near the suitcase" {
   expect strokes.map(s => (s.dots[0].x, s.dots[0].y)) == [(400, 1000), (900, 1000), (1500, 1000)]
 }
 
+// The first rib points away from the mark. The others point anywhere, are drawn either way, and
+// miss the spot by up to 49 mm.
+test "every rib of a fan grows from its spot" (
+  place: (i8, u8),
+  ribs: [(u8, u8, (i8, i8), Bool); 8],
+) {
+  spot = point(1200.0 + 4.0 * F64(place.0), 600.0 + F64(place.1))
+  var strokes: Strokes = []
+  _ = add(edit strokes, [spot, spot - point(0.0, 400.0)])
+  for (angle, length, (x, y), is_inward) in ribs {
+    root = spot + point(F64(x), F64(y)) * 0.27
+    tip = root + plane.direction(F64(angle) / 40.0) * (200.0 + F64(length))
+    _ = add(edit strokes, if is_inward { [tip, root] } else { [root, tip] })
+  }
+
+  for one in strokes { expect one.root().point().distance_to(spot) <= 50.0 }
+}
+
+test "a centimeter doesn't turn round a level line above the suitcase" (
+  above: u8,
+  half: u8,
+  shift: i8,
+) {
+  (y, reach) = (1400.0 - 5.0 * F64(above), each(-1.0, 1.0) * (100.0 + 4.0 * F64(half)))
+  ends = [-reach, reach].map(x => point(1200.0 + F64(shift % 11) + x, y))
+  var strokes: Strokes = []
+  _ = add(edit strokes, ends)
+  expect strokes[0].root().point() == ends[0]
+}
+
 test "a tap, a scribble without end and a tenth stroke are refused" {
   var strokes: Strokes = []
   expect add(edit strokes, [point(5.0, 5.0)]) fails Refusal.too_short
