@@ -36,6 +36,18 @@ It's written in Stet, whose pages are experimental. It has only been tried in Ch
   the ± figure turns gold.
 - **A refused line is dropped with its message.** That's one under 15 cm or over 5 m, or a tenth.
 
+## Roots and order
+
+A line gets its root when it's drawn. No later line moves it, and a saved drawing keeps its roots.
+
+- **If just one end is within 50 mm of another rib's root,** that end is the root.
+- **Otherwise the root is where the line was begun,** unless the other end is nearer the mark by more
+  than a quarter of the distance between the ends.
+
+So a fan's first rib is built backward if it heads for the mark. Begin with one that doesn't. Parallel
+lines may get their roots at opposite ends too, if only some of them head for the mark, or end by
+another's root.
+
 ## The rigging plan
 
 After the strips come the stays, a map, the foil patterns, and last a sheet of the building steps.
@@ -75,8 +87,8 @@ Each rule says which part of it is proved. These gaps are shared by all of them:
 - **That a rib follows your line is only tested,** and so is its ± figure. That's measured along the
   rib's middle, to 0.25 mm, and rounded up.
 - **Nothing proves that foil joins neighbors, or fills the gap between them.** Ribs are numbered from
-  left to right by where their middles are, as seen from the mark, and a rib's root is the end that's
-  nearer the mark. Both go wrong for some fans (REVIEWS.md), so look at the map before you cut.
+  left to right by where their middles are, as seen from the mark.
+  That goes wrong for some fans (REVIEWS.md), so look at the map before you cut.
 - **A proof doesn't rule out a panic,** which is the page stopping with an error, unless it says so.
 
 **No bar changes length while the model moves** (pose.stet, rib.stet).

@@ -22,6 +22,7 @@ pub const hub = point(1200.0, 1560.0)
 pub data Dot { x: Int, y: Int } where 0 <= x <= board_width and 0 <= y <= board_height
 pub Dot is Json
 
+// The dots run from the rib's root to its tip.
 pub data Stroke { dots: List<Dot> } where 2 <= dots.size <= most_parts + 1
 pub Stroke is Json
 
@@ -29,14 +30,11 @@ pub type Strokes = List<Stroke> where it.size <= most_strokes
 
 pub type Refusal = too_short | too_long | too_many
 
-// The stroke starts at whichever end is nearer the suitcase.
 pub fn Stroke.new(drawn: [Point]) -> Stroke {
   require drawn.size >= 2
 
   parts = (plane.length_of(drawn) / dot_spacing).to_int_clamped(1, most_parts)
-  var points = plane.divide(drawn, parts)
-  if points[parts].distance_to(hub) < points[0].distance_to(hub) { points.reverse() }
-  Stroke { dots: points.map(nearest_dot) }
+  Stroke { dots: plane.divide(drawn, parts).map(nearest_dot) }
 }
 
 pub fn Stroke.line(self) -> List<Point> { @dots.map(dot => dot.point()) }
@@ -78,10 +76,27 @@ pub fn add(edit strokes: Strokes, drawn: [Point]) -> Int fails Refusal {
   if line.size < 2 or plane.length_of(line) < shortest { fail Refusal.too_short }
   if plane.length_of(line) > longest { fail Refusal.too_long }
 
-  stroke = Stroke(line)
+  stroke = rooted(Stroke(line), strokes)
   place = strokes.find_where(other => bearing(other) > bearing(stroke)) else strokes.size
   strokes = strokes[..place] + [stroke] + strokes[place..]
   place
+}
+
+// Turns a line round if it was drawn from its tip.
+fn rooted(drawn: Stroke, others: [Stroke]) -> Stroke {
+  (start, end) = (drawn.root(), drawn.tip())
+  is_backward = if is_on_a_spot(start, others) != is_on_a_spot(end, others) {
+    is_on_a_spot(end, others)
+  } else {
+    heads_for_the_hub(start.point(), end.point())
+  }
+
+  Stroke { dots: if is_backward { drawn.dots.reversed() } else { drawn.dots } }
+}
+
+// A line that only passes the hub by is taken to run the way that it was drawn.
+fn heads_for_the_hub(start: Point, end: Point) -> Bool {
+  start.distance_to(hub) - end.distance_to(hub) > start.distance_to(end) / 4.0
 }
 
 fn is_on_a_spot(end: Dot, strokes: [Stroke]) -> Bool {

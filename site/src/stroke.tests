@@ -9,6 +9,33 @@ test "strokes go from left to right, and start near the suitcase" {
   expect strokes.map(s => (s.dots[0].x, s.dots[0].y)) == [(400, 1000), (900, 1000), (1500, 1000)]
 }
 
+// A place as (right, above) from the map's mark.
+fn at(place: (Int, Int)) -> Point { hub + point(F64(place.0), -F64(place.1)) }
+
+// Where a line's root goes, among ribs whose roots are at (0, 900) and (600, 300).
+fn root_of(from: (Int, Int), to: (Int, Int)) -> Point {
+  var strokes: Strokes = [(0, 900), (600, 300)].map(root => Stroke([at(root), at((root.0, 1500))]))
+  place = add(edit strokes, [at(from), at(to)])
+  strokes[place].root().point()
+}
+
+test "a line's one end that's within 50 mm of a root is its own root" {
+  expect root_of((30, 860), (30, 400)) == at((30, 860))
+  expect root_of((30, 400), (30, 860)) == at((30, 860))
+  expect root_of((30, 859), (30, 400)) == at((30, 400))
+
+  // Another rib's tip doesn't count, and with both ends on roots it's the mark that decides.
+  expect root_of((0, 1500), (-400, 1000)) == at((-400, 1000))
+  expect root_of((0, 900), (600, 300)) == at((600, 300))
+  expect root_of((600, 300), (0, 900)) == at((600, 300))
+}
+
+// The first line is 560 mm long, and its ends are 390 and 250 mm from the mark.
+test "any other line is only turned round if it nears the mark by over a quarter of its span" {
+  expect root_of((-360, 150), (200, 150)) == at((-360, 150))
+  expect root_of((-361, 150), (200, 150)) == at((200, 150))
+}
+
 // The first rib points away from the mark. The others point anywhere, are drawn either way, and
 // miss the spot by up to 49 mm.
 test "every rib of a fan grows from its spot" (
