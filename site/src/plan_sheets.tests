@@ -209,6 +209,16 @@ fn draw(tab: BrowserTab, from: (Int, Int), to: (Int, Int)) {
   wait(3s)
 }
 
+fn open_drawn(lines: [((Int, Int), (Int, Int))]) -> BrowserTab {
+  tab = open_lines([])
+  for (from, to) in lines { draw(tab, from, to) }
+  tab
+}
+
+fn rectangles(tab: BrowserTab) -> List<(Int, Int)> {
+  List.filled_by(tab.count(css(".lattice")) - 1, i => rectangle_on(tab, foil_after(i + 1)))
+}
+
 test "a fan's piece starts where its ribs part, and the map draws it" {
   tab = open_fan()
   expect tab.texts(css(".workshop .totals")) == ["20 strips · 4 stays · 34 fasteners · 6 sheets"]
@@ -249,15 +259,43 @@ test "a fan of three has two pieces, even when it's folded away" {
 
 test "a fan's rib that ends nearer the mark still has its root on the fan's spot" {
   set_time_limit(120s)
-  tab = open_lines([])
-  for tip in [(520, 600), (0, 1500), (520, 1200)] { draw(tab, (0, 900), tip) }
+  tab = open_drawn([(520, 600), (0, 1500), (520, 1200)].map(tip => ((0, 900), tip)))
   expect rows_on(tab, map).has((301, 22, 939)) and rows_on(tab, map).has((317, 497, 561))
-  expect [1, 2].map(rib => rectangle_on(tab, foil_after(rib))) == [(493, 542), (456, 562)]
+  expect rectangles(tab) == [(493, 542), (456, 562)]
   expect start_lines(tab)[1] == starts_at(205, 304)
 
   // No handle is in the way of the next line.
   draw(tab, (0, 900), (-520, 1200))
   expect tab.count(css(".lattice")) == 4
+
+  draw(tab, (0, 900), (100, 400))
+  expect rows_on(tab, map).has((501, 31, 906)) and tab.count(css(".blank")) == 4
+  expect tab.texts(css(".workshop .totals")) == ["76 strips · 10 stays · 124 fasteners · 12 sheets"]
+}
+
+test "a fan's short outer rib comes last, so that foil joins neighbors" {
+  set_time_limit(120s)
+  tab = open_drawn([(400, 560), (0, 1400), (700, 1200)].map(tip => ((0, 500), tip)))
+  expect tab.texts(css(".make-up")).map(text => text[..7]) == ["7 pairs", "7 pairs", "3 pairs"]
+  expect rectangles(tab) == [(656, 813), (541, 614)]
+  expect holes_on(tab, foil_after(2)) == [208, 211, 214, 217, 220, 223, 310, 307]
+}
+
+test "a short upright stays between two long ones, from whichever end they're drawn" {
+  set_time_limit(120s)
+  lines = [((1000, 300), (1000, 1500)), ((600, 300), (600, 1500)), ((800, 1000), (800, 1500))]
+  tab = open_drawn(if each(true, false) { lines } else { lines.map(((from, to)) => (to, from)) })
+  expect rows_on(tab, map).has((101, 550, 300)) and rows_on(tab, map).has((201, 753, 1000))
+  expect rectangles(tab) == [(144, 1243), (144, 1243)]
+}
+
+test "level ribs that run to the right are numbered from the top" {
+  set_time_limit(120s)
+  tab = open_drawn([
+    ((-600, 600), (610, 600)), ((-610, 1000), (600, 1000)), ((-600, 1400), (610, 1400)),
+  ])
+  expect rows_on(tab, map).has((101, -600, 1450)) and rows_on(tab, map).has((201, -610, 1050))
+  expect rectangles(tab) == [(1260, 340), (1260, 340)] and tab.count(css(".paper")) == 11
 }
 
 test "the two sides may lose different numbers of holes" {
