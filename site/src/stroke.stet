@@ -1,5 +1,6 @@
 // A line that someone drew, as it's kept between visits.
 import json { Json }
+import ./order
 import ./plane { Point, point }
 
 // The drawing board, in millimeters of the finished model.
@@ -69,6 +70,14 @@ pub fn add(edit strokes: Strokes, drawn: [Point]) -> Int fails Refusal {
   // one.
   claim if succeeds and is_on_a_spot(strokes[result].tip(), old strokes) {
     is_on_a_spot(strokes[result].root(), old strokes)
+  }
+
+  // A fan, or a row of parallel ribs, that was in order stays so. Its foil then joins neighbors.
+  claim if order.is_fan(strokes) and order.goes_clockwise(old strokes) {
+    order.goes_clockwise(strokes)
+  }
+  claim if order.run_the_same_way(strokes) and order.goes_left_to_right(old strokes) {
+    order.goes_left_to_right(strokes)
   }
 
   if strokes.size == most_strokes { fail Refusal.too_many }
