@@ -38,7 +38,8 @@ It's written in Stet, whose pages are experimental. It has only been tried in Ch
 
 ## Roots and order
 
-A line gets its root when it's drawn. No later line moves it, and a saved drawing keeps its roots.
+A line gets its root and its place in the order when it's drawn. No later line moves that root or
+reorders the others, and a saved drawing keeps both. To change one, remove the rib and draw it again.
 
 - **If just one end is within 50 mm of another rib's root,** that end is the root.
 - **Otherwise the root is where the line was begun,** unless the other end is nearer the mark by more
@@ -47,6 +48,20 @@ A line gets its root when it's drawn. No later line moves it, and a saved drawin
 So a fan's first rib is built backward if it heads for the mark. Begin with one that doesn't. Parallel
 lines may get their roots at opposite ends too, if only some of them head for the mark, or end by
 another's root.
+
+Any two ribs are put in order by the first of these that applies. A curved rib counts as the straight
+line from its root to its tip.
+
+- **Ribs from one spot** go clockwise, starting from straight down. Their roots may be up to 100 mm
+  apart, if the ribs spread by at least that gap in 60 cm.
+- **Parallel ribs that run the same way,** to within 14°, go from left to right, looking from root to
+  tip. Those that lie along one line go by where their ends are.
+- **Any others** go from left to right by where their middles are, as seen from the mark.
+
+That last rule is a guess, and so is the order of curved ribs. In a sail of mixed kinds the three can
+disagree. The earlier rule then wins, and the order of drawing may matter. So look at the map before
+you cut. A fan's foil never closes the circle, or crosses straight down, and a rib that leans a little
+to the right of straight down comes last.
 
 ## The rigging plan
 
@@ -86,9 +101,6 @@ Each rule says which part of it is proved. These gaps are shared by all of them:
   tested. So are the totals, the scales, the messages, and that the print is legible.
 - **That a rib follows your line is only tested,** and so is its ± figure. That's measured along the
   rib's middle, to 0.25 mm, and rounded up.
-- **Nothing proves that foil joins neighbors, or fills the gap between them.** Ribs are numbered from
-  left to right by where their middles are, as seen from the mark.
-  That goes wrong for some fans (REVIEWS.md), so look at the map before you cut.
 - **A proof doesn't rule out a panic,** which is the page stopping with an error, unless it says so.
 
 **No bar changes length while the model moves** (pose.stet, rib.stet).
@@ -135,6 +147,14 @@ when its bars open to within 30° of lying in line.
   in order, from where the piece starts to the tips. Each hole has the strips' number, and its place
   to the nearest millimeter, from the mark or from the pattern's corner.
 - Only tested: the size of a pattern's rectangle, and where its corner is.
+
+**In a straight fan, or a row of parallel ribs, each piece of foil joins two neighbors** (stroke.stet,
+order.stet).
+- Proved: a new line keeps ribs clockwise if they all have the very same root, and left to right if
+  they're all exactly parallel and run the same way. If just one of its ends is within 50 mm of a
+  root, that end isn't its tip.
+- Only tested: roots that miss their spot, ribs that are nearly parallel, a fan among other ribs, and
+  which end is the root otherwise. Nothing proves that a piece fills the gap between its ribs.
 
 **A piece leaves out only the holes where its ribs overlap at the root, and an outline that crosses
 itself gets no sheet** (pattern.stet, overlap.stet, outline.stet).
@@ -198,7 +218,7 @@ It's all in site/src, with pose's lemmas in proofs/pose.stet there. From the bot
 | | |
 |-|-|
 | The linkage | chain, travel, pose, numbering, strips |
-| From a line to a rib | plane, stroke, least_squares, fit, packing, rib, track, foil, sketches |
+| From a line to a rib | plane, stroke, order, least_squares, fit, packing, rib, track, foil, sketches |
 | The rigging plan | stays, survey, outline, overlap, pattern, sail_map, figure, printout |
 | State | drawing, design, motion |
 | Views | app, board, pen, scenery, paths, pull_bar, panel, workshop, paper, plan_sheets, steps |

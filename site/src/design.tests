@@ -1,6 +1,7 @@
 import random
 import test_tabs { open_tab, role }
-import ./helpers { lines, open_drawing, open_straight_rib, upright }
+import ./helpers { drag, lines, open_drawing, open_lines, open_straight_rib, upright }
+import ./plane { point }
 
 with test_tabs
 
@@ -27,6 +28,19 @@ test "a drawing is saved where it outlasts a crash" {
   tab = open_straight_rib()
   tab.click("Fern")
   expect tab.stored_keys(:unsent).size == 1
+}
+
+// The short rib is out of order, and has its root at the outer end.
+test "a saved drawing keeps its order and its roots, when it opens and after a new line" {
+  tab = open_lines([((0, 500), (0, 1400)), ((400, 560), (0, 500)), ((0, 500), (700, 1200))])
+  saved: List<Text> = [
+    "M1200.00 1060.00L1200.00 160.00",
+    "M1600.00 1000.00L1200.00 1060.00",
+    "M1200.00 1060.00L1900.00 360.00",
+  ]
+  expect lines(tab) == saved
+  drag(tab, point(500.0, 700.0), point(1200.0, 1060.0))
+  expect lines(tab)[1..] == saved and lines(tab)[0].starts_with("M1200.00 1060.00L")
 }
 
 type Step = remove | clear | undo | redo | reload

@@ -1,5 +1,105 @@
 // The order of a sail's ribs. Foil joins each one's right side to the next one's left.
-import ./stroke { Dot, Stroke }
+import ./stroke { Dot, Stroke, hub }
+
+// Ribs that start apart make a fan if they spread by more than that gap within this length.
+const spreading_length = 600
+
+// How two ribs lie, from the way that says most about their order to the way that says least.
+type Kinship = fan | parallel | unrelated
+
+// Each kinship narrows the places that those before it have left, so that no other rib can put a
+// fan out of order.
+pub fn place_for(new: Stroke, strokes: [Stroke]) -> Int {
+  claim 0 <= result <= strokes.size
+  claim result == 0 or not comes_before(new, strokes[result - 1])
+  claim result == strokes.size or comes_before(new, strokes[result])
+
+  var first = 0, last = strokes.size
+  for round, wanted in Kinship.all {
+    invariant are_bounds(first, last, new, strokes)
+    invariant every i in first..last { Int(kinship(new, strokes[i])) >= round }
+
+    for index, other in strokes {
+      invariant are_bounds(first, last, new, strokes)
+      invariant every i in first..last {
+        Int(kinship(new, strokes[i])) >= round + (if i < index { 1 } else { 0 })
+      }
+
+      if first <= index < last and kinship(new, other) == wanted {
+        if comes_before(new, other) { last = index } else { first = index + 1 }
+      }
+    }
+  }
+
+  first
+}
+
+spec fn are_bounds(first: Int, last: Int, new: Stroke, strokes: [Stroke]) -> Bool {
+  0 <= first <= last <= strokes.size
+    and (first == 0 or not comes_before(new, strokes[first - 1]))
+    and (last == strokes.size or comes_before(new, strokes[last]))
+}
+
+// A curved rib is judged by the straight line from its root to its tip.
+fn kinship(a: Stroke, b: Stroke) -> Kinship {
+  // Their angle's tangent is `apart / along`.
+  (apart, along) = (way(a).cross(way(b)).abs(), way(a).dot(way(b)))
+  gap = a.root().squared_distance_to(b.root()).isqrt()
+  if gap <= 2 * stroke.spot_radius and gap * along <= spreading_length * apart { return :fan }
+  if 4 * apart < along { :parallel } else { :unrelated }
+}
+
+// Ribs that lie along one line go by their ends, so that it doesn't matter which was drawn first.
+fn comes_before(a: Stroke, b: Stroke) -> Bool {
+  claim if a.root() == b.root() {
+    if result { is_clockwise(a, b) } else { is_clockwise(b, a) }
+  }
+
+  claim if are_parallel(a, b) {
+    if result { not is_left_of(b.root(), a) } else { not is_left_of(a.root(), b) }
+  }
+
+  proof if are_parallel(a, b) { parallel_ribs_agree(a, b) }
+  lead = match kinship(a, b) {
+    :fan if heads_left(a) != heads_left(b) => return heads_left(a)
+    :fan => way(a).cross(way(b))
+    :parallel => area_between(a, b)
+    :unrelated => return bearing(a) < bearing(b)
+  }
+
+  lead > 0 or (lead == 0 and ends(a) < ends(b))
+}
+
+// Straight down counts, and straight up doesn't.
+fn heads_left(one: Stroke) -> Bool { (way(one).x, -way(one).y) < (0, 0) }
+
+// Twice the area between two ribs, which is negative if b is on a's left.
+fn area_between(a: Stroke, b: Stroke) -> Int {
+  step(a.root(), b.tip()).cross(step(a.tip(), b.root()))
+}
+
+// Where a rib's middle is, from left to right round the suitcase.
+fn bearing(one: Stroke) -> F64 {
+  away = one.dots[one.dots.size / 2].point() - hub
+  away.x.atan2(-away.y)
+}
+
+fn ends(one: Stroke) -> (Int, Int, Int, Int) {
+  (one.root().x, -one.root().y, one.tip().x, -one.tip().y)
+}
+
+// From one dot to another, in whole millimeters, so that every test is exact.
+data Step { x: Int, y: Int }
+
+fn step(from: Dot, to: Dot) -> Step { Step { x: to.x - from.x, y: to.y - from.y } }
+fn way(one: Stroke) -> Step { step(one.root(), one.tip()) }
+
+fn Step.dot(self, other: Step) -> Int { @x * other.x + @y * other.y }
+
+// This is positive if `other` is clockwise from here.
+fn Step.cross(self, other: Step) -> Int { @x * other.y - @y * other.x }
+
+// The rest says what's right, for the claims on `stroke.add`.
 
 pub spec fn is_fan(strokes: [Stroke]) -> Bool {
   every a in strokes {
@@ -7,14 +107,16 @@ pub spec fn is_fan(strokes: [Stroke]) -> Bool {
   }
 }
 
-// From straight down, a fan goes up the left and then down the right, and never turns back.
 pub spec fn goes_clockwise(fan: [Stroke]) -> Bool {
-  every i in 1..fan.size {
-    if is_on_the_way_up(fan[i - 1]) == is_on_the_way_up(fan[i]) {
-      not is_left_of(fan[i].tip(), fan[i - 1])
-    } else {
-      is_on_the_way_up(fan[i - 1])
-    }
+  every i in 1..fan.size { is_clockwise(fan[i - 1], fan[i]) }
+}
+
+// From straight down, a fan goes up the left and then down the right, and never turns back.
+spec fn is_clockwise(one: Stroke, next: Stroke) -> Bool {
+  if is_on_the_way_up(one) == is_on_the_way_up(next) {
+    not is_left_of(next.tip(), one)
+  } else {
+    is_on_the_way_up(one)
   }
 }
 
@@ -24,10 +126,12 @@ spec fn is_on_the_way_up(one: Stroke) -> Bool {
 
 pub spec fn run_the_same_way(strokes: [Stroke]) -> Bool {
   every a in strokes {
-    every b in strokes {
-      across(a) * down(b) == down(a) * across(b) and across(a) * across(b) + down(a) * down(b) > 0
-    }
+    every b in strokes { are_parallel(a, b) }
   }
+}
+
+spec fn are_parallel(a: Stroke, b: Stroke) -> Bool {
+  across(a) * down(b) == down(a) * across(b) and across(a) * across(b) + down(a) * down(b) > 0
 }
 
 pub spec fn goes_left_to_right(strokes: [Stroke]) -> Bool {
@@ -41,3 +145,36 @@ spec fn is_left_of(dot: Dot, one: Stroke) -> Bool {
 
 spec fn across(one: Stroke) -> Int { one.tip().x - one.root().x }
 spec fn down(one: Stroke) -> Int { one.tip().y - one.root().y }
+
+// Two parallel ribs agree about which is on the left, and are only a fan if they share a root.
+proof fn parallel_ribs_agree(a: Stroke, b: Stroke) {
+  require are_parallel(a, b)
+  claim if is_left_of(b.root(), a) { area_between(a, b) < 0 }
+  claim if is_left_of(a.root(), b) { area_between(a, b) > 0 }
+  claim kinship(a, b) == :parallel or a.root() == b.root()
+
+  spec (x, y) = (b.root().x - a.root().x, b.root().y - a.root().y)
+  spec (from_a, from_b) = (across(a) * y - down(a) * x, across(b) * y - down(b) * x)
+  spec (along, squared) = (way(a).dot(way(b)), way(a).dot(way(a)))
+  prove area_between(a, b) == from_a + from_b
+  prove from_b * squared == from_a * along
+  squares_are_positive(across(a), down(a))
+  have_one_sign(from_a, from_b, along, squared)
+
+  spec gap = a.root().squared_distance_to(b.root()).isqrt()
+  if a.root() != b.root() {
+    squares_are_positive(a.root().x - b.root().x, a.root().y - b.root().y)
+    prove gap >= 1
+    prove gap * along > 0
+  }
+}
+
+proof fn have_one_sign(a: Int, b: Int, a_factor: Int, b_factor: Int) {
+  require a * a_factor == b * b_factor, a_factor > 0, b_factor > 0
+  claim (a < 0) == (b < 0) and (a > 0) == (b > 0)
+}
+
+proof fn squares_are_positive(x: Int, y: Int) {
+  require x != 0 or y != 0
+  claim x * x + y * y > 0
+}

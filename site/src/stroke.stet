@@ -58,8 +58,7 @@ fn nearest_dot(p: Point) -> Dot {
   }
 }
 
-// Strokes are kept in order from left to right round the suitcase, as foil joins each to the next.
-// Returns the new one's place.
+// Strokes are kept in order, as foil joins each to the next. Returns the new one's place.
 pub fn add(edit strokes: Strokes, drawn: [Point]) -> Int fails Refusal {
   claim if fails { strokes == old strokes } else { strokes.size == old strokes.size + 1 }
 
@@ -76,6 +75,7 @@ pub fn add(edit strokes: Strokes, drawn: [Point]) -> Int fails Refusal {
   claim if order.is_fan(strokes) and order.goes_clockwise(old strokes) {
     order.goes_clockwise(strokes)
   }
+
   claim if order.run_the_same_way(strokes) and order.goes_left_to_right(old strokes) {
     order.goes_left_to_right(strokes)
   }
@@ -86,7 +86,7 @@ pub fn add(edit strokes: Strokes, drawn: [Point]) -> Int fails Refusal {
   if plane.length_of(line) > longest { fail Refusal.too_long }
 
   stroke = rooted(Stroke(line), strokes)
-  place = strokes.find_where(other => bearing(other) > bearing(stroke)) else strokes.size
+  place = order.place_for(stroke, strokes)
   strokes = strokes[..place] + [stroke] + strokes[place..]
   place
 }
@@ -121,9 +121,4 @@ fn steadied(drawn: [Point]) -> List<Point> {
   }
 
   line
-}
-
-fn bearing(stroke: Stroke) -> F64 {
-  away = stroke.dots[stroke.dots.size / 2].point() - hub
-  away.x.atan2(-away.y)
 }
