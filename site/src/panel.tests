@@ -1,5 +1,5 @@
 import test_tabs { BrowserTab, css, open_tab, wait }
-import ./helpers { bars, lattice, open_drawing, open_sketch, open_straight_rib }
+import ./helpers { bars, lattice, open_drawing, open_lines, open_sketch, open_straight_rib }
 import ./plane { Point }
 import ./sketches
 
@@ -40,6 +40,31 @@ test "a suitcase that's too small is said to be" {
   expect tab.has_text(css(".verdict"), "It won't fit: it folds to 14 × 10 cm.")
   tab.click("Trunk")
   expect tab.has_text(css(".verdict"), "It fits") and tab.value("Width") == "850"
+}
+
+fn open_uprights(count: Size, length: Int) -> BrowserTab {
+  open_lines(List.filled_by(count, i => ((200 * i - 800, 500), (200 * i - 800, 500 + length))))
+}
+
+test "four ribs of 39 cm fit the lunch box, by running a little past their lines" {
+  tab = open_uprights(4, 390)
+  tab.click("Lunch box")
+  expect tab.has_text(css(".verdict"), "It fits")
+  expect tab.texts(css(".make-up")) == List.filled(4, "10 pairs of 50 mm")
+  expect tab.texts(css(".ribs small")) == List.filled(4, "±10 mm")
+}
+
+test "four of 37 cm need no extra pair there" {
+  tab = open_uprights(4, 370)
+  tab.click("Lunch box")
+  expect tab.has_text(css(".verdict"), "It fits")
+  expect tab.texts(css(".make-up")) == List.filled(4, "9 pairs of 51 mm")
+}
+
+test "nine ribs of 23 cm fit the cabin bag" {
+  tab = open_uprights(9, 230)
+  expect tab.has_text(css(".verdict"), "It fits")
+  expect tab.texts(css(".make-up")) == List.filled(9, "6 pairs of 50 mm")
 }
 
 test "the fern fits the briefcase once it's turned, and strays less so in the cabin bag" {
