@@ -12,6 +12,26 @@ test "a straight rib takes more pairs as the suitcase narrows" {
     == chain.Chain(1000, [0; 10])
 }
 
+fn upright_builds(length: Int) -> List<Build> {
+  builds_for(Stroke([point(1200.0, 1500.0), point(1200.0, F64(1500 - length))]))
+}
+
+test "four uprights of any length from 15 to 60 cm fit the lunch box" {
+  lunch_box = Suitcase { width: 240, depth: 170 }
+  expect pack(List.filled(4, upright_builds(10 * each(15..=60))), lunch_box).row.fits_in(lunch_box)
+}
+
+type Length = Int where 150 <= it <= 1400
+
+// Otherwise the page's advice to try shorter ribs would point the wrong way.
+test "a straight rib goes in any room that a longer one does" (length: Length, extra: u8) {
+  set_time_limit(120s)
+  shorter = upright_builds(length).map(one => one.bundle)
+  for longer in upright_builds(length + Int(extra) / 4) {
+    expect shorter.any(own => own.width <= longer.bundle.width and own.depth <= longer.bundle.depth)
+  }
+}
+
 test "folded ribs lie inside the suitcase, and clear of each other" {
   var edge = 1200.0 - 275.0
   for rib in ribs_of(each(Sketch.lily, Sketch.moth, Sketch.comet, Sketch.fern)) {
