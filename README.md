@@ -172,8 +172,9 @@ that, they're all held to one limit on folded width, the largest with which the 
 widest rib gives way first, and a symmetrical sail stays symmetrical.
 - Only tested: which ways to build a rib are tried, and measuring each one's folded size. One way is
   tried for each count of 2 to 32 pairs with which straight pairs of 50 to 240 mm bars would span the
-  line. "Fewest" and "won't fit" mean among those, so a straight 16 cm gets two pairs where one would
-  do.
+  line. One more pair is tried too, up to 32, with 50 mm bars. That rib runs past its line, and its ±
+  figure counts that. "Fewest" and "won't fit" mean among those, so a straight 16 cm gets two pairs
+  where one would do.
 - Proved, from those ways and their measurements: if the ribs would fit with their fewest pairs, they
   get just those. No other choice that fits has a worst rib that strays less, counting anything within
   12 mm as 12. No larger limit on width would fit. A rib that can keep to both limits has the fewest

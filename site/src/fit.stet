@@ -27,7 +27,7 @@ const stray_precision = 0.25  // In millimeters.
 // of the chain and the line get from each other, in millimeters.
 pub data Fit { chain: Chain, root: Point, heading: F64, stray: F64 }
 
-pub fn fit(line: [Point], pairs: Size) -> Fit {
+pub fn fit(line: [Point], pairs: Size, longest_bar: BarLength = chain.longest_bar) -> Fit {
   require line.size >= 2, 1 <= pairs <= chain.most_pairs
   claim result.chain.pairs.size == pairs
 
@@ -35,22 +35,22 @@ pub fn fit(line: [Point], pairs: Size) -> Fit {
   // a chain that copies its turns goes off the wrong way, so one that cuts the corners is tried
   // too.
   targets = plane.divide(line, pairs)
-  direct = tune(first_guess(targets), line, targets)
+  direct = tune(first_guess(targets), line, targets, longest_bar)
   if not has_sharp_bend(targets) { return direct }
-  rounded = tune(first_guess(rounded_off(targets)), line, targets)
+  rounded = tune(first_guess(rounded_off(targets)), line, targets, longest_bar)
   if rounded.stray < direct.stray { rounded } else { direct }
 }
 
-fn tune(guess: [F64], line: [Point], targets: [Point]) -> Fit {
+fn tune(guess: [F64], line: [Point], targets: [Point], longest_bar: BarLength) -> Fit {
   claim result.chain.pairs.size == guess.size - 2
 
   pairs = targets.size - 1
   tangents =
     List.filled_by(pairs, i => direction((targets[min(i + 2, pairs)] - targets[i]).angle()))
-  rough = minimize(guess, v => errors(v, possible_bar(v[1]), targets, tangents))
+  rough = minimize(guess, v => errors(v, possible_bar(v[1], longest_bar), targets, tangents))
 
   // The bar is rounded to a whole millimeter, and then the rest is tuned again to suit it.
-  bar = possible_bar(rough[1]).round()
+  bar = possible_bar(rough[1], longest_bar).round()
   values = minimize(rough, v => errors(v, bar, targets, tangents))
   found = to_chain(bar.to_int_clamped() * 10, values[2..].map(skew_of))
   (root, heading) = (line[0], values[0])
@@ -139,8 +139,8 @@ fn to_chain(bar: BarLength, skews: [F64]) -> Chain {
   Chain(bar, offsets)
 }
 
-fn possible_bar(length: F64) -> F64 {
-  length.clamp(millimeters(chain.shortest_bar), millimeters(chain.longest_bar))
+fn possible_bar(length: F64, longest: BarLength) -> F64 {
+  length.clamp(millimeters(chain.shortest_bar), millimeters(longest))
 }
 
 fn furthest_apart(a: [Point], b: [Point]) -> F64 {

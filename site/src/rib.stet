@@ -26,6 +26,7 @@ pub data Rib {
 pub data Sail { ribs: List<Rib>, row: Row }
 
 // One build for each number of pairs, leaving out those whose bars would be too long or too short.
+// But the shortest bars fold narrowest, so the last build has those, and runs past its line.
 pub fn builds_for(drawn: Stroke) -> List<Build> {
   // Packing relies on this order, and on these counts, to find the fewest pairs.
   claim result.size > 0
@@ -38,7 +39,10 @@ pub fn builds_for(drawn: Stroke) -> List<Build> {
   length = plane.length_of(line)
   fewest = pairs_to_cover(length, chain.longest_bar).ceil().to_int_clamped(2, chain.most_pairs)
   most = pairs_to_cover(length, chain.shortest_bar).to_int_clamped(fewest, chain.most_pairs)
-  List.filled_by(most - fewest + 1, extra => build(line, fewest + extra))
+  List.filled_by(min(most + 1, chain.most_pairs) - fewest + 1, extra => {
+    pairs = fewest + extra
+    build(line, pairs, if pairs > most { chain.shortest_bar } else { chain.longest_bar })
+  })
 }
 
 fn pairs_to_cover(length: F64, bar: chain.BarLength) -> F64 {
@@ -46,10 +50,10 @@ fn pairs_to_cover(length: F64, bar: chain.BarLength) -> F64 {
 }
 
 // A folded chain still curves a little, so it's turned until its tip is straight above its root.
-fn build(line: [Point], pairs: Size) -> Build {
+fn build(line: [Point], pairs: Size, longest_bar: chain.BarLength) -> Build {
   claim result.travel.chain.pairs.size == pairs and result.bundle.strips == 2 * pairs
 
-  found = fit.fit(line, pairs)
+  found = fit.fit(line, pairs, longest_bar: longest_bar)
   travel = Travel(found.chain)
   folded = pose.crossings(travel.chain, travel.folded.reach)
   heading = point(0.0, -1.0).angle() - pose.spine(folded)[pairs].angle()

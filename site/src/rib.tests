@@ -23,12 +23,16 @@ test "four uprights of any length from 15 to 60 cm fit the lunch box" {
 
 type Length = Int where 150 <= it <= 1400
 
-// Otherwise the page's advice to try shorter ribs would point the wrong way.
-test "a straight rib goes in any room that a longer one does" (length: Length, extra: u8) {
+// Otherwise the page's advice to try shorter ribs would point the wrong way. With as many pairs, it
+// can be a little deeper, since shorter bars lock up to 0.2 mm sooner.
+test "a straight rib folds as small as a longer one does" (length: Length, extra: u8) {
   set_time_limit(120s)
   shorter = upright_builds(length).map(one => one.bundle)
   for longer in upright_builds(length + Int(extra) / 4) {
-    expect shorter.any(own => own.width <= longer.bundle.width and own.depth <= longer.bundle.depth)
+    expect shorter.any(own => {
+      own.width <= longer.bundle.width
+        and (own.depth <= longer.bundle.depth or own.strips == longer.bundle.strips)
+    })
   }
 }
 
@@ -72,6 +76,12 @@ test "a scribble's ribs stray just as far as they say" (corners: [(u8, u8); 5]) 
   for one in builds_for(drawn) { expect_true_stray(one, drawn.line()) }
 }
 
+test "a scribble's last build has 50 mm bars" (corners: [(u8, u8); 4]) {
+  set_time_limit(120s)
+  builds = builds_for(Stroke(corners.map(((x, y)) => point(F64(x), F64(y)))))
+  expect builds[builds.size - 1].travel.chain.bar == 500
+}
+
 // The pairs are chosen by these figures, so one that's too large would cost strips.
 test "every build strays just as far as it says, and none is missing" {
   set_time_limit(120s)
@@ -87,7 +97,7 @@ test "every build strays just as far as it says, and none is missing" {
     (length, counts) = (plane.length_of(line), builds.map(one => F64(one.travel.chain.pairs.size)))
     expect 192.0 * (counts[0] - 1.0) < length <= 192.0 * counts[0]
     most = counts[counts.size - 1]
-    expect 40.0 * most <= length and (most == 32.0 or length < 40.0 * (most + 1.0))
+    expect 40.0 * (most - 1.0) <= length and (most == 32.0 or length < 40.0 * most)
   }
 }
 
