@@ -113,6 +113,28 @@ pub fn bars(tab: BrowserTab, selector: Str) -> List<(Point, Point)> {
   })
 }
 
+// The furthest that two lines get from each other. It measures from every corner and every half
+// millimeter between, so it's right to within 0.25 mm.
+pub fn furthest_apart(a: [Point], b: [Point]) -> F64 {
+  max(furthest_from(a, b), furthest_from(b, a))
+}
+
+fn furthest_from(line: [Point], other: [Point]) -> F64 {
+  places = line + plane.divide(line, (plane.length_of(line) * 2.0).to_int_clamped(0, 99_999) + 1)
+  places.map(p => p.distance_from(other)).max() else panic("a line has points")
+}
+
+// Where a steady pointer is seen on its way through some corners, in steps of at most `step`.
+pub fn in_steps(corners: [Point], step: F64) -> List<Point> {
+  var moves: List<Point> = [corners[0]]
+  for i in 1..corners.size {
+    leg = corners[i - 1..=i]
+    moves.extend(plane.divide(leg, (plane.length_of(leg) / step).ceil().to_int_clamped(1, 9999))[1..])
+  }
+
+  moves
+}
+
 pub fn read_point(text: Str) -> Point {
   (x, y) = text.cut(' ')
   point(x.to_float() else panic("no x"), y?.to_float() else panic("no y"))

@@ -1,3 +1,4 @@
+import ./helpers { furthest_apart }
 import ./sketches { Sketch }
 
 const cabin_bag = Suitcase { width: 550, depth: 350 }
@@ -57,17 +58,11 @@ test "an open rib is as near its line as it says" {
   }
 }
 
-// Measures from every corner of the open rib and of its line, and every half millimeter between.
-// That finds the furthest place to within 0.25 mm, as the page does before it rounds up.
+// The page measures to within 0.25 mm too, before it rounds up.
 fn expect_true_stray(one: Build, line: [Point]) {
   spine = pose.spine(pack([[one]], cabin_bag).ribs[0].crossings(1.0))
-  furthest = max(furthest_from(line, spine), furthest_from(spine, line))
+  furthest = furthest_apart(line, spine)
   expect F64(one.bundle.stray) - 1.25 < furthest <= F64(one.bundle.stray) + 0.25
-}
-
-fn furthest_from(line: [Point], other: [Point]) -> F64 {
-  places = line + plane.divide(line, (plane.length_of(line) * 2.0).to_int_clamped(0, 99_999) + 1)
-  places.map(p => p.distance_from(other)).max() else panic("a line has points")
 }
 
 test "a scribble's ribs stray just as far as they say" (corners: [(u8, u8); 5]) {
