@@ -1,4 +1,5 @@
-import ./helpers { furthest_apart }
+import random
+import ./helpers { furthest_apart, in_steps }
 import ./sketches { Sketch }
 
 const cabin_bag = Suitcase { width: 550, depth: 350 }
@@ -69,6 +70,68 @@ test "a scribble's ribs stray just as far as they say" (corners: [(u8, u8); 5]) 
   set_time_limit(120s)
   drawn = Stroke(corners.map(((x, y)) => point(F64(x), F64(y))))
   for one in builds_for(drawn) { expect_true_stray(one, drawn.line()) }
+}
+
+// The pointer's moves are rounded, as the board rounds them.
+fn builds_after(moves: [Point]) -> List<Build> fails stroke.Refusal {
+  var strokes: stroke.Strokes = []
+  _ = stroke.add(edit strokes, moves.map(stroke.keep_on_board))
+  builds_for(strokes[0])
+}
+
+// Each figure is compared with the way that the hand went, and not with what was kept of it.
+fn expect_honest(builds: [Build], hand: [Point], within: F64) {
+  for one in builds {
+    spine = pose.spine(pack([[one]], cabin_bag).ribs[0].crossings(1.0))
+    expect F64(one.bundle.stray).is_near(furthest_apart(hand, spine), within)
+  }
+}
+
+// After a plain start, the legs are either flicks of up to 2 cm, or up to 18 cm long.
+test "whatever corners a steady pointer draws, every ± figure is within 3 mm of the truth" (
+  legs: [(i8, i8); 4],
+  is_flicked: Bool,
+  pace: u8,
+) {
+  set_time_limit(240s)
+  var hand: List<Point> = [point(1200.0, 1000.0), point(1200.0, 800.0)]
+  for (x, y) in legs {
+    hand.push(hand[hand.size - 1] + point(F64(x), F64(y)) * (if is_flicked { 0.11 } else { 1.0 }))
+  }
+
+  expect_honest(builds_after(in_steps(hand, 1.0 + F64(pace) / 4.0)), hand, 3.0)
+}
+
+test "so it is for a hairpin and a right angle, at any pace" {
+  set_time_limit(120s)
+  hand = [
+    point(1200.0, 1060.0),
+    point(1200.0, 550.0),
+    each(point(1400.0, 750.0), point(1700.0, 550.0)),
+  ]
+  expect_honest(builds_after(in_steps(hand, each(2.0, 5.0, 10.0, 999.0))), hand, 3.0)
+}
+
+test "so it is for nearly 5 m of sharp teeth, or of tight loops" {
+  set_time_limit(240s)
+  hand = if each(true, false) {
+    List.filled_by(320, i => point(F64(200 + 6 * i), F64(800 + i % 2 * 14)))
+  } else {
+    List.filled_by(2400, i => {
+      point(200.0 + F64(i) / 2.0, 800.0) + plane.direction(F64(i) / 5.0) * 10.0
+    })
+  }
+
+  expect_honest(builds_after(in_steps(hand, 3.0))[..3], hand, 3.0)
+}
+
+// It's up to 6 mm out each way, which is 8.5 mm.
+test "a pointer that trembles for 4 m hides no more of a corner than its trembling" {
+  set_time_limit(120s)
+  hand = [point(100.0, 1000.0), point(2300.0, 1000.0), point(500.0, 900.0)]
+  var chance = random.new(each(1, 2))
+  moves = in_steps(hand, 1.0).map(p => p + point(F64(chance.below(2)), F64(chance.below(2))) * 6.0)
+  expect_honest(builds_after(moves)[..3], hand, 3.0 + 8.5)
 }
 
 test "a scribble's last build has 50 mm bars" (corners: [(u8, u8); 4]) {
