@@ -63,6 +63,19 @@ disagree. The earlier rule then wins, and the order of drawing may matter. So lo
 you cut. A fan's foil never closes the circle, or crosses straight down, and a rib that leans a little
 to the right of straight down comes last.
 
+## The ± figure
+
+It's the furthest that a rib's middle, at 100%, and the line that you drew get from each other. With
+a steady pointer it's within 3 mm of the truth, corners included, at any pace. It's gold above 12 mm.
+
+- **The rib is fitted to the dashed line,** which passes over moves of less than 20 mm, so that
+  trembling adds no length. That cuts a sharp corner, which a rib can't follow closely anyway.
+- **The figure is measured from where the pointer went,** which is saved with the line, to a
+  millimeter. So trembling counts toward it. If that would take over 1,000 points, it's kept only as
+  finely as they allow, and the figure may leave out the trembling.
+- **A line that an earlier version saved** has only its dashed line to measure from, so its figure
+  is as it was. Draw it again if it has a sharp corner.
+
 ## The rigging plan
 
 After the strips come the stays, a map, the foil patterns, and last a sheet of the building steps.
@@ -99,8 +112,7 @@ With no ribs there's no plan, and no step about rigging.
 Each rule says which part of it is proved. These gaps are shared by all of them:
 - **The proofs stop at the figures.** That the page draws, prints and saves those figures is only
   tested. So are the totals, the scales, the messages, and that the print is legible.
-- **That a rib follows your line is only tested,** and so is its ± figure. That's measured along the
-  rib's middle, to 0.25 mm, and rounded up.
+- **That a rib follows your line is only tested,** and so is its ± figure.
 - **A proof doesn't rule out a panic,** which is the page stopping with an error, unless it says so.
 
 **No bar changes length while the model moves** (pose.stet, rib.stet).
@@ -204,9 +216,8 @@ The page gives the folded size as the ribs lie: first along the suitcase's width
   was tried by hand. The suitcase isn't covered: Undo doesn't change it, and a crash can lose a choice
   that was made in the last few seconds.
 
-Following the pointer is only tested. Its moves of less than 20 mm are passed over, so that trembling
-adds no length. A press takes the nearest handle, which then stays under a pointer that follows its
-track. A sharp corner or a tight scribble can't be followed closely, and the rib's ± figure shows it.
+Following the pointer is only tested. A press takes the nearest handle, which then stays under a
+pointer that follows its track.
 
 Nobody has built one from cardboard yet. The model leaves out thickness and sag, ribs or distant
 parts of a rib pass over each other, and the board's foil and its cords are only a picture. The
@@ -219,7 +230,7 @@ It's all in site/src, with pose's lemmas in proofs/pose.stet there. From the bot
 | | |
 |-|-|
 | The linkage | chain, travel, pose, numbering, strips |
-| From a line to a rib | plane, stroke, order, least_squares, fit, packing, rib, track, foil, sketches |
+| From a line to a rib | plane, stroke, trail, order, least_squares, fit, packing, rib, track, foil, sketches |
 | The rigging plan | stays, survey, outline, overlap, pattern, sail_map, figure, printout |
 | State | drawing, design, motion |
 | Views | app, board, pen, scenery, paths, pull_bar, panel, workshop, paper, plan_sheets, steps |

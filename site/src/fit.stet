@@ -24,10 +24,16 @@ const smoothing_rounds = 40
 const stray_precision = 0.25  // In millimeters.
 
 // The chain starts at `root`, toward the angle `heading`. `stray` is the furthest that the middle
-// of the chain and the line get from each other, in millimeters.
+// of the chain and the drawn line get from each other, in millimeters.
 pub data Fit { chain: Chain, root: Point, heading: F64, stray: F64 }
 
-pub fn fit(line: [Point], pairs: Size, longest_bar: BarLength = chain.longest_bar) -> Fit {
+// The chain follows `line`, which is `drawn` with its trembling taken out.
+pub fn fit(
+  line: [Point],
+  drawn: [Point],
+  pairs: Size,
+  longest_bar: BarLength = chain.longest_bar,
+) -> Fit {
   require line.size >= 2, 1 <= pairs <= chain.most_pairs
   claim result.chain.pairs.size == pairs
 
@@ -35,13 +41,13 @@ pub fn fit(line: [Point], pairs: Size, longest_bar: BarLength = chain.longest_ba
   // a chain that copies its turns goes off the wrong way, so one that cuts the corners is tried
   // too.
   targets = plane.divide(line, pairs)
-  direct = tune(first_guess(targets), line, targets, longest_bar)
+  direct = tune(first_guess(targets), drawn, targets, longest_bar)
   if not has_sharp_bend(targets) { return direct }
-  rounded = tune(first_guess(rounded_off(targets)), line, targets, longest_bar)
+  rounded = tune(first_guess(rounded_off(targets)), drawn, targets, longest_bar)
   if rounded.stray < direct.stray { rounded } else { direct }
 }
 
-fn tune(guess: [F64], line: [Point], targets: [Point], longest_bar: BarLength) -> Fit {
+fn tune(guess: [F64], drawn: [Point], targets: [Point], longest_bar: BarLength) -> Fit {
   claim result.chain.pairs.size == guess.size - 2
 
   pairs = targets.size - 1
@@ -53,9 +59,9 @@ fn tune(guess: [F64], line: [Point], targets: [Point], longest_bar: BarLength) -
   bar = possible_bar(rough[1], longest_bar).round()
   values = minimize(rough, v => errors(v, bar, targets, tangents))
   found = to_chain(bar.to_int_clamped() * 10, values[2..].map(skew_of))
-  (root, heading) = (line[0], values[0])
+  (root, heading) = (targets[0], values[0])
   spine = pose.spine(pose.crossings(found, drawn_reach(found.bar)))
-  stray = furthest_apart(line, spine.map(p => root + p.turned(direction(heading))))
+  stray = furthest_apart(drawn, spine.map(p => root + p.turned(direction(heading))))
   Fit { chain: found, root, heading, stray }
 }
 

@@ -2,14 +2,16 @@ fn arc(radius: F64, sweep: F64) -> List<Point> {
   List.filled_by(101, i => direction(sweep * F64(i) / 100.0) * radius)
 }
 
+fn fit_to(line: [Point], pairs: Size) -> Fit { fit(line, line, pairs) }
+
 test "a straight line gets central pivots" {
-  found = fit([point(100.0, 900.0), point(100.0, 100.0)], 10)
+  found = fit_to([point(100.0, 900.0), point(100.0, 100.0)], 10)
   expect found.chain == Chain(1000, [0; 10])
   expect found.heading.to_degrees().is_near(-90.0, 0.01) and found.stray < 0.1
 }
 
 test "an arc's pivots are all set toward its inside" {
-  (clockwise, other_way) = (fit(arc(400.0, 3.0), 12), fit(arc(400.0, -3.0), 12))
+  (clockwise, other_way) = (fit_to(arc(400.0, 3.0), 12), fit_to(arc(400.0, -3.0), 12))
   expect clockwise.chain.pairs.all(pair => pair.left_arm > pair.right_arm)
   expect other_way.chain.pairs.all(pair => pair.left_arm < pair.right_arm)
 
@@ -19,18 +21,18 @@ test "an arc's pivots are all set toward its inside" {
 
 test "a wave is followed more closely by more pairs" {
   wave = List.filled_by(101, i => point(F64(i) * 12.0, 150.0 * (F64(i) / 10.0).sin()))
-  expect fit(wave, 24).stray < 8.0 < fit(wave, 8).stray
+  expect fit_to(wave, 24).stray < 8.0 < fit_to(wave, 8).stray
 }
 
 test "a sharp corner is rounded off" {
   corner = plane.divide([point(0.0, 0.0), point(600.0, 0.0), point(600.0, 600.0)], 100)
-  expect fit(corner, 24).stray < 20.0
+  expect fit_to(corner, 24).stray < 20.0
 }
 
 test "any scribble gets a chain" (corners: [(u8, u8); 6], pairs: u8) {
   line = corners.map(((x, y)) => point(F64(x), F64(y)) * 6.0)
   count = Int(pairs) % chain.most_pairs + 1
-  found = fit(line, count)
+  found = fit_to(line, count)
   expect found.chain.pairs.size == count and found.stray.is_finite()
 }
 
@@ -55,7 +57,7 @@ test "a flick anywhere on a smooth line doesn't lead the chain away from the res
   }
 
   line = plane.divide(corners, 42)
-  for pairs in 5..=20 { expect fit(line, pairs).stray <= F64(flick) + 30.0 }
+  for pairs in 5..=20 { expect fit_to(line, pairs).stray <= F64(flick) + 30.0 }
 }
 
 test "a chain and its hairpin line are measured between their corners too" {
@@ -66,7 +68,7 @@ test "a chain and its hairpin line are measured between their corners too" {
   ]
 
   line = hairpins.map(((x, y)) => point(F64(x), F64(y)))
-  found = fit(line, 3)
+  found = fit_to(line, 3)
   spine = pose.spine(pose.crossings(found.chain, drawn_reach(found.chain.bar)))
     .map(p => found.root + p.turned(direction(found.heading)))
   for p in plane.divide(spine, 500) { expect p.distance_from(line) <= found.stray + 0.25 }

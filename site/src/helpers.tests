@@ -129,7 +129,9 @@ pub fn in_steps(corners: [Point], step: F64) -> List<Point> {
   var moves: List<Point> = [corners[0]]
   for i in 1..corners.size {
     leg = corners[i - 1..=i]
-    moves.extend(plane.divide(leg, (plane.length_of(leg) / step).ceil().to_int_clamped(1, 9999))[1..])
+    moves.extend(
+      plane.divide(leg, (plane.length_of(leg) / step).ceil().to_int_clamped(1, 9999))[1..]
+    )
   }
 
   moves

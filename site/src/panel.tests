@@ -198,4 +198,8 @@ test "the ± figure is true at a sharp corner, however fast it's drawn" {
     else panic("there's no figure")
   expect figure.is_near(furthest_apart(corners, middle), 3.0)
   expect (tab.count(css(".strays")) == 1) == (figure > 12.0)
+
+  listed = tab.texts(css(".ribs li"))
+  tab.reload()
+  expect tab.texts(css(".ribs li")) == listed
 }

@@ -35,13 +35,12 @@ pub fn builds_for(drawn: Stroke) -> List<Build> {
       and one.bundle.strips == 2 * one.travel.chain.pairs.size
   }
 
-  line = drawn.line()
-  length = plane.length_of(line)
+  length = plane.length_of(drawn.line())
   fewest = pairs_to_cover(length, chain.longest_bar).ceil().to_int_clamped(2, chain.most_pairs)
   most = pairs_to_cover(length, chain.shortest_bar).to_int_clamped(fewest, chain.most_pairs)
   List.filled_by(min(most + 1, chain.most_pairs) - fewest + 1, extra => {
     pairs = fewest + extra
-    build(line, pairs, if pairs > most { chain.shortest_bar } else { chain.longest_bar })
+    build(drawn, pairs, if pairs > most { chain.shortest_bar } else { chain.longest_bar })
   })
 }
 
@@ -50,10 +49,10 @@ fn pairs_to_cover(length: F64, bar: chain.BarLength) -> F64 {
 }
 
 // A folded chain still curves a little, so it's turned until its tip is straight above its root.
-fn build(line: [Point], pairs: Size, longest_bar: chain.BarLength) -> Build {
+fn build(drawn: Stroke, pairs: Size, longest_bar: chain.BarLength) -> Build {
   claim result.travel.chain.pairs.size == pairs and result.bundle.strips == 2 * pairs
 
-  found = fit.fit(line, pairs, longest_bar: longest_bar)
+  found = fit.fit(drawn.line(), drawn.as_drawn(), pairs, longest_bar: longest_bar)
   travel = Travel(found.chain)
   folded = pose.crossings(travel.chain, travel.folded.reach)
   heading = point(0.0, -1.0).angle() - pose.spine(folded)[pairs].angle()

@@ -2,6 +2,7 @@
 import json { Json }
 import ./order
 import ./plane { Point, point }
+import ./trail { Trail }
 
 // The drawing board, in millimeters of the finished model.
 pub const board_width = 2400
@@ -23,8 +24,9 @@ pub const hub = point(1200.0, 1560.0)
 pub data Dot { x: Int, y: Int } where 0 <= x <= board_width and 0 <= y <= board_height
 pub Dot is Json
 
-// The dots run from the rib's root to its tip.
-pub data Stroke { dots: List<Dot> } where 2 <= dots.size <= most_parts + 1
+// A rib is fitted to the dots, which run from its root to its tip. They pass over trembling, and so
+// cut corners. A sketch has no trail, and nor has a line that an earlier version saved.
+pub data Stroke { dots: List<Dot>, trail: Trail? = none } where 2 <= dots.size <= most_parts + 1
 pub Stroke is Json
 
 pub type Strokes = List<Stroke> where it.size <= most_strokes
@@ -39,6 +41,9 @@ pub fn Stroke.new(drawn: [Point]) -> Stroke {
 }
 
 pub fn Stroke.line(self) -> List<Point> { @dots.map(dot => dot.point()) }
+
+// The line as it was drawn, as nearly as that's known.
+pub fn Stroke.as_drawn(self) -> List<Point> { @trail.map(trail.points) else @line() }
 
 pub fn Stroke.root(self) -> Dot { @dots[0] }
 pub fn Stroke.tip(self) -> Dot { @dots[@dots.size - 1] }
@@ -85,7 +90,7 @@ pub fn add(edit strokes: Strokes, drawn: [Point]) -> Int fails Refusal {
   if line.size < 2 or plane.length_of(line) < shortest { fail Refusal.too_short }
   if plane.length_of(line) > longest { fail Refusal.too_long }
 
-  stroke = rooted(Stroke(line), strokes)
+  stroke = rooted(Stroke { ..Stroke(line), trail: trail.of(drawn.map(keep_on_board)) }, strokes)
   place = order.place_for(stroke, strokes)
   strokes = strokes[..place] + [stroke] + strokes[place..]
   place
@@ -100,7 +105,7 @@ fn rooted(drawn: Stroke, others: [Stroke]) -> Stroke {
     heads_for_the_hub(start.point(), end.point())
   }
 
-  Stroke { dots: if is_backward { drawn.dots.reversed() } else { drawn.dots } }
+  Stroke { ..drawn, dots: if is_backward { drawn.dots.reversed() } else { drawn.dots } }
 }
 
 // A line that only passes the hub by is taken to run the way that it was drawn.
