@@ -2,13 +2,8 @@
 // Prints the built page to PDF, and measures what's on each page. A page test can't see this,
 // since its browser doesn't split a page into sheets of paper.
 import assert from "node:assert/strict";
-import { spawn } from "node:child_process";
-import { once } from "node:events";
-import { existsSync, mkdtempSync, readFileSync, rmSync } from "node:fs";
-import { createServer } from "node:http";
-import { tmpdir } from "node:os";
-import { extname, join } from "node:path";
 import { inflateSync } from "node:zlib";
+import { open, textsOf, withChromium } from "./chromium.mjs";
 
 // A2 has room for two sheets, so only the page break keeps them apart.
 const papers = { A4: [297, 210], Letter: [279.4, 215.9], A2: [594, 420] };
@@ -52,68 +47,6 @@ const drawings = [
     foil: [[844, 640], [986, 912], [1777, 912], [986, 912], [844, 640]],
   },
 ];
-
-const types = { ".html": "text/html", ".js": "text/javascript", ".css": "text/css" };
-const server = createServer((request, response) => {
-  const { pathname } = new URL(request.url, "http://localhost");
-  const file = join(process.env.SITE, pathname === "/" ? "index.html" : pathname);
-  if (!existsSync(file)) return response.writeHead(404).end();
-  response.writeHead(200, { "content-type": types[extname(file)] ?? "application/octet-stream" });
-  response.end(readFileSync(file));
-});
-
-// This browser only opens our own page, and can't have a sandbox where the tests run as root.
-const profile = mkdtempSync(join(tmpdir(), "print-"));
-const browser = spawn(
-  process.env.CHROME_PATH ?? "chromium",
-  ["--headless", "--no-sandbox", "--remote-debugging-pipe", `--user-data-dir=${profile}`],
-  { stdio: ["ignore", "ignore", "ignore", "pipe", "pipe"], timeout: 120_000 },
-);
-
-// Chromium's debugging protocol is JSON, with a zero byte after each message.
-const waiting = new Map();
-let unread = "";
-browser.stdio[4].setEncoding("utf8").on("data", (text) => {
-  const messages = (unread + text).split("\0");
-  unread = messages.pop();
-  for (const message of messages) {
-    const reply = JSON.parse(message);
-    waiting.get(reply.id)?.(reply);
-  }
-});
-
-const closed = once(browser, "close");
-
-async function call(method, params, sessionId) {
-  const id = waiting.size + 1;
-  const answered = new Promise((resolve) => waiting.set(id, resolve));
-  browser.stdio[3].write(JSON.stringify({ id, method, params, sessionId }) + "\0");
-  const reply = await Promise.race([answered, closed.then(() => ({ error: "Chromium stopped" }))]);
-  assert.equal(reply.error, undefined);
-  return reply.result;
-}
-
-// Returns a function that calls the new tab, once that shows the drawing's sheets.
-async function open({ strokes, width }) {
-  const { targetId } = await call("Target.createTarget", { url: "about:blank" });
-  const { sessionId } = await call("Target.attachToTarget", { targetId, flatten: true });
-  const tab = (method, params) => call(method, params, sessionId);
-  const suitcase = { width, depth: 350 };
-  const saved = { strokes: JSON.stringify(strokes), suitcase: JSON.stringify(suitcase) };
-  await tab("Page.enable");
-  await tab("Page.addScriptToEvaluateOnNewDocument", {
-    source: `localStorage.clear(); Object.assign(localStorage, ${JSON.stringify(saved)})`,
-  });
-  await tab("Page.navigate", { url: `http://127.0.0.1:${server.address().port}/` });
-  const expression = `document.querySelector(".strip") !== null`;
-  while (!(await tab("Runtime.evaluate", { expression })).result.value);
-  return tab;
-}
-
-async function textsOf(tab, selector) {
-  const expression = `[...document.querySelectorAll("${selector}")].map((it) => it.textContent)`;
-  return (await tab("Runtime.evaluate", { expression, returnByValue: true })).result.value;
-}
 
 // Returns the drawing commands of each page of a PDF that Chromium wrote.
 function pagesOf(pdf) {
@@ -189,8 +122,7 @@ function checkPage(boxes, [paperWidth, paperHeight]) {
   }
 }
 
-try {
-  await once(server.listen(0, "127.0.0.1"), "listening");
+await withChromium(async () => {
   for (const drawing of drawings) {
     const tab = await open(drawing);
     const scales = (await textsOf(tab, ".caption")).map((text) => text.match(/scale 1:(\d+)/)?.[1]);
@@ -218,9 +150,4 @@ try {
       });
     }
   }
-} finally {
-  server.close();
-  await call("Browser.close").catch(() => browser.kill());
-  await closed;
-  rmSync(profile, { recursive: true, force: true, maxRetries: 5 });
-}
+});
