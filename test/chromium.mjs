@@ -47,16 +47,19 @@ async function call(method, params, sessionId) {
   return reply.result;
 }
 
-// Returns a function that calls the new tab, once that shows the page.
+// Returns a function that calls the new tab, once that shows the page. Each tab has its own storage.
 export async function open({ strokes, width }) {
-  const { targetId } = await call("Target.createTarget", { url: "about:blank" });
+  const { browserContextId } = await call("Target.createBrowserContext");
+  const { targetId } = await call("Target.createTarget", { url: "about:blank", browserContextId });
   const { sessionId } = await call("Target.attachToTarget", { targetId, flatten: true });
   const tab = (method, params) => call(method, params, sessionId);
   const suitcase = { width, depth: 350 };
   const saved = { strokes: JSON.stringify(strokes), suitcase: JSON.stringify(suitcase) };
   await tab("Page.enable");
+  const screen = { width: 1400, height: 900, deviceScaleFactor: 1, mobile: false };
+  await tab("Emulation.setDeviceMetricsOverride", screen);
   await tab("Page.addScriptToEvaluateOnNewDocument", {
-    source: `localStorage.clear(); Object.assign(localStorage, ${JSON.stringify(saved)})`,
+    source: `Object.assign(localStorage, ${JSON.stringify(saved)})`,
   });
   await tab("Page.navigate", { url: `http://127.0.0.1:${server.address().port}/` });
   while (!(await valueOf(tab, `document.querySelector(".totals") !== null`)));
