@@ -73,6 +73,8 @@ a steady pointer it's within 3 mm of the truth, corners included, at any pace. I
 - **The figure is measured from where the pointer went,** which is saved with the line, to a
   millimeter. So trembling counts toward it. If that would take over 1,000 points, it's kept only as
   finely as they allow, and the figure may leave out the trembling.
+- **A browser only reports every move to a page from https or localhost.** Elsewhere it gives one
+  for each frame, so a corner that's drawn between two frames is lost.
 - **A line that an earlier version saved** has only its dashed line to measure from, so its figure
   is as it was. Draw it again if it has a sharp corner.
 

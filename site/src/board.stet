@@ -1,4 +1,5 @@
 // The board, where lines are drawn and the model moves.
+import browser
 import widgets/toasts
 import ./design
 import ./motion
@@ -38,6 +39,21 @@ fn in_millimeters(event: PointerEvent) -> Point {
 
 fn on_board(event: PointerEvent) -> Point { stroke.keep_on_board(in_millimeters(event)) }
 
+// The browser merges the moves that come within a frame, and a corner may be among them.
+fn moves_in(event: PointerEvent) -> List<Point> {
+  latest = browser.event_of(event.handle)?.as<browser.PointerEvent>() else panic("it isn't a move")
+
+  // Only a page from a secure address can ask for them.
+  merged = latest.get_coalesced_events() catch _ { [] }
+  if merged.is_empty() { return [on_board(event)] }
+  (left, top) = (event.client_x - event.x, event.client_y - event.y)
+  merged.map(one => on_board(PointerEvent {
+    ..event,
+    x: one.client_x - left,
+    y: one.client_y - top,
+  }))
+}
+
 fn begin(event: PointerEvent) {
   if event.button != 0 or @gesture is not :idle { return }
   @pointer = event.id
@@ -63,7 +79,7 @@ fn handle_at(event: PointerEvent) -> Int? {
 
 fn move(event: PointerEvent) {
   if event.id != @pointer { return }
-  if edit @gesture is :drawing(line) { line.push(on_board(event)) }
+  if edit @gesture is :drawing(line) { line.append(moves_in(event)) }
 
   // Another tab may have removed the rib.
   if @gesture is :pulling(index, path) and index < design.ribs.size {
