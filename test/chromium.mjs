@@ -66,6 +66,14 @@ export async function open({ strokes, width }) {
   return tab;
 }
 
+export function setTheme(tab, forcedColors, scheme) {
+  const features = [
+    { name: "forced-colors", value: forcedColors },
+    { name: "prefers-color-scheme", value: scheme },
+  ];
+  return tab("Emulation.setEmulatedMedia", { features });
+}
+
 export async function valueOf(tab, expression) {
   const reply = await tab("Runtime.evaluate", { expression, returnByValue: true });
   assert.equal(reply.exceptionDetails, undefined);

@@ -2,7 +2,7 @@
 // A high-contrast theme replaces the page's backgrounds, but not the colors inside an SVG. A page
 // test can't turn one on.
 import assert from "node:assert/strict";
-import { open, valueOf, withChromium } from "./chromium.mjs";
+import { open, setTheme, valueOf, withChromium } from "./chromium.mjs";
 
 // This runs in the page. It gives each match's ink, and the nearest background that's behind it.
 function colorsOf(selector) {
@@ -39,13 +39,21 @@ async function checkLegible(tab, selector, least) {
 }
 
 await withChromium(async () => {
-  const tab = await open({ width: 550 });
-  const features = [
-    { name: "forced-colors", value: "active" },
-    { name: "prefers-color-scheme", value: "dark" },
-  ];
-  await tab("Emulation.setEmulatedMedia", { features });
-  assert.equal(await checkLegible(tab, ".sheet .title", 4.5), 18);
-  assert.equal(await checkLegible(tab, ":is(.strip, .stay) rect", 3), 184 + 12);
-  assert.equal(await checkLegible(tab, ".hole-number", 4.5), 3 * 184 + 2 * 12);
+  const [moth, empty] = [await open({ width: 550 }), await open({ strokes: [], width: 550 })];
+  for (const forced of ["none", "active"]) {
+    for (const scheme of ["light", "dark"]) {
+      console.log(`forced colors: ${forced}, scheme: ${scheme}`);
+      for (const tab of [moth, empty]) await setTheme(tab, forced, scheme);
+
+      assert.equal(await checkLegible(moth, ".sheet .title", 4.5), 18);
+      assert.equal(await checkLegible(moth, ":is(.strip, .stay) rect", 3), 184 + 12);
+      assert.equal(await checkLegible(moth, ".hole-number", 4.5), 3 * 184 + 2 * 12);
+      await checkLegible(moth, ".sheet text", 4.5);
+      await checkLegible(moth, ".sheet :is(path, circle, rect)", 3);
+
+      // These are drawn straight on the sky.
+      await checkLegible(moth, ".board > path, .pen path", 3);
+      await checkLegible(empty, ".invitation", 4.5);
+    }
+  }
 });

@@ -3,7 +3,7 @@
 // since its browser doesn't split a page into sheets of paper.
 import assert from "node:assert/strict";
 import { inflateSync } from "node:zlib";
-import { open, textsOf, withChromium } from "./chromium.mjs";
+import { open, setTheme, textsOf, withChromium } from "./chromium.mjs";
 
 // A2 has room for two sheets, so only the page break keeps them apart.
 const papers = { A4: [297, 210], Letter: [279.4, 215.9], A2: [594, 420] };
@@ -15,6 +15,14 @@ const margin = 10;
 const across = (y) => ({ dots: [{ x: 200, y }, { x: 1736, y }] });
 const upright = (x, length) => ({ dots: [{ x, y: 1400 }, { x, y: 1400 - length }] });
 const mirrored = (wing) => [...wing, ...wing.toReversed()];
+
+// With no strokes saved, the page starts with the moth.
+const moth = {
+  width: 550,
+  pages: mirrored([[[22, 87]], [[28, 88], [2, 88]], [[28, 89], [12, 89]]]).flat(),
+  stays: [mirrored([46.2, 46.2, 46.8, 46.8, 47.4, 47.4])],
+  foil: [[844, 640], [986, 912], [1777, 912], [986, 912], [844, 640]],
+};
 const drawings = [
   { strokes: [upright(500, 800)], width: 550, pages: [[10, 210]], stays: [[120, 120]], foil: [] },
   { strokes: [across(600)], width: 550, pages: [[14, 250], [2, 250]], stays: [[144, 144]], foil: [] },
@@ -39,13 +47,8 @@ const drawings = [
     stays: [[120, 120, 120, 120]],
     foil: [[904, 552]],
   },
-  // With no strokes saved, the page starts with the moth.
-  {
-    width: 550,
-    pages: mirrored([[[22, 87]], [[28, 88], [2, 88]], [[28, 89], [12, 89]]]).flat(),
-    stays: [mirrored([46.2, 46.2, 46.8, 46.8, 47.4, 47.4])],
-    foil: [[844, 640], [986, 912], [1777, 912], [986, 912], [844, 640]],
-  },
+  moth,
+  { ...moth, hasHighContrast: true },
 ];
 
 // Returns the drawing commands of each page of a PDF that Chromium wrote.
@@ -125,6 +128,7 @@ function checkPage(boxes, [paperWidth, paperHeight]) {
 await withChromium(async () => {
   for (const drawing of drawings) {
     const tab = await open(drawing);
+    if (drawing.hasHighContrast) await setTheme(tab, "active", "dark");
     const scales = (await textsOf(tab, ".caption")).map((text) => text.match(/scale 1:(\d+)/)?.[1]);
     const [totals] = await textsOf(tab, ".totals");
     for (const [name, paper] of Object.entries(papers)) {
