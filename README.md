@@ -16,6 +16,8 @@ back into your shape, with foil stretched behind it. Then print its strips, and 
 The drawing and the suitcase are kept in your browser, and so are the last 100 changes to the
 drawing. Undo takes those back even after a reload, or from another tab.
 
+In a high-contrast theme, the sheets keep their white paper, and the board its night sky.
+
 It's written in Stet, whose pages are experimental. It has only been tried in Chromium.
 
     stet run --watch                  # serves the page, and needs Node 22.15 or later

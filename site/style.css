@@ -157,6 +157,12 @@ h1 { font-size: 1.7rem; font-weight: 500; color: var(--gold); }
 .step { font-size: 4px; }
 .step tspan { font-weight: 600; }
 
+/* A high-contrast theme leaves an SVG's ink as it is, so it has to leave what's behind it too. */
+@media screen and (forced-colors: active) {
+  .paper, .board { forced-color-adjust: none; }
+  .board { background: var(--night); }
+}
+
 @page { size: landscape; margin: 10mm; }
 
 @media print {
