@@ -24,11 +24,6 @@ It's written in Stet, whose pages are experimental. It has only been tried in Ch
     stet prove --thorough
     stet test --thorough --scripts    # needs Chromium
 
-## Open question
-
-- **Should ribs that overlap at the root get foil if the shorter outline still crosses itself?**
-  They get none, and the usual note, since it can't be cut and no other hole may be left out.
-
 ## Limits
 
 - **A rib doesn't stop where it runs into itself.** Only a joint's own neighbors stop it. Pulled past
@@ -107,9 +102,10 @@ With no ribs there's no plan, and no step about rigging.
   at. A piece that can be cut whole stays whole, as when two root holes share a place.
 - **An outline that crosses itself** can't be cut, so it has no sheet and isn't drawn, and the page
   and the map say so. That goes for a shortened one too, as when ribs cross again near their tips,
-  or arch apart so far that the edge from tip to tip cuts through them. It's judged by the whole
-  millimeters that would be printed. One that touches itself or doubles back counts as crossing, but
-  two holes in a row may share a place.
+  or arch apart so far that the edge from tip to tip cuts through them. A fan that's so narrow that
+  its sides still cross at halfway gets the same note. An outline is judged by the whole millimeters
+  that would be printed. One that touches itself or doubles back counts as crossing, but two holes
+  in a row may share a place.
 
 ## The rules
 

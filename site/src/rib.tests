@@ -14,6 +14,11 @@ test "a straight rib takes more pairs as the suitcase narrows" {
     == chain.Chain(1000, [0; 10])
 }
 
+test "in the cabin bag, the sketches have 184, 124, 68 and 48 strips" {
+  sails = [Sketch.moth, Sketch.lily, Sketch.comet, Sketch.fern].map(ribs_of)
+  expect sails.map(ribs => ribs.sum(rib => 2 * rib.pairs())) == [184, 124, 68, 48]
+}
+
 fn upright_builds(length: Int) -> List<Build> {
   builds_for(Stroke([point(1200.0, 1500.0), point(1200.0, F64(1500 - length))]))
 }
