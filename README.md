@@ -31,6 +31,8 @@ It's written in Stet, whose pages are experimental. It has only been tried in Ch
   open, and a tight coil of four turns overlaps even when folded, yet is said to fit.
 - **"It fits" is only about the suitcase.** It's said however far the ribs have to stray, and only
   the ± figure turns gold.
+- **The browser keeps about 5 MB.** Nine of the longest lines, all drawn with a trembling pointer,
+  can fill that before Undo has its 100 changes. The page then says that it couldn't save.
 - **A refused line is dropped with its message.** That's one under 15 cm or over 5 m, or a tenth.
 
 ## Roots and order
@@ -57,8 +59,10 @@ line from its root to its tip.
 
 That last rule is a guess, and so is the order of curved ribs. In a sail of mixed kinds the three can
 disagree. The earlier rule then wins, and the order of drawing may matter. So look at the map before
-you cut. A fan's foil never closes the circle, or crosses straight down, and a rib that leans a little
-to the right of straight down comes last.
+you cut.
+
+No piece joins a fan's last rib to its first, and a rib that leans a little to the right of straight
+down comes last. A piece closes straight from tip to tip, so it can't fill a gap of over 180°.
 
 ## The ± figure
 
@@ -163,10 +167,11 @@ when its bars open to within 30° of lying in line.
 **In a straight fan, or a row of parallel ribs, each piece of foil joins two neighbors** (stroke.stet,
 order.stet).
 - Proved: a new line keeps ribs clockwise if they all have the very same root, and left to right if
-  they're all exactly parallel and run the same way. If just one of its ends is within 50 mm of a
+  they're all exactly parallel and run the same way. If just one of its ends is found to be near a
   root, that end isn't its tip.
-- Only tested: roots that miss their spot, ribs that are nearly parallel, a fan among other ribs, and
-  which end is the root otherwise. Nothing proves that a piece fills the gap between its ribs.
+- Only tested: that near means within 50 mm, and which end is the root otherwise. So is the order of
+  ribs that miss their spot or are nearly parallel, and of a fan among other ribs. Nothing proves that
+  a piece fills the gap between its ribs.
 
 **A piece leaves out only the holes where its ribs overlap at the root, and an outline that crosses
 itself gets no sheet** (pattern.stet, overlap.stet, outline.stet).

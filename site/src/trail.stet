@@ -1,5 +1,4 @@
-// Where the pointer went as it drew a line, corners and all. A rib's ± figure is measured from
-// this.
+// Where the pointer went as it drew a line, corners and all, for measuring a rib's ± figure.
 import ./plane { Point, nearest_whole, point }
 
 // The pointer is rounded to a millimeter, and a figure is rounded up. With this too, a figure is
