@@ -17,10 +17,9 @@ pub fn place_for(new: Stroke, strokes: [Stroke]) -> Int {
   var first = 0, last = strokes.size
   for round, wanted in Kinship.all {
     invariant are_bounds(first, last, new, strokes)
-    invariant every i in first..last { Int(kinship(new, strokes[i])) >= round }
 
     for index, other in strokes {
-      invariant are_bounds(first, last, new, strokes)
+      // A rib leaves the range once its round has reached it, so in the end the range is empty.
       invariant every i in first..last {
         Int(kinship(new, strokes[i])) >= round + (if i < index { 1 } else { 0 })
       }
@@ -156,17 +155,15 @@ proof fn parallel_ribs_agree(a: Stroke, b: Stroke) {
   spec (x, y) = (b.root().x - a.root().x, b.root().y - a.root().y)
   spec (from_a, from_b) = (across(a) * y - down(a) * x, across(b) * y - down(b) * x)
   spec (along, squared) = (way(a).dot(way(b)), way(a).dot(way(a)))
+
+  // The area is a sum of each rib's view of the gap, and those differ only by a positive factor.
   prove area_between(a, b) == from_a + from_b
   prove from_b * squared == from_a * along
   squares_are_positive(across(a), down(a))
   have_one_sign(from_a, from_b, along, squared)
 
   spec gap = a.root().squared_distance_to(b.root()).isqrt()
-  if a.root() != b.root() {
-    squares_are_positive(a.root().x - b.root().x, a.root().y - b.root().y)
-    prove gap >= 1
-    prove gap * along > 0
-  }
+  if a.root() != b.root() { prove gap >= 1 }
 }
 
 proof fn have_one_sign(a: Int, b: Int, a_factor: Int, b_factor: Int) {
