@@ -1,5 +1,7 @@
 import test_tabs { BrowserTab, css, open_tab, wait }
-import ./helpers { bars, drag, lines, open_drawing, open_straight_rib, point_at, read_point }
+import ./helpers {
+  bars, drag, lines, open_drawing, open_drawn, open_straight_rib, point_at, read_point,
+}
 import ./plane { point }
 
 with test_tabs
@@ -27,6 +29,21 @@ test "a tap draws nothing, and says why" {
   drag(tab, point(2000.0, 300.0), point(2010.0, 300.0))
   expect tab.count(css(".board .lattice")) == 1
   expect tab.is_visible("Press and drag to draw a rib. It has to be at least 15 cm long.")
+}
+
+test "a line of over 5 m draws nothing, and says why" {
+  tab = open_drawn([[(-1000, 500), (1000, 500), (-1000, 700), (1000, 900)]])
+  expect tab.count(css(".board .lattice")) == 0 and tab.is_disabled("Undo")
+  expect tab.is_visible("That line is over 5 meters long. Draw it as two ribs.")
+}
+
+test "a tenth line draws nothing, says why, and isn't a step to undo" {
+  set_time_limit(120s)
+  tab = open_drawn(List.filled_by(10, i => [(200 * i - 800, 500), (200 * i - 800, 800)]))
+  expect tab.is_visible("A sail has at most nine ribs. Remove one to draw another.")
+  expect tab.count(css(".board .lattice")) == 9
+  tab.click("Undo")
+  expect tab.count(css(".board .lattice")) == 8
 }
 
 test "Escape drops a line that's half drawn" {

@@ -1,5 +1,5 @@
 import random
-import test_tabs { open_tab, role }
+import test_tabs { css, open_tab, role }
 import ./helpers { drag, lines, open_drawing, open_lines, open_straight_rib, upright }
 import ./plane { point }
 
@@ -21,6 +21,16 @@ test "it can be had back after a change in another tab" {
   open_tab("/").click("Clear")
   for _ in 0..2 { tab.press("ctrl+z") }
   expect lines(tab) == own
+}
+
+test "Undo takes back a sketch, and leaves the suitcase that was chosen after it" {
+  set_time_limit(120s)
+  tab = open_lines([])
+  tab.click("Lily")
+  lily = lines(tab)
+  for label in ["Comet", "Trunk", "Undo"] { tab.click(label) }
+  expect lines(tab) == lily and tab.attribute("Trunk", "aria-pressed") == "true"
+  expect tab.texts(css(".panel .totals")) == ["76 strips · 10 stays · 124 fasteners · 15 sheets"]
 }
 
 // A browser that's killed loses up to a minute of saves in any other area.

@@ -12,6 +12,24 @@ pub fn drag(tab: BrowserTab, from: Point, to: Point) {
   tab.pointer_up()
 }
 
+// Draws a line with the mouse, in one jump from each place to the next, and waits for its rib to
+// open. Places are (right, above) from the map's mark.
+pub fn draw(tab: BrowserTab, places: [(Int, Int)]) {
+  for index, (right, above) in places {
+    point_at(tab, F64(1200 + right), F64(1560 - above))
+    if index == 0 { tab.pointer_down() }
+  }
+
+  tab.pointer_up()
+  wait(3s)
+}
+
+pub fn open_drawn(lines: [List<(Int, Int)>]) -> BrowserTab {
+  tab = open_lines([])
+  for places in lines { draw(tab, places) }
+  tab
+}
+
 // The page, with one straight rib that runs 800 mm up from (500, 1000).
 pub fn open_straight_rib() -> BrowserTab {
   open_drawing(`[{"dots":[{"x":500,"y":1000},{"x":500,"y":200}]}]`)

@@ -1,7 +1,7 @@
 import test_tabs { BrowserTab, css, open_tab, wait }
 import ./helpers {
-  bars, furthest_apart, in_steps, lattice, point_at, open_drawing, open_lines, open_sketch,
-  open_straight_rib,
+  bars, furthest_apart, in_steps, lattice, point_at, open_drawing, open_drawn, open_lines,
+  open_sketch, open_straight_rib,
 }
 import ./plane { Point, point }
 import ./sketches
@@ -43,6 +43,12 @@ test "a suitcase that's too small is said to be" {
   expect tab.has_text(css(".verdict"), "It won't fit: it folds to 14 × 10 cm.")
   tab.click("Trunk")
   expect tab.has_text(css(".verdict"), "It fits") and tab.value("Width") == "850"
+}
+
+test "a straight 16 cm gets two pairs, though one would span it" {
+  tab = open_drawn([[(0, 500), (0, 660)]])
+  expect tab.texts(css(".make-up, .ribs small, .panel .totals"))
+    == ["2 pairs of 100 mm", "±0 mm", "4 strips · 2 stays · 8 fasteners · 4 sheets"]
 }
 
 fn open_uprights(count: Size, length: Int) -> BrowserTab {
@@ -202,4 +208,14 @@ test "the ± figure is true at a sharp corner, however fast it's drawn" {
   listed = tab.texts(css(".ribs li"))
   tab.reload()
   expect tab.texts(css(".ribs li")) == listed
+}
+
+test "a hairpin's pairs and gold ± figure are the same after Clear, a reload and Undo" {
+  set_time_limit(120s)
+  tab = open_drawn([[(0, 500), (0, 1010), (200, 810)]])
+  expect tab.texts(css(".make-up, .strays")) == ["17 pairs of 56 mm", "±21 mm"]
+  tab.click("Clear")
+  tab.reload()
+  tab.click("Undo")
+  expect tab.texts(css(".make-up, .strays")) == ["17 pairs of 56 mm", "±21 mm"]
 }

@@ -1,7 +1,7 @@
 import test_tabs { BrowserTab, css, open_tab, wait }
 import ./helpers {
-  bars, boxes_on, drag, expect_apart, fasteners, is_inside, lattice, open_lines, open_sketch,
-  open_two_uprights, read_point,
+  bars, boxes_on, draw, expect_apart, fasteners, is_inside, lattice, open_drawn, open_lines,
+  open_sketch, open_two_uprights, read_point,
 }
 
 with test_tabs
@@ -202,19 +202,6 @@ fn open_fan() -> BrowserTab {
   open_lines([((0, 500), (-480, 1140)), ((0, 500), (480, 1140))])
 }
 
-// Draws a straight line with the pointer, given from the map's mark.
-fn draw(tab: BrowserTab, from: (Int, Int), to: (Int, Int)) {
-  ends = [from, to].map(((right, above)) => point(F64(1200 + right), F64(1560 - above)))
-  drag(tab, ends[0], ends[1])
-  wait(3s)
-}
-
-fn open_drawn(lines: [((Int, Int), (Int, Int))]) -> BrowserTab {
-  tab = open_lines([])
-  for (from, to) in lines { draw(tab, from, to) }
-  tab
-}
-
 fn rectangles(tab: BrowserTab) -> List<(Int, Int)> {
   List.filled_by(tab.count(css(".lattice")) - 1, i => rectangle_on(tab, foil_after(i + 1)))
 }
@@ -241,7 +228,7 @@ test "a fan's piece starts where its ribs part, and the map draws it" {
 
 test "a fan of three has two pieces, even when it's folded away" {
   tab = open_fan()
-  draw(tab, (0, 500), (0, 1300))
+  draw(tab, [(0, 500), (0, 1300)])
   tab.click("Trunk")
   expect tab.count(css(".paper")) == 8
   expect [1, 2].all(rib => rectangle_on(tab, foil_after(rib)) == (412, 548))
@@ -259,23 +246,23 @@ test "a fan of three has two pieces, even when it's folded away" {
 
 test "a fan's rib that ends nearer the mark still has its root on the fan's spot" {
   set_time_limit(120s)
-  tab = open_drawn([(520, 600), (0, 1500), (520, 1200)].map(tip => ((0, 900), tip)))
+  tab = open_drawn([(520, 600), (0, 1500), (520, 1200)].map(tip => [(0, 900), tip]))
   expect rows_on(tab, map).has((301, 22, 939)) and rows_on(tab, map).has((317, 497, 561))
   expect rectangles(tab) == [(493, 542), (456, 562)]
   expect start_lines(tab)[1] == starts_at(205, 304)
 
   // No handle is in the way of the next line.
-  draw(tab, (0, 900), (-520, 1200))
+  draw(tab, [(0, 900), (-520, 1200)])
   expect tab.count(css(".lattice")) == 4
 
-  draw(tab, (0, 900), (100, 400))
+  draw(tab, [(0, 900), (100, 400)])
   expect rows_on(tab, map).has((501, 31, 906)) and tab.count(css(".blank")) == 4
   expect tab.texts(css(".workshop .totals")) == ["76 strips · 10 stays · 124 fasteners · 12 sheets"]
 }
 
 test "a fan's short outer rib comes last, so that foil joins neighbors" {
   set_time_limit(120s)
-  tab = open_drawn([(400, 560), (0, 1400), (700, 1200)].map(tip => ((0, 500), tip)))
+  tab = open_drawn([(400, 560), (0, 1400), (700, 1200)].map(tip => [(0, 500), tip]))
   expect tab.texts(css(".make-up")).map(text => text[..7]) == ["7 pairs", "7 pairs", "3 pairs"]
   expect rectangles(tab) == [(656, 813), (541, 614)]
   expect holes_on(tab, foil_after(2)) == [208, 211, 214, 217, 220, 223, 310, 307]
@@ -283,8 +270,12 @@ test "a fan's short outer rib comes last, so that foil joins neighbors" {
 
 test "a short upright stays between two long ones, from whichever end they're drawn" {
   set_time_limit(120s)
-  lines = [((1000, 300), (1000, 1500)), ((600, 300), (600, 1500)), ((800, 1000), (800, 1500))]
-  tab = open_drawn(if each(true, false) { lines } else { lines.map(((from, to)) => (to, from)) })
+  lines: List<List<(Int, Int)>> = [
+    [(1000, 300), (1000, 1500)],
+    [(600, 300), (600, 1500)],
+    [(800, 1000), (800, 1500)],
+  ]
+  tab = open_drawn(if each(true, false) { lines } else { lines.map(line => line.reversed()) })
   expect rows_on(tab, map).has((101, 550, 300)) and rows_on(tab, map).has((201, 753, 1000))
   expect rectangles(tab) == [(144, 1243), (144, 1243)]
 }
@@ -292,10 +283,21 @@ test "a short upright stays between two long ones, from whichever end they're dr
 test "level ribs that run to the right are numbered from the top" {
   set_time_limit(120s)
   tab = open_drawn([
-    ((-600, 600), (610, 600)), ((-610, 1000), (600, 1000)), ((-600, 1400), (610, 1400)),
+    [(-600, 600), (610, 600)],
+    [(-610, 1000), (600, 1000)],
+    [(-600, 1400), (610, 1400)],
   ])
   expect rows_on(tab, map).has((101, -600, 1450)) and rows_on(tab, map).has((201, -610, 1050))
   expect rectangles(tab) == [(1260, 340), (1260, 340)] and tab.count(css(".paper")) == 11
+}
+
+test "ribs that are 13° apart go by their sides, and ribs that are 15° apart by their middles" {
+  set_time_limit(120s)
+  (tip, upright_rib) = each(((895, 1400), 1), ((905, 1400), 2))
+  both: List<List<(Int, Int)>> = [[(600, 300), (600, 1100)], [(800, 1000), tip]]
+  tab = open_drawn(if each(true, false) { both } else { both.reversed() })
+  expect tab.count(css(".lattice")) == 2
+  expect helpers.lines(tab)[upright_rib - 1].starts_with("M1800.00 1260.00L")
 }
 
 test "the two sides may lose different numbers of holes" {
@@ -314,11 +316,32 @@ test "ribs that cross past halfway along one of them get no foil" {
   expect tab.count(css(".piece, .blank")) == 0
 }
 
+test "a fan's ribs that arch apart get no foil" {
+  set_time_limit(120s)
+  arch: List<(Int, Int)> = [(0, 500), (200, 900), (500, 1000), (800, 850)]
+  tab = open_drawn([arch, arch.map(((right, above)) => (-right, above))])
+  expect_notes(tab, [no_foil])
+  expect tab.texts(css(".workshop .totals")) == ["40 strips · 4 stays · 64 fasteners · 7 sheets"]
+}
+
+test "a fan that's too narrow gets no foil, and one that's a little wider does" {
+  set_time_limit(120s)
+  tab = open_drawn([[(0, 500), (0, 900)], [(0, 500), (170, 860)]])
+  expect_notes(tab, [no_foil])
+  expect tab.count(css(".paper")) == 5
+
+  tab.click("Undo")
+  draw(tab, [(0, 500), (240, 820)])
+  expect_notes(tab, [])
+  expect tab.count(css(".paper")) == 6 and rectangle_on(tab, foil_after(1)) == (191, 197)
+  expect holes_on(tab, foil_after(1)) == [108, 111, 210, 207]
+}
+
 test "ribs that cross before halfway get a shorter piece, and the other piece stays whole" {
   tab = open_lines([])
-  draw(tab, (500, 500), (800, 1300))
-  draw(tab, (0, 500), (-600, 1300))
-  draw(tab, (-400, 500), (200, 1300))
+  draw(tab, [(500, 500), (800, 1300)])
+  draw(tab, [(0, 500), (-600, 1300)])
+  draw(tab, [(-400, 500), (200, 1300)])
   expect tab.count(css(".stay")) == 6 and tab.count(css(".paper")) == 10
   expect_notes(tab, [])
   expect tab.count(css(".blank")) == 2 and tab.count(css("{map} .piece")) == 2
