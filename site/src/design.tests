@@ -40,6 +40,30 @@ test "a drawing is saved where it outlasts a crash" {
   expect tab.stored_keys(:unsent).size == 1
 }
 
+// A hook from (1200, 1060) up to (1200, 960) and back to (1240, 1020), as the page has saved it.
+const hook_dots: Text = `"dots":[{"x":1200,"y":1060},{"x":1200,"y":1038},{"x":1200,"y":1017},`
+  + `{"x":1200,"y":995},{"x":1200,"y":974},{"x":1204,"y":966},{"x":1216,"y":984},`
+  + `{"x":1228,"y":1002},{"x":1240,"y":1020}]`
+
+// The first version saved just the strokes. The second added Undo's history, and the third trails.
+test "a drawing opens as it did, whichever version of the page saved it" {
+  (key, saved, figure, has_history) = each(
+    ("strokes", `[{` + hook_dots + `}]`, "±19 mm", false),
+    ("drawing", `{"strokes":[{` + hook_dots + `}],"earlier":[[]],"later":[]}`, "±19 mm", true),
+    (
+      "drawing",
+      `{"strokes":[{` + hook_dots + `,"trail":"SwQkSwPATYP8"}],"earlier":[[]],"later":[]}`,
+      "±22 mm",
+      true,
+    ),
+  )
+  tab = open_tab("/")
+  tab.store(if key == "strokes" { :local } else { :unsent }, key, saved)
+  tab.reload()
+  expect tab.texts(css(".make-up, .ribs small")) == ["4 pairs of 50 mm", figure]
+  expect tab.is_enabled("Undo") == has_history
+}
+
 // The short rib is out of order, and has its root at the outer end.
 test "a saved drawing keeps its order and its roots, when it opens and after a new line" {
   tab = open_lines([((0, 500), (0, 1400)), ((400, 560), (0, 500)), ((0, 500), (700, 1200))])
