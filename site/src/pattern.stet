@@ -1,5 +1,5 @@
 // The pattern for a piece of foil, which joins one rib to the next.
-import ./numbering { joint_number }
+import ./numbering { Joint, Side }
 import ./outline
 import ./overlap { Start, at_roots }
 import ./plane { Point, point, round_up }
@@ -9,9 +9,11 @@ import ./survey { Hole, Place }
 const spare = 20.0
 
 // The piece is cut from an upright rectangle, whose bottom left corner is at `origin` on the board.
-// Its outline runs `out` along the right side of `rib`, and `back` along the next one's left.
+// Its outline runs `out` along the right side of `rib`, and `back` along the next one's left, and
+// leaves out the holes that come before `start`.
 pub data Pattern {
   rib: Int,
+  start: Start,
   origin: Point,
   width: Int,
   height: Int,
@@ -28,8 +30,8 @@ pub fn Pattern.line(self) -> List<Point> {
 
 // What the sheet says of a piece that leaves out holes at the roots.
 pub fn Pattern.notes(self) -> List<Text> {
+  if @start == at_roots { return [] }
   (first, next) = (@out[0].number, @back[@back.size - 1].number)
-  if first == joint_number(@rib, 1) { return [] }
   ["Starts at holes {first} and {next}, where the ribs part."]
 }
 
@@ -71,13 +73,14 @@ fn pattern_for(first: Rib, next: Rib) -> Pattern? {
 fn Pattern.can_be_cut(self) -> Bool { not outline.crosses_itself(@holes().map(hole => hole.at)) }
 
 fn start_for(first: Rib, next: Rib) -> Start? {
-  overlap.start_beyond(side_of(first, 1), side_of(next, 0))
+  overlap.start_beyond(side_of(first, :right), side_of(next, :left))
 }
 
-// A rib's left holes from joint 0, or its right ones from joint 1, in hundredths of a millimeter.
+// The holes on one side of a rib, from root to tip, in hundredths of a millimeter.
 // Whole millimeters could put a hole on the wrong side of a crossing, and floats would miss one
 // that's right on it.
-fn side_of(of: Rib, root_joint: Size) -> List<Place> {
+fn side_of(of: Rib, side: Side) -> List<Place> {
+  spec root_joint = if side == :left { 0 } else { 1 }
   claim result.size == of.pairs() + 1
   claim every rung, place in result {
     place.is_near(of.open_joints()[3 * rung + root_joint] * 100.0, point(0.0, 0.0))
@@ -86,27 +89,29 @@ fn side_of(of: Rib, root_joint: Size) -> List<Place> {
   joints = of.open_joints().map(joint => joint * 100.0)
   List.filled_by(
     of.pairs() + 1,
-    rung => survey.locate(of.number, joints, 3 * rung + root_joint, point(0.0, 0.0)).at,
+    rung => survey.locate(of.number, joints, :on_rung(rung, side), point(0.0, 0.0)).at,
   )
 }
 
-// A rib's joints come in threes: left, right and pivot.
 fn between(first: Rib, next: Rib, start: Start) -> Pattern {
   require start.first <= first.pairs(), start.next <= next.pairs()
   claim result.joins(first, next, start)
 
   (near, far) = (first.open_joints(), next.open_joints())
-  rights = List.filled_by(first.pairs() + 1 - start.first, i => 3 * (start.first + i) + 1)
-  lefts = List.filled_by(next.pairs() + 1 - start.next, i => 3 * (next.pairs() - i))
-  (low, high) = plane.bounds(rights.map(i => near[i]) + lefts.map(i => far[i]))
+  rights =
+    List.filled_by(first.pairs() + 1 - start.first, i => Joint.on_rung(start.first + i, :right))
+  lefts = List.filled_by(next.pairs() + 1 - start.next, i => Joint.on_rung(next.pairs() - i, :left))
+  (low, high) =
+    plane.bounds(rights.map(joint => near[joint.index()]) + lefts.map(joint => far[joint.index()]))
   origin = point(low.x - spare, high.y + spare)
   Pattern {
     rib: first.number,
+    start,
     origin,
     width: round_up(high.x - low.x + 2.0 * spare),
     height: round_up(high.y - low.y + 2.0 * spare),
-    out: rights.map(i => survey.locate(first.number, near, i, origin)),
-    back: lefts.map(i => survey.locate(next.number, far, i, origin)),
+    out: rights.map(joint => survey.locate(first.number, near, joint, origin)),
+    back: lefts.map(joint => survey.locate(next.number, far, joint, origin)),
   }
 }
 
@@ -114,6 +119,7 @@ fn between(first: Rib, next: Rib, start: Start) -> Pattern {
 // its tip to its start.
 spec fn Pattern.joins(self, first: Rib, next: Rib, start: Start) -> Bool {
   @rib == first.number
+    and @start == start
     and @out.size == first.pairs() + 1 - start.first
     and @back.size == next.pairs() + 1 - start.next
     and (every i, hole in @out {

@@ -1,6 +1,7 @@
 // What the map shows of the open sail. Its mark is the hub, at the middle of the suitcase's bottom
 // edge.
 import ./figure { Target }
+import ./numbering { free_joints }
 import ./packing { Suitcase }
 import ./pattern { Pattern }
 import ./plane { Point, point }
@@ -63,7 +64,6 @@ fn free_holes_of(of: Rib) -> List<Hole> {
   claim every hole in result { hole.is_true_to(of, hub) }
 
   joints = of.open_joints()
-  [0, 1, joints.size - 2, joints.size - 1].map(
-    index => survey.locate(of.number, joints, index, hub)
-  )
+  free = free_joints(:root, of.pairs())[..] + free_joints(:tip, of.pairs())
+  free.map(joint => survey.locate(of.number, joints, joint, hub))
 }

@@ -1,11 +1,9 @@
 // A stay is a card link across the two free holes at one end of a rib. It keeps the rib open.
 import ./chain { millimeters }
-import ./numbering { joint_number }
+import ./numbering { End }
 import ./plane { Point }
 import ./rib { Rib }
 import ./strips
-
-pub type End = root | tip
 
 // `span` is from one hole to the other, in tenths of a millimeter.
 pub data Stay { rib: Int, end: End, span: Int, holes: [Int; 2] }
@@ -26,7 +24,7 @@ pub fn stays_for(of: Rib) -> List<Stay> {
   }
 
   joints = of.open_joints()
-  [stay_across(of.number, :root, joints, 0), stay_across(of.number, :tip, joints, joints.size - 2)]
+  [stay_at(:root, of, joints), stay_at(:tip, of, joints)]
 }
 
 // The stays take just the strips' free holes: the first pair's first, and the last pair's last. So
@@ -42,12 +40,12 @@ pub proof fn take_the_free_holes(of: Rib, index: Size, hole: Size) {
   claim (number == tip[0] or number == tip[1]) == (strip.pair == of.pairs() - 1 and hole == 2)
 }
 
-// `left` is the place of the first hole among the joints, and the second is the next.
-fn stay_across(rib: Int, end: End, joints: [Point], left: Size) -> Stay {
+fn stay_at(end: End, of: Rib, joints: [Point]) -> Stay {
+  [left, right] = numbering.free_joints(end, of.pairs())
   Stay {
-    rib,
+    rib: of.number,
     end,
-    span: plane.nearest_whole(10.0 * joints[left].distance_to(joints[left + 1])),
-    holes: [joint_number(rib, left), joint_number(rib, left + 1)],
+    span: plane.nearest_whole(10.0 * joints[left.index()].distance_to(joints[right.index()])),
+    holes: [left.number(of.number), right.number(of.number)],
   }
 }

@@ -1,7 +1,7 @@
 // The cardboard strips for a rib, and their places on sheets of paper. Lengths are in tenths of a
 // millimeter.
 import ./chain { BarLength, Chain, millimeters, strip_width }
-import ./numbering { joint_number, pivot_number }
+import ./numbering { Joint, pivot_number }
 import ./pose { Crossing, are_apart_by, board_slack }
 
 pub type Layer = front | back
@@ -41,11 +41,11 @@ pub fn strips_for(rib: Int, of: Chain) -> List<Strip> {
 
 fn strip_for(rib: Int, of: Chain, pair: Int, layer: Layer) -> Strip {
   (to_pivot, first, last) = match layer {
-    :front => (of.pairs[pair].left_arm, 3 * pair, 3 * pair + 4)
-    :back => (of.pairs[pair].right_arm, 3 * pair + 1, 3 * pair + 3)
+    :front => (of.pairs[pair].left_arm, Joint.on_rung(pair, :left), Joint.on_rung(pair + 1, :right))
+    :back => (of.pairs[pair].right_arm, Joint.on_rung(pair, :right), Joint.on_rung(pair + 1, :left))
   }
 
-  holes = [joint_number(rib, first), pivot_number(rib, pair), joint_number(rib, last)]
+  holes = [first.number(rib), pivot_number(rib, pair), last.number(rib)]
   Strip { pair, layer, length: of.bar, to_pivot, holes }
 }
 

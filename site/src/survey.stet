@@ -1,22 +1,20 @@
 // Where holes are, as the plan gives them: in whole millimeters right of and above some origin.
-import ./numbering { joint_number }
+import ./numbering { Joint }
 import ./plane { Point, nearest_whole, point }
 import ./rib { Rib }
 
 pub data Place { right: Int, above: Int }
 pub data Hole { number: Int, at: Place }
 
-// `index` is the hole's place among its rib's joints.
-pub fn locate(rib: Int, joints: [Point], index: Size, origin: Point) -> Hole {
-  claim result.number == 100 * rib + index + 1 and result.at.is_near(joints[index], origin)
+// `joints` has the places of all of the rib's joints on the board.
+pub fn locate(rib: Int, joints: [Point], joint: Joint, origin: Point) -> Hole {
+  claim result.number == 100 * rib + joint.index() + 1
+    and result.at.is_near(joints[joint.index()], origin)
 
-  joint = joints[index]
+  at = joints[joint.index()]
   Hole {
-    number: joint_number(rib, index),
-    at: Place {
-      right: nearest_whole(joint.x - origin.x),
-      above: nearest_whole(origin.y - joint.y),
-    },
+    number: joint.number(rib),
+    at: Place { right: nearest_whole(at.x - origin.x), above: nearest_whole(origin.y - at.y) },
   }
 }
 

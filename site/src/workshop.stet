@@ -2,6 +2,7 @@
 import icons { Icon }
 import ./chain { millimeters, strip_width }
 import ./design
+import ./numbering
 import ./paper { Paper, heading_height }
 import ./plan_sheets { FoilSheet, MapSheet }
 import ./printout
@@ -12,7 +13,7 @@ import ./strips { Strip }
 live sheets = printout.sheets_for(design.ribs, design.suitcase)
 live strip_count = @sheets.sum(sheet => sheet.strip_count())
 live stay_count = @sheets.sum(sheet => sheet.stay_count())
-live fastener_count = design.ribs.sum(rib => 3 * rib.pairs() + 2)
+live fastener_count = design.ribs.sum(rib => numbering.joint_count(rib.pairs()))
 
 pub view PrintButton() {
   <button disabled={@sheets.is_empty()} on.click={Window.print()}>
