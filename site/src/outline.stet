@@ -1,7 +1,6 @@
-// Whether a closed outline can be cut. Its corners are whole numbers, so every test here is exact.
+// Whether a closed outline can be cut. It's judged by the whole millimeters that are printed.
+import ./edge { Edge, GridPoint }
 import ./survey { Place }
-
-pub data Edge { from: Place, to: Place }
 
 // An outline that touches itself, or doubles back along itself, counts as crossing.
 pub fn crosses_itself(corners: [Place]) -> Bool {
@@ -24,12 +23,13 @@ pub fn crosses_itself(corners: [Place]) -> Bool {
 
 // Two corners in a row may be at one place, and then there's nothing to cut between them.
 fn edges_of(corners: [Place]) -> List<Edge> {
-  all = List.filled_by(corners.size, i => Edge {
-    from: corners[i],
-    to: corners[(i + 1) % corners.size],
+  points = corners.map(corner => GridPoint { right: corner.right, above: corner.above })
+  all = List.filled_by(points.size, i => Edge {
+    from: points[i],
+    to: points[(i + 1) % points.size],
   })
 
-  all.filter(edge => edge.from != edge.to)
+  all.filter(one => one.from != one.to)
 }
 
 // Two edges miss if one is wholly to a side of the other's line, or there's a gap between their
@@ -62,12 +62,6 @@ pub fn meeting_of(a: Edge, b: Edge) -> Meeting? {
   whole = s - b.side_of(a.to)
   at = if whole < 0 { Meeting { s: -s, t: -t, whole: -whole } } else { Meeting { s, t, whole } }
   if 0 <= at.s < at.whole and 0 <= at.t < at.whole { at } else { none }
-}
-
-// Positive on the left of the edge's line, negative on its right, and 0 on it.
-fn Edge.side_of(self, p: Place) -> Int {
-  (@to.right - @from.right) * (p.above - @from.above)
-    - (@to.above - @from.above) * (p.right - @from.right)
 }
 
 // No crossing is missed. Two edges are said to meet if they share a point, which is `s` parts in

@@ -1,7 +1,7 @@
 // Where two ribs that overlap at the root part. A *side* is a line through a rib's holes from root
-// to tip, with an edge for each pair. Its corners are whole numbers, so every test here is exact.
-import ./outline { Edge }
-import ./survey { Place }
+// to tip, with an edge for each pair.
+import ./edge { Edge, GridPoint }
+import ./outline
 
 // The hole that a piece starts at on each side, counted from 0 at its root.
 pub data Start { first: Size, next: Size }
@@ -9,7 +9,7 @@ pub data Start { first: Size, next: Size }
 pub const at_roots = Start { first: 0, next: 0 }
 
 // Returns none if the sides don't overlap at the root.
-pub fn start_beyond(first: [Place], next: [Place]) -> Start? {
+pub fn start_beyond(first: [GridPoint], next: [GridPoint]) -> Start? {
   // Each side starts beyond every crossing that's before halfway, and just beyond one of them.
   claim every i in 1..first.size {
     every j in 1..next.size {
@@ -34,14 +34,14 @@ pub fn start_beyond(first: [Place], next: [Place]) -> Start? {
 }
 
 // Tries the edge that leads to the first side's hole `i` against the one to the next's hole `j`.
-fn cross_before_halfway(first: [Place], next: [Place], i: Size, j: Size) -> Bool {
+fn cross_before_halfway(first: [GridPoint], next: [GridPoint], i: Size, j: Size) -> Bool {
   (a, b) = (Edge { from: first[i - 1], to: first[i] }, Edge { from: next[j - 1], to: next[j] })
   at = outline.meeting_of(a, b) else return false
   2 * ((i - 1) * at.whole + at.s) < (first.size - 1) * at.whole
     and 2 * ((j - 1) * at.whole + at.t) < (next.size - 1) * at.whole
 }
 
-spec fn is_just_beyond(start: Start, first: [Place], next: [Place]) -> Bool {
+spec fn is_just_beyond(start: Start, first: [GridPoint], next: [GridPoint]) -> Bool {
   1 <= start.first <= first.size / 2
     and 1 <= start.next <= next.size / 2
     and (any j in 1..next.size { cross_before_halfway(first, next, start.first, j) })

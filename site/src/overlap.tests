@@ -3,8 +3,8 @@ fn start_of(first: [(Int, Int)], next: [(Int, Int)]) -> (Int, Int)? {
   (start.first, start.next)
 }
 
-fn side(holes: [(Int, Int)]) -> List<Place> {
-  holes.map(((right, above)) => Place { right, above })
+fn side(holes: [(Int, Int)]) -> List<GridPoint> {
+  holes.map(((right, above)) => GridPoint { right, above })
 }
 
 // Six pairs, so its halfway hole is at (0, 30).

@@ -1,10 +1,11 @@
 // The pattern for a piece of foil, which joins one rib to the next.
+import ./edge { GridPoint }
 import ./numbering { Joint, Side }
 import ./outline
 import ./overlap { Start, at_roots }
-import ./plane { Point, point, round_up }
+import ./plane { Point, nearest_whole, point, round_up }
 import ./rib { Rib }
-import ./survey { Hole, Place }
+import ./survey { Hole }
 
 const spare = 20.0
 
@@ -73,24 +74,29 @@ fn pattern_for(first: Rib, next: Rib) -> Pattern? {
 fn Pattern.can_be_cut(self) -> Bool { not outline.crosses_itself(@holes().map(hole => hole.at)) }
 
 fn start_for(first: Rib, next: Rib) -> Start? {
-  overlap.start_beyond(side_of(first, :right), side_of(next, :left))
+  overlap.start_beyond(line_along(first, :right), line_along(next, :left))
 }
 
-// The holes on one side of a rib, from root to tip, in hundredths of a millimeter.
-// Whole millimeters could put a hole on the wrong side of a crossing, and floats would miss one
-// that's right on it.
-fn side_of(of: Rib, side: Side) -> List<Place> {
+// The holes on one side of a rib, from root to tip, on a grid of hundredths of a millimeter. Whole
+// millimeters could put a hole on the wrong side of a crossing, and floats would miss one that's
+// right on it.
+fn line_along(of: Rib, side: Side) -> List<GridPoint> {
   spec root_joint = if side == :left { 0 } else { 1 }
   claim result.size == of.pairs() + 1
-  claim every rung, place in result {
-    place.is_near(of.open_joints()[3 * rung + root_joint] * 100.0, point(0.0, 0.0))
+  claim every rung, found in result {
+    is_in_hundredths(found, of.open_joints()[3 * rung + root_joint])
   }
 
-  joints = of.open_joints().map(joint => joint * 100.0)
-  List.filled_by(
-    of.pairs() + 1,
-    rung => survey.locate(of.number, joints, :on_rung(rung, side), point(0.0, 0.0)).at,
-  )
+  joints = of.open_joints()
+  List.filled_by(of.pairs() + 1, rung => {
+    at = joints[Joint.on_rung(rung, side).index()]
+    GridPoint { right: nearest_whole(at.x * 100.0), above: nearest_whole(at.y * -100.0) }
+  })
+}
+
+spec fn is_in_hundredths(found: GridPoint, joint: Point) -> Bool {
+  (F64(found.right) - joint.x * 100.0).abs() <= 0.501
+    and (F64(found.above) - joint.y * -100.0).abs() <= 0.501
 }
 
 fn between(first: Rib, next: Rib, start: Start) -> Pattern {
