@@ -1,8 +1,10 @@
 // The board, where lines are drawn and the model moves.
 import browser
 import widgets/toasts
+import ./board_area { board_height, board_width, keep_on_board }
 import ./design
 import ./motion
+import ./new_stroke { Refusal }
 import ./numbering { pivot_number }
 import ./paths
 import ./pen { Pen }
@@ -10,7 +12,6 @@ import ./plane { Point, point }
 import ./pose { Crossing }
 import ./rib { Rib }
 import ./scenery { Foil, Lattice, OpenSuitcase, Sky }
-import ./stroke { Refusal, board_height, board_width }
 import ./track { Track }
 
 // A handle can be grabbed from 50 mm away, or on a small screen from 17 pixels.
@@ -37,7 +38,7 @@ fn in_millimeters(event: PointerEvent) -> Point {
   point(event.x, event.y) * (F64(board_width) / event.width)
 }
 
-fn on_board(event: PointerEvent) -> Point { stroke.keep_on_board(in_millimeters(event)) }
+fn on_board(event: PointerEvent) -> Point { keep_on_board(in_millimeters(event)) }
 
 // The browser merges the moves that come within a frame, and a corner may be among them.
 fn moves_in(event: PointerEvent) -> List<Point> {

@@ -1,6 +1,7 @@
 // What the model maker has drawn and chosen, and the ribs that follow from it.
 import storage
 import ./drawing { Drawing }
+import ./new_stroke
 import ./packing { Suitcase }
 import ./plane { Point }
 import ./rib
@@ -27,9 +28,9 @@ pub live folded_size = @sail.row.size()
 pub live fits = @sail.row.fits_in(@suitcase)
 
 // Returns the new rib's place among the others.
-pub fn add_stroke(drawn: [Point]) -> Int fails stroke.Refusal {
+pub fn add_stroke(moves: [Point]) -> Int fails new_stroke.Refusal {
   var next: Strokes = copy @strokes
-  place = stroke.add(edit next, drawn)
+  place = new_stroke.add(edit next, moves)
   set_strokes(next)
   place
 }

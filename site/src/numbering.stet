@@ -1,5 +1,5 @@
-// Which joint of a rib is which, and the number that's printed beside its holes. Joints are numbered
-// like hotel rooms: 214 is the fourteenth joint of rib 2.
+// Which joint of a rib is which, and the number that's printed beside its holes. Joints are
+// numbered like hotel rooms: 214 is the fourteenth joint of rib 2.
 
 // Looking from root to tip.
 pub type Side = left | right

@@ -1,5 +1,7 @@
 // The order of a sail's ribs. Foil joins each one's right side to the next one's left.
-import ./stroke { Dot, Stroke, hub }
+import ./board_area { Dot, mark }
+import ./roots { spot_radius }
+import ./stroke { Stroke }
 
 // Ribs that start apart make a fan if they spread by more than that gap within this length.
 const spreading_length = 600
@@ -44,7 +46,7 @@ fn kinship(a: Stroke, b: Stroke) -> Kinship {
   // Their angle's tangent is `apart / along`.
   (apart, along) = (way(a).cross(way(b)).abs(), way(a).dot(way(b)))
   gap = a.root().squared_distance_to(b.root()).isqrt()
-  if gap <= 2 * stroke.spot_radius and gap * along <= spreading_length * apart { return :fan }
+  if gap <= 2 * spot_radius and gap * along <= spreading_length * apart { return :fan }
   if 4 * apart < along { :parallel } else { :unrelated }
 }
 
@@ -79,7 +81,7 @@ fn area_between(a: Stroke, b: Stroke) -> Int {
 
 // Where a rib's middle is, from left to right round the suitcase.
 fn bearing(one: Stroke) -> F64 {
-  away = one.dots[one.dots.size / 2].point() - hub
+  away = one.dots[one.dots.size / 2].point() - mark
   away.x.atan2(-away.y)
 }
 
@@ -98,7 +100,7 @@ fn Step.dot(self, other: Step) -> Int { @x * other.x + @y * other.y }
 // This is positive if `other` is clockwise from here.
 fn Step.cross(self, other: Step) -> Int { @x * other.y - @y * other.x }
 
-// The rest says what's right, for the claims on `stroke.add`.
+// The rest says what's right, for the claims on `new_stroke.add`.
 
 pub spec fn is_fan(strokes: [Stroke]) -> Bool {
   every a in strokes {

@@ -1,6 +1,7 @@
+import ./new_stroke
 import ./plane { Point, direction, point }
 import ./sketches { Sketch }
-import ./stroke { Strokes, hub }
+import ./stroke { Strokes }
 
 // Draws lines from root to tip, and returns their places in `lines`, from the first rib to the
 // last. Each `shuffle` up to the factorial of their count gives another order of drawing. A line is
@@ -13,7 +14,7 @@ fn numbered(lines: [List<Point>], shuffle: u32, among: Strokes = []) -> List<Int
     choices /= left
     line = lines[index]
     var next: Strokes = copy strokes
-    place = stroke.add(edit next, line) catch _ { continue }
+    place = new_stroke.add(edit next, line) catch _ { continue }
     if next[place].root().point().distance_to(line[0]) > 1.0 { continue }
     if next[place].tip().point().distance_to(line[line.size - 1]) > 1.0 { continue }
     strokes = next
@@ -113,7 +114,7 @@ const sails: List<List<[(Int, Int); 2]>> = [
 
 test "these sails are numbered alike in every order of drawing" {
   for sail in sails {
-    lines = sail.map(ends => ends.map(((right, above)) => hub + point(F64(right), -F64(above))))
+    lines = sail.map(ends => ends.map(((right, above)) => mark + point(F64(right), -F64(above))))
     for shuffle in 0..24 { expect numbered(lines, u32(shuffle)) == in_order(lines.size) }
   }
 }

@@ -1,9 +1,10 @@
+import ./board_area { mark }
 import ./packing { Suitcase }
-import ./stroke { Stroke, hub }
+import ./stroke { Stroke }
 
 // Each line is given by its corners, as (right, above) from the map's mark.
 fn ribs_on(lines: [List<(Int, Int)>]) -> List<Rib> {
-  strokes = lines.map(line => Stroke(line.map(((x, y)) => hub + point(F64(x), -F64(y)))))
+  strokes = lines.map(line => Stroke(line.map(((x, y)) => mark + point(F64(x), -F64(y)))))
   rib.pack(strokes.map(rib.builds_for), Suitcase { width: 800, depth: 500 }).ribs
 }
 

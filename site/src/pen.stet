@@ -1,7 +1,7 @@
 // The pen draws a line from the keyboard, as a smooth curve through the places that it pins.
+import ./board_area { keep_on_board }
 import ./paths
 import ./plane { Point, point }
-import ./stroke
 
 const step = 50.0
 const fine_step = 10.0
@@ -12,7 +12,7 @@ var pins = List<Point>()
 
 // The line ends wherever the pen is.
 live points = if @pins.last() == @place { @pins } else { @pins + [@place] }
-pub live line = plane.curve_through(@points).map(stroke.keep_on_board)
+pub live line = plane.curve_through(@points).map(keep_on_board)
 
 pub fn drop_line() { @pins.clear() }
 
@@ -51,5 +51,5 @@ pub view Pen(on.finish) {
 }
 
 fn move(way: Point, event: KeyEvent) {
-  @place = stroke.keep_on_board(@place + way * (if event.shift { fine_step } else { step }))
+  @place = keep_on_board(@place + way * (if event.shift { fine_step } else { step }))
 }

@@ -1,4 +1,5 @@
 // The rigging plan's drawings and tables. A unit here is a millimeter of paper.
+import ./board_area { mark }
 import ./chain { millimeters }
 import ./figure { Figure, Target, mark_radius }
 import ./paper { Paper, heading_height }
@@ -6,7 +7,6 @@ import ./paths
 import ./pattern { Pattern }
 import ./plane { Point, point }
 import ./sail_map { SailMap }
-import ./stroke { hub }
 import ./strips
 import ./survey { Hole }
 
@@ -26,7 +26,7 @@ const foil_legend: Text =
 pub view MapSheet(map: SailMap, place: Str) {
   notes = [map_legend] + map.notes
   space = room - point(table_width + table_gap, line_height * F64(notes.size))
-  drawn = Figure(map.bars + map.foil + [map.suitcase], hub, map.numbers, space)
+  drawn = Figure(map.bars + map.foil + [map.suitcase], mark, map.numbers, space)
 
   <Paper
     subject="Map"
@@ -39,7 +39,7 @@ pub view MapSheet(map: SailMap, place: Str) {
         for index, line in map.foil key index { <path class="piece" d={path_of(drawn, line)}/> }
         <path class="case" d={path_of(drawn, map.suitcase)}/>
         <path class="bars" d={map.bars.map(bar => path_of(drawn, bar)).join("")}/>
-        <Spots holes={map.free_holes} origin={hub} drawn={drawn}/>
+        <Spots holes={map.free_holes} origin={mark} drawn={drawn}/>
       </g>
       <Notes notes={notes} top={space.y}/>
       <HoleTable holes={map.free_holes} left={room.x - table_width} label="Free holes"/>
@@ -86,10 +86,10 @@ view Notes(notes: [Text], top: F64) {
 
 // A dot for each hole, the mark that they're measured from, and the figure's labels.
 view Spots(holes: [Hole], origin: Point, drawn: Figure) {
-  (mark, r) = (drawn.on_paper(origin), mark_radius)
+  (center, r) = (drawn.on_paper(origin), mark_radius)
 
   <path class="dots" d={paths.dots(holes.map(hole => drawn.on_paper(hole.at.on_board(origin))))}/>
-  <g class="mark" transform="translate({mark.x} {mark.y})">
+  <g class="mark" transform="translate({center.x} {center.y})">
     <circle r={r * 0.6}/>
     <path d="M{-r} 0H{r}M0 {-r}V{r}"/>
   </g>

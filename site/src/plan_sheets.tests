@@ -28,8 +28,8 @@ fn lines_of(tab: BrowserTab, selector: Str) -> List<List<Point>> {
 // Where a figure's points are in the model, going by its mark and the scale that it states.
 fn measured(tab: BrowserTab, sheet: Str, selector: Str) -> List<Point> {
   moved = tab.attribute(css("{sheet} .mark"), "transform") else panic("there's no mark")
-  (mark, scale) = (read_point(moved["translate(".size..moved.size - 1]), scale_on(tab, sheet))
-  lines_of(tab, "{sheet} {selector}").flat_map(line => line.map(p => (p - mark) * scale))
+  (origin, scale) = (read_point(moved["translate(".size..moved.size - 1]), scale_on(tab, sheet))
+  lines_of(tab, "{sheet} {selector}").flat_map(line => line.map(p => (p - origin) * scale))
 }
 
 fn expect_near(found: [Point], expected: [Point], within: F64) {

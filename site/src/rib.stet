@@ -1,4 +1,5 @@
 // The ways to build a stroke as a chain, and the rib that one of them becomes on the board.
+import ./board_area { mark }
 import ./chain { millimeters }
 import ./fit
 import ./packing { Bundle, Choices, Row, Suitcase }
@@ -92,7 +93,7 @@ pub fn pack(strokes: [List<Build>], suitcase: Suitcase) -> Sail {
 
   // The row is laid out around the middle of the suitcase, and turned about it as one piece.
   room = suitcase.room(row.is_turned)
-  middle = stroke.hub - point(0.0, F64(suitcase.depth) / 2.0)
+  middle = mark - point(0.0, F64(suitcase.depth) / 2.0)
   turn = if row.is_turned { 90.0.to_radians() } else { 0.0 }
   filled = F64(packing.total_width(row.bundles))
   spare = max(F64(room.width) - filled, 0.0)

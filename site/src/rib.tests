@@ -1,5 +1,6 @@
 import random
 import ./helpers { furthest_apart, in_steps }
+import ./new_stroke
 import ./sketches { Sketch }
 
 const cabin_bag = Suitcase { width: 550, depth: 350 }
@@ -78,9 +79,9 @@ test "a scribble's ribs stray just as far as they say" (corners: [(u8, u8); 5]) 
 }
 
 // The pointer's moves are rounded, as the board rounds them.
-fn builds_after(moves: [Point]) -> List<Build> fails stroke.Refusal {
+fn builds_after(moves: [Point]) -> List<Build> fails new_stroke.Refusal {
   var strokes: stroke.Strokes = []
-  _ = stroke.add(edit strokes, moves.map(stroke.keep_on_board))
+  _ = new_stroke.add(edit strokes, moves.map(board_area.keep_on_board))
   builds_for(strokes[0])
 }
 
@@ -171,7 +172,7 @@ test "a handle stays on the board as its rib swings out of a turned row" {
   expect sail.row.is_turned
   for step in 0..=20 {
     handle = pose.spine(sail.ribs[0].crossings(F64(step) / 20.0))[sail.ribs[0].pairs()]
-    expect 0.0 <= handle.y <= F64(stroke.board_height)
+    expect 0.0 <= handle.y <= F64(board_area.board_height)
   }
 }
 
@@ -240,7 +241,7 @@ test "any line that's accepted, up to the board's size, gets a rib that opens an
   set_time_limit(120s)
   var strokes: stroke.Strokes = []
   drawn = corners.map(((x, y)) => point(F64(x) * 2400.0, F64(y) * 1600.0) / 255.0)
-  _ = stroke.add(edit strokes, drawn) catch _ { return }
+  _ = new_stroke.add(edit strokes, drawn) catch _ { return }
   rib = pack(strokes.map(builds_for), cabin_bag).ribs[0]
   travel = rib.travel
 

@@ -1,5 +1,5 @@
-// What the map shows of the open sail. Its mark is the hub, at the middle of the suitcase's bottom
-// edge.
+// What the map shows of the open sail.
+import ./board_area { mark }
 import ./figure { Target }
 import ./numbering { free_joints }
 import ./packing { Suitcase }
@@ -7,7 +7,6 @@ import ./pattern { Pattern }
 import ./plane { Point, point }
 import ./pose { Crossing }
 import ./rib { Rib }
-import ./stroke { hub }
 import ./survey { Hole }
 
 // A point that's this far from the middle of every other rib can't be taken for one of theirs.
@@ -33,7 +32,7 @@ pub fn SailMap.new(ribs: [Rib], suitcase: Suitcase, patterns: [Pattern?]) -> Sai
       number: ribs[i].number,
       at: telling_point(poses[i], poses[..i] + poses[i + 1..]),
     }),
-    suitcase: plane.rectangle(hub - point(width / 2.0, 0.0), width, depth),
+    suitcase: plane.rectangle(mark - point(width / 2.0, 0.0), width, depth),
     free_holes: ribs.flat_map(free_holes_of),
     foil: patterns.filter_map(piece => piece?.line()),
     notes: pattern.notes_on(patterns),
@@ -61,9 +60,9 @@ fn free_holes_of(of: Rib) -> List<Hole> {
   spec first = 100 * of.number + 1
   spec last = 100 * of.number + 3 * of.pairs() + 2
   claim result.map(hole => hole.number) == [first, first + 1, last - 1, last]
-  claim every hole in result { hole.is_true_to(of, hub) }
+  claim every hole in result { hole.is_true_to(of, mark) }
 
   joints = of.open_joints()
   free = free_joints(:root, of.pairs())[..] + free_joints(:tip, of.pairs())
-  free.map(joint => survey.locate(of.number, joints, joint, hub))
+  free.map(joint => survey.locate(of.number, joints, joint, mark))
 }

@@ -1,11 +1,11 @@
 // The things that are drawn on the board. None of them takes any input.
 import random
+import ./board_area { board_height, board_width, mark }
 import ./foil
 import ./packing { Suitcase }
 import ./paths
 import ./plane { Point, point }
 import ./pose { Crossing }
-import ./stroke { board_height, board_width, hub }
 
 fn stars(seed: u8, count: Size) -> List<Point> {
   var chance = random.new(seed)
@@ -26,7 +26,7 @@ pub view OpenSuitcase(suitcase: Suitcase, is_too_small: Bool) {
   <g
     class="suitcase"
     class.too-small={is_too_small}
-    transform="translate({hub.x - width / 2.0} {hub.y - depth})"
+    transform="translate({mark.x - width / 2.0} {mark.y - depth})"
   >
     <path class="grip" d="M{width + 20.0} {depth / 2.0 - 45.0}h14q18 0 18 18v54q0 18 -18 18h-14"/>
     <rect class="shell" x="-22" y="-22" width={width + 44.0} height={depth + 44.0} rx="26"/>
@@ -63,6 +63,6 @@ pub view Foil(ribs: [List<Crossing>]) {
   // Cords tie each rib's root to the suitcase.
   <path
     class="cords"
-    d={ribs.map(placed => paths.line([hub - point(0.0, 50.0), placed[0].near.middle()])).join("")}
+    d={ribs.map(placed => paths.line([mark - point(0.0, 50.0), placed[0].near.middle()])).join("")}
   />
 }

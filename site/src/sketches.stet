@@ -1,4 +1,5 @@
 // Ready-made drawings, to start from.
+import ./board_area { mark }
 import ./plane { Point, direction, point }
 import ./stroke { Stroke, Strokes }
 
@@ -45,5 +46,5 @@ fn curve(controls: [(Int, Int); 4]) -> List<Point> {
 }
 
 fn with_mirror_images(left: [List<Point>], middle: [List<Point>] = []) -> List<List<Point>> {
-  left + middle + left.reversed().map(line => line.map(p => point(2.0 * stroke.hub.x - p.x, p.y)))
+  left + middle + left.reversed().map(line => line.map(p => point(2.0 * mark.x - p.x, p.y)))
 }

@@ -1,11 +1,11 @@
+import ./board_area { Dot, keep_on_board }
 import ./helpers { furthest_apart, in_steps }
-import ./stroke { Dot }
 
 test "a trail stays within a millimeter of the pointer, anywhere on the board" (
   corners: [Dot; 5],
   pace: u8,
 ) {
-  moves = in_steps(corners.map(dot => dot.point()), 20.0 + F64(pace)).map(stroke.keep_on_board)
+  moves = in_steps(corners.map(dot => dot.point()), 20.0 + F64(pace)).map(keep_on_board)
   kept = points(of(moves))
   expect moves.all(p => p.distance_from(kept) <= 1.0) and kept.all(p => moves.has(p))
 }

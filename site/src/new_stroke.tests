@@ -1,3 +1,6 @@
+import ./board_area { mark }
+import ./plane { point }
+
 fn upright(x: F64) -> List<Point> { [point(x, 200.0), point(x, 1000.0)] }
 
 test "strokes go from left to right, and start near the suitcase" {
@@ -10,7 +13,7 @@ test "strokes go from left to right, and start near the suitcase" {
 }
 
 // A place as (right, above) from the map's mark.
-fn at(place: (Int, Int)) -> Point { hub + point(F64(place.0), -F64(place.1)) }
+fn at(place: (Int, Int)) -> Point { mark + point(F64(place.0), -F64(place.1)) }
 
 // Where a line's root goes, among ribs whose roots are at (0, 900) and (600, 300).
 fn root_of(from: (Int, Int), to: (Int, Int)) -> Point {
