@@ -19,7 +19,7 @@ const knob_radius = 28.0
 const grab_radius = 50.0
 const grab_pixels = 17.0
 
-type Gesture = idle | drawing(line: List<Point>) | pulling(index: Int, track: Track)
+type Gesture = idle | drawing(moves: List<Point>) | pulling(index: Int, track: Track)
 
 var gesture = Gesture.idle
 
@@ -80,7 +80,7 @@ fn handle_at(event: PointerEvent) -> Int? {
 
 fn move(event: PointerEvent) {
   if event.id != @pointer { return }
-  if edit @gesture is :drawing(line) { line.append(moves_in(event)) }
+  if edit @gesture is :drawing(moves) { moves.append(moves_in(event)) }
 
   // Another tab may have removed the rib.
   if @gesture is :pulling(index, path) and index < design.ribs.size {
@@ -90,7 +90,7 @@ fn move(event: PointerEvent) {
 
 fn release(event: PointerEvent) {
   if event.id != @pointer { return }
-  if @gesture is :drawing(line) { _ = add_rib(line) }
+  if @gesture is :drawing(moves) { _ = add_rib(moves) }
   if @gesture is :pulling(index, _) { Window.focus("handle-{index + 1}") }
   let_go()
 }
@@ -116,8 +116,8 @@ fn nudge(index: Int, event: KeyEvent) {
 }
 
 // Returns false if the line is refused.
-fn add_rib(line: [Point]) -> Bool {
-  place = design.add_stroke(line) catch refusal {
+fn add_rib(moves: [Point]) -> Bool {
+  place = design.add_stroke(moves) catch refusal {
     toasts.show(explain(refusal))
     return false
   }
@@ -140,15 +140,15 @@ pub view Board() {
     <Sky/>
     <OpenSuitcase suitcase={design.suitcase} is_too_small={not design.fits}/>
     <Foil ribs={@poses}/>
-    for index, drawn in design.strokes key index {
-      <path class="sketch" d={paths.line(drawn.line())}/>
+    for index, stroke in design.strokes key index {
+      <path class="sketch" d={paths.line(stroke.line())}/>
     }
     for one in design.ribs { <Lattice placed={@poses[one.number - 1]}/> }
     if @gesture is :pulling(_, path) { <path class="track" d={paths.line(path.points)}/> }
     <Pen on.finish={if add_rib(pen.line) { pen.drop_line() }}/>
     for one in design.ribs { <Handle of={one} placed={@poses[one.number - 1]}/> }
-    if @gesture is :drawing(line) {
-      <path class="ink" d={paths.line(line)}/>
+    if @gesture is :drawing(moves) {
+      <path class="ink" d={paths.line(moves)}/>
     } else if design.strokes.is_empty() {
       <text class="invitation" x="1200" y="640">"Draw a curve anywhere in the sky"</text>
     }

@@ -27,10 +27,10 @@ const stray_precision = 0.25  // In millimeters.
 // of the chain and the drawn line get from each other, in millimeters.
 pub data Fit { chain: Chain, root: Point, heading: F64, stray: F64 }
 
-// The chain follows `line`, which is `drawn` with its trembling taken out.
+// The chain follows `line`, which is `as_drawn` with its trembling taken out.
 pub fn fit(
   line: [Point],
-  drawn: [Point],
+  as_drawn: [Point],
   pairs: Size,
   longest_bar: BarLength = chain.longest_bar,
 ) -> Fit {
@@ -41,13 +41,13 @@ pub fn fit(
   // a chain that copies its turns goes off the wrong way, so one that cuts the corners is tried
   // too.
   targets = plane.divide(line, pairs)
-  direct = tune(first_guess(targets), drawn, targets, longest_bar)
+  direct = tune(first_guess(targets), as_drawn, targets, longest_bar)
   if not has_sharp_bend(targets) { return direct }
-  rounded = tune(first_guess(rounded_off(targets)), drawn, targets, longest_bar)
+  rounded = tune(first_guess(rounded_off(targets)), as_drawn, targets, longest_bar)
   if rounded.stray < direct.stray { rounded } else { direct }
 }
 
-fn tune(guess: [F64], drawn: [Point], targets: [Point], longest_bar: BarLength) -> Fit {
+fn tune(guess: [F64], as_drawn: [Point], targets: [Point], longest_bar: BarLength) -> Fit {
   claim result.chain.pairs.size == guess.size - 2
 
   pairs = targets.size - 1
@@ -61,7 +61,7 @@ fn tune(guess: [F64], drawn: [Point], targets: [Point], longest_bar: BarLength) 
   found = to_chain(bar.to_int_clamped() * 10, values[2..].map(skew_of))
   (root, heading) = (targets[0], values[0])
   spine = pose.spine(pose.crossings(found, drawn_reach(found.bar)))
-  stray = furthest_apart(drawn, spine.map(p => root + p.turned(direction(heading))))
+  stray = furthest_apart(as_drawn, spine.map(p => root + p.turned(direction(heading))))
   Fit { chain: found, root, heading, stray }
 }
 

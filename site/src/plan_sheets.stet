@@ -26,20 +26,20 @@ const foil_legend: Text =
 pub view MapSheet(map: SailMap, place: Str) {
   notes = [map_legend] + map.notes
   space = room - point(table_width + table_gap, line_height * F64(notes.size))
-  drawn = Figure(map.bars + map.foil + [map.suitcase], mark, map.numbers, space)
+  figure = Figure(map.bars + map.foil + [map.suitcase], mark, map.numbers, space)
 
   <Paper
     subject="Map"
     place={place}
-    caption="scale 1:{drawn.scale} · holes are in mm from the mark, negative for left and below"
+    caption="scale 1:{figure.scale} · holes are in mm from the mark, negative for left and below"
     role="group"
   >
     <g transform="translate(0 {heading_height})">
       <g class="figure" role="img" aria-label="The open sail">
-        for index, line in map.foil key index { <path class="piece" d={path_of(drawn, line)}/> }
-        <path class="case" d={path_of(drawn, map.suitcase)}/>
-        <path class="bars" d={map.bars.map(bar => path_of(drawn, bar)).join("")}/>
-        <Spots holes={map.free_holes} origin={mark} drawn={drawn}/>
+        for index, line in map.foil key index { <path class="piece" d={path_of(figure, line)}/> }
+        <path class="case" d={path_of(figure, map.suitcase)}/>
+        <path class="bars" d={map.bars.map(bar => path_of(figure, bar)).join("")}/>
+        <Spots holes={map.free_holes} origin={mark} figure={figure}/>
       </g>
       <Notes notes={notes} top={space.y}/>
       <HoleTable holes={map.free_holes} left={room.x - table_width} label="Free holes"/>
@@ -55,19 +55,19 @@ pub view FoilSheet(piece: Pattern, place: Str) {
   targets = ends.map(hole => Target { number: hole.number, at: hole.at.on_board(piece.origin) })
   notes = [foil_legend] + piece.notes()
   space = room - point(2.0 * column, line_height * F64(notes.size))
-  drawn = Figure([blank, piece.line()], piece.origin, targets, space)
+  figure = Figure([blank, piece.line()], piece.origin, targets, space)
 
   <Paper
     subject="Foil between ribs {piece.rib} and {piece.rib + 1}"
     place={place}
-    caption="start from {piece.width} × {piece.height} mm of foil · scale 1:{drawn.scale}"
+    caption="start from {piece.width} × {piece.height} mm of foil · scale 1:{figure.scale}"
     role="group"
   >
     <g transform="translate(0 {heading_height})">
       <g class="figure" role="img" aria-label="The piece in its rectangle">
-        <path class="piece" d={path_of(drawn, piece.line())}/>
-        <path class="blank" d={path_of(drawn, blank)}/>
-        <Spots holes={piece.holes()} origin={piece.origin} drawn={drawn}/>
+        <path class="piece" d={path_of(figure, piece.line())}/>
+        <path class="blank" d={path_of(figure, blank)}/>
+        <Spots holes={piece.holes()} origin={piece.origin} figure={figure}/>
       </g>
       <Notes notes={notes} top={space.y}/>
       <HoleTable holes={piece.out} left={room.x - table_width - column} label="Rib {piece.rib}"/>
@@ -76,7 +76,7 @@ pub view FoilSheet(piece: Pattern, place: Str) {
   </Paper>
 }
 
-fn path_of(drawn: Figure, line: [Point]) -> Text { paths.line(line.map(p => drawn.on_paper(p))) }
+fn path_of(figure: Figure, line: [Point]) -> Text { paths.line(line.map(p => figure.on_paper(p))) }
 
 fn baseline(row: Int) -> F64 { line_height * F64(row) + 3.3 }
 
@@ -85,15 +85,15 @@ view Notes(notes: [Text], top: F64) {
 }
 
 // A dot for each hole, the mark that they're measured from, and the figure's labels.
-view Spots(holes: [Hole], origin: Point, drawn: Figure) {
-  (center, r) = (drawn.on_paper(origin), mark_radius)
+view Spots(holes: [Hole], origin: Point, figure: Figure) {
+  (center, r) = (figure.on_paper(origin), mark_radius)
 
-  <path class="dots" d={paths.dots(holes.map(hole => drawn.on_paper(hole.at.on_board(origin))))}/>
+  <path class="dots" d={paths.dots(holes.map(hole => figure.on_paper(hole.at.on_board(origin))))}/>
   <g class="mark" transform="translate({center.x} {center.y})">
     <circle r={r * 0.6}/>
     <path d="M{-r} 0H{r}M0 {-r}V{r}"/>
   </g>
-  for label in drawn.labels key label.number {
+  for label in figure.labels key label.number {
     <path class="leader" d={paths.line(label.leader())}/>
     <text class="label" x={label.at.x} y={label.at.y + 1.1}>{label.number}</text>
   }

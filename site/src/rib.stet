@@ -11,15 +11,15 @@ import ./travel { Travel }
 // Where a chain's root is, and the angle at which it sets out.
 pub data Placement { root: Point, heading: F64 }
 
-// `folded` is measured from the top left corner of the bundle.
-pub data Build { travel: Travel, drawn: Placement, folded: Placement, bundle: Bundle }
+// `open` is on the board, along the stroke. `folded` is measured from the top left corner of the bundle.
+pub data Build { travel: Travel, open: Placement, folded: Placement, bundle: Bundle }
 
-// `swing` is the angle that the rib turns through, from `stowed` to `drawn`.
+// `swing` is the angle that the rib turns through, from `stowed` to `open`.
 pub data Rib {
   key number: Int,
   travel: Travel,
   bundle: Bundle,
-  drawn: Placement,
+  open: Placement,
   stowed: Placement,
   swing: F64,
 }
@@ -28,7 +28,7 @@ pub data Sail { ribs: List<Rib>, row: Row }
 
 // One build for each number of pairs, leaving out those whose bars would be too long or too short.
 // But the shortest bars fold narrowest, so the last build has those, and runs past its line.
-pub fn builds_for(drawn: Stroke) -> List<Build> {
+pub fn builds_for(stroke: Stroke) -> List<Build> {
   // Packing relies on this order, and on these counts, to find the fewest pairs.
   claim result.size > 0
   claim every i, one in result {
@@ -36,12 +36,12 @@ pub fn builds_for(drawn: Stroke) -> List<Build> {
       and one.bundle.strips == 2 * one.travel.chain.pairs.size
   }
 
-  length = plane.length_of(drawn.line())
+  length = plane.length_of(stroke.line())
   fewest = pairs_to_cover(length, chain.longest_bar).ceil().to_int_clamped(2, chain.most_pairs)
   most = pairs_to_cover(length, chain.shortest_bar).to_int_clamped(fewest, chain.most_pairs)
   List.filled_by(min(most + 1, chain.most_pairs) - fewest + 1, extra => {
     pairs = fewest + extra
-    build(drawn, pairs, if pairs > most { chain.shortest_bar } else { chain.longest_bar })
+    build(stroke, pairs, if pairs > most { chain.shortest_bar } else { chain.longest_bar })
   })
 }
 
@@ -50,10 +50,10 @@ fn pairs_to_cover(length: F64, bar: chain.BarLength) -> F64 {
 }
 
 // A folded chain still curves a little, so it's turned until its tip is straight above its root.
-fn build(drawn: Stroke, pairs: Size, longest_bar: chain.BarLength) -> Build {
+fn build(stroke: Stroke, pairs: Size, longest_bar: chain.BarLength) -> Build {
   claim result.travel.chain.pairs.size == pairs and result.bundle.strips == 2 * pairs
 
-  found = fit.fit(drawn.line(), drawn.as_drawn(), pairs, longest_bar: longest_bar)
+  found = fit.fit(stroke.line(), stroke.as_drawn(), pairs, longest_bar: longest_bar)
   travel = Travel(found.chain)
   folded = pose.crossings(travel.chain, travel.folded.reach)
   heading = point(0.0, -1.0).angle() - pose.spine(folded)[pairs].angle()
@@ -62,7 +62,7 @@ fn build(drawn: Stroke, pairs: Size, longest_bar: chain.BarLength) -> Build {
   size = high - low + 2.0 * rim
   Build {
     travel,
-    drawn: Placement { root: found.root, heading: found.heading },
+    open: Placement { root: found.root, heading: found.heading },
     folded: Placement { root: -low + rim, heading },
     bundle: Bundle {
       width: u16(round_up(size.x)),
@@ -108,12 +108,12 @@ pub fn pack(strokes: [List<Build>], suitcase: Suitcase) -> Sail {
     }
 
     // The short way round from upright is through the sky. From a turned row it may not be.
-    swing = plane.direction(one.drawn.heading - one.folded.heading).angle() - turn
+    swing = plane.direction(one.open.heading - one.folded.heading).angle() - turn
     ribs.push(Rib {
       number: index + 1,
       travel: one.travel,
       bundle: one.bundle,
-      drawn: one.drawn,
+      open: one.open,
       stowed,
       swing,
     })
@@ -140,7 +140,7 @@ pub fn Rib.crossings(self, pull: F64) -> List<Crossing> {
 
   share = pull.clamp(0.0, 1.0)
   placed = pose.crossings(@travel.chain, @travel.reach_at(pull))
-  pose.carried(placed, @stowed.root.toward(@drawn.root, share), @stowed.heading + @swing * share)
+  pose.carried(placed, @stowed.root.toward(@open.root, share), @stowed.heading + @swing * share)
 }
 
 // Where the board has each joint at 100%.
