@@ -27,13 +27,11 @@ const stray_precision = 0.25  // In millimeters.
 // of the chain and the drawn line get from each other, in millimeters.
 pub data Fit { chain: Chain, root: Point, heading: F64, stray: F64 }
 
+// Whether the bars' length is fitted to the line too, or is the shortest that a strip can have.
+pub type Bars = fitted | shortest
+
 // The chain follows `line`, which is `as_drawn` with its trembling taken out.
-pub fn fit(
-  line: [Point],
-  as_drawn: [Point],
-  pairs: Size,
-  longest_bar: BarLength = chain.longest_bar,
-) -> Fit {
+pub fn fit(line: [Point], as_drawn: [Point], pairs: Size, bars: Bars) -> Fit {
   require line.size >= 2, 1 <= pairs <= chain.most_pairs
   claim result.chain.pairs.size == pairs
 
@@ -41,22 +39,22 @@ pub fn fit(
   // a chain that copies its turns goes off the wrong way, so one that cuts the corners is tried
   // too.
   targets = plane.divide(line, pairs)
-  direct = tune(first_guess(targets), as_drawn, targets, longest_bar)
+  direct = tune(first_guess(targets), as_drawn, targets, bars)
   if not has_sharp_bend(targets) { return direct }
-  rounded = tune(first_guess(rounded_off(targets)), as_drawn, targets, longest_bar)
+  rounded = tune(first_guess(rounded_off(targets)), as_drawn, targets, bars)
   if rounded.stray < direct.stray { rounded } else { direct }
 }
 
-fn tune(guess: [F64], as_drawn: [Point], targets: [Point], longest_bar: BarLength) -> Fit {
+fn tune(guess: [F64], as_drawn: [Point], targets: [Point], bars: Bars) -> Fit {
   claim result.chain.pairs.size == guess.size - 2
 
   pairs = targets.size - 1
   tangents =
     List.filled_by(pairs, i => direction((targets[min(i + 2, pairs)] - targets[i]).angle()))
-  rough = minimize(guess, v => errors(v, possible_bar(v[1], longest_bar), targets, tangents))
+  rough = minimize(guess, v => errors(v, bars.length(v[1]), targets, tangents))
 
   // The bar is rounded to a whole millimeter, and then the rest is tuned again to suit it.
-  bar = possible_bar(rough[1], longest_bar).round()
+  bar = bars.length(rough[1]).round()
   values = minimize(rough, v => errors(v, bar, targets, tangents))
   found = to_chain(bar.to_int_clamped() * 10, values[2..].map(skew_of))
   (root, heading) = (targets[0], values[0])
@@ -145,8 +143,12 @@ fn to_chain(bar: BarLength, skews: [F64]) -> Chain {
   Chain(bar, offsets)
 }
 
-fn possible_bar(length: F64, longest: BarLength) -> F64 {
-  length.clamp(millimeters(chain.shortest_bar), millimeters(longest))
+// The length that the bars get, in millimeters, when the search wants this one.
+fn Bars.length(self, wanted: F64) -> F64 {
+  match self {
+    :fitted => wanted.clamp(millimeters(chain.shortest_bar), millimeters(chain.longest_bar))
+    :shortest => millimeters(chain.shortest_bar)
+  }
 }
 
 fn furthest_apart(a: [Point], b: [Point]) -> F64 {

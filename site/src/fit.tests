@@ -2,7 +2,7 @@ fn arc(radius: F64, sweep: F64) -> List<Point> {
   List.filled_by(101, i => direction(sweep * F64(i) / 100.0) * radius)
 }
 
-fn fit_to(line: [Point], pairs: Size) -> Fit { fit(line, line, pairs) }
+fn fit_to(line: [Point], pairs: Size) -> Fit { fit(line, line, pairs, :fitted) }
 
 test "a straight line gets central pivots" {
   found = fit_to([point(100.0, 900.0), point(100.0, 100.0)], 10)

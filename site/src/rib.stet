@@ -1,7 +1,7 @@
 // The ways to build a stroke as a chain, and the rib that one of them becomes on the board.
 import ./board_area { mark }
 import ./chain { millimeters }
-import ./fit
+import ./fit { Bars }
 import ./packing { Bundle, Choices, Row, Suitcase }
 import ./plane { Point, point, round_up }
 import ./pose { Crossing }
@@ -11,7 +11,8 @@ import ./travel { Travel }
 // Where a chain's root is, and the angle at which it sets out.
 pub data Placement { root: Point, heading: F64 }
 
-// `open` is on the board, along the stroke. `folded` is measured from the top left corner of the bundle.
+// `open` is on the board, along the stroke. `folded` is measured from the top left corner of the
+// bundle.
 pub data Build { travel: Travel, open: Placement, folded: Placement, bundle: Bundle }
 
 // `swing` is the angle that the rib turns through, from `stowed` to `open`.
@@ -27,7 +28,6 @@ pub data Rib {
 pub data Sail { ribs: List<Rib>, row: Row }
 
 // One build for each number of pairs, leaving out those whose bars would be too long or too short.
-// But the shortest bars fold narrowest, so the last build has those, and runs past its line.
 pub fn builds_for(stroke: Stroke) -> List<Build> {
   // Packing relies on this order, and on these counts, to find the fewest pairs.
   claim result.size > 0
@@ -39,10 +39,12 @@ pub fn builds_for(stroke: Stroke) -> List<Build> {
   length = plane.length_of(stroke.line())
   fewest = pairs_to_cover(length, chain.longest_bar).ceil().to_int_clamped(2, chain.most_pairs)
   most = pairs_to_cover(length, chain.shortest_bar).to_int_clamped(fewest, chain.most_pairs)
-  List.filled_by(min(most + 1, chain.most_pairs) - fewest + 1, extra => {
-    pairs = fewest + extra
-    build(stroke, pairs, if pairs > most { chain.shortest_bar } else { chain.longest_bar })
-  })
+  var builds = List.filled_by(most - fewest + 1, i => build(stroke, fewest + i, :fitted))
+
+  // The shortest bars fold narrowest, so those are tried with one more pair, which runs past the
+  // line.
+  if most < chain.most_pairs { builds.push(build(stroke, most + 1, :shortest)) }
+  builds
 }
 
 fn pairs_to_cover(length: F64, bar: chain.BarLength) -> F64 {
@@ -50,10 +52,10 @@ fn pairs_to_cover(length: F64, bar: chain.BarLength) -> F64 {
 }
 
 // A folded chain still curves a little, so it's turned until its tip is straight above its root.
-fn build(stroke: Stroke, pairs: Size, longest_bar: chain.BarLength) -> Build {
+fn build(stroke: Stroke, pairs: Size, bars: Bars) -> Build {
   claim result.travel.chain.pairs.size == pairs and result.bundle.strips == 2 * pairs
 
-  found = fit.fit(stroke.line(), stroke.as_drawn(), pairs, longest_bar: longest_bar)
+  found = fit.fit(stroke.line(), stroke.as_drawn(), pairs, bars)
   travel = Travel(found.chain)
   folded = pose.crossings(travel.chain, travel.folded.reach)
   heading = point(0.0, -1.0).angle() - pose.spine(folded)[pairs].angle()
