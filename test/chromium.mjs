@@ -47,12 +47,19 @@ async function call(method, params, sessionId) {
   return reply.result;
 }
 
+// A place is [right, above] in millimeters from the mark, as in the page tests.
+const savedStroke = (places) => ({
+  dots: places.map(([right, above]) => ({ x: 1200 + right, y: 1560 - above })),
+});
+
 // Returns a function that calls the new tab, once that shows the page. Each tab has its own storage.
-export async function open({ strokes, width }) {
+// Any lines are saved in the first version's form, for the reason that helpers/page.tests gives.
+export async function open({ lines, width }) {
   const { browserContextId } = await call("Target.createBrowserContext");
   const { targetId } = await call("Target.createTarget", { url: "about:blank", browserContextId });
   const { sessionId } = await call("Target.attachToTarget", { targetId, flatten: true });
   const tab = (method, params) => call(method, params, sessionId);
+  const strokes = lines?.map(savedStroke);
   const suitcase = { width, depth: 350 };
   const saved = { strokes: JSON.stringify(strokes), suitcase: JSON.stringify(suitcase) };
   await tab("Page.enable");

@@ -39,7 +39,7 @@ async function checkLegible(tab, selector, least) {
 }
 
 await withChromium(async () => {
-  const [moth, empty] = [await open({ width: 550 }), await open({ strokes: [], width: 550 })];
+  const [moth, empty] = [await open({ width: 550 }), await open({ lines: [], width: 550 })];
   for (const forced of ["none", "active"]) {
     for (const scheme of ["light", "dark"]) {
       console.log(`forced colors: ${forced}, scheme: ${scheme}`);

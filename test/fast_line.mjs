@@ -12,7 +12,7 @@ const moves = [
 
 // Returns what the panel says of the rib.
 async function draw({ isHurried }) {
-  const tab = await open({ strokes: [], width: 550 });
+  const tab = await open({ lines: [], width: 550 });
   const box = `document.querySelector(".board").getBoundingClientRect().toJSON()`;
   const board = await valueOf(tab, box);
   const mouse = (type, [x, y]) =>

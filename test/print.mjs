@@ -9,14 +9,14 @@ import { open, setTheme, textsOf, withChromium } from "./chromium.mjs";
 const papers = { A4: [297, 210], Letter: [279.4, 215.9], A2: [594, 420] };
 const margin = 10;
 
+const upright = (right, from, to) => [[right, from], [right, to]];
+const mirrored = (wing) => [...wing, ...wing.toReversed()];
+
 // Each page of strips is given as their number, and their length with 5 mm beyond each end hole.
 // Each page of stays is given as the distance between the holes of each, and each of foil as its
 // rectangle.
-const across = (y) => ({ dots: [{ x: 200, y }, { x: 1736, y }] });
-const upright = (x, length) => ({ dots: [{ x, y: 1400 }, { x, y: 1400 - length }] });
-const mirrored = (wing) => [...wing, ...wing.toReversed()];
-
-// With no strokes saved, the page starts with the moth.
+//
+// With no lines saved, the page starts with the moth.
 const moth = {
   width: 550,
   pages: mirrored([[[22, 87]], [[28, 88], [2, 88]], [[28, 89], [12, 89]]]).flat(),
@@ -24,24 +24,30 @@ const moth = {
   foil: [[844, 640], [986, 912], [1777, 912], [986, 912], [844, 640]],
 };
 const drawings = [
-  { strokes: [upright(500, 800)], width: 550, pages: [[10, 210]], stays: [[120, 120]], foil: [] },
-  { strokes: [across(600)], width: 550, pages: [[14, 250], [2, 250]], stays: [[144, 144]], foil: [] },
+  { lines: [upright(-700, 160, 960)], width: 550, pages: [[10, 210]], stays: [[120, 120]], foil: [] },
   {
-    strokes: [upright(500, 1280), upright(1900, 1280)],
+    lines: [[[-1000, 960], [536, 960]]],
+    width: 550,
+    pages: [[14, 250], [2, 250]],
+    stays: [[144, 144]],
+    foil: [],
+  },
+  {
+    lines: [upright(-700, 160, 1440), upright(700, 160, 1440)],
     width: 100,
     pages: [[56, 60], [8, 60], [56, 60], [8, 60]],
     stays: [[30, 30, 30, 30]],
     foil: [[1410, 1320]],
   },
   {
-    strokes: Array.from({ length: 9 }, (_, i) => upright(200 + 250 * i, 1280)),
+    lines: Array.from({ length: 9 }, (_, i) => upright(250 * i - 1000, 160, 1440)),
     width: 540,
     pages: Array(9).fill([[56, 60], [8, 60]]).flat(),
     stays: [Array(14).fill(30), Array(4).fill(30)],
     foil: Array(8).fill([260, 1320]),
   },
   {
-    strokes: [720, 1680].map((x) => ({ dots: [{ x: 1200, y: 1060 }, { x, y: 420 }] })),
+    lines: [-480, 480].map((right) => [[0, 500], [right, 1140]]),
     width: 550,
     pages: [[10, 210], [10, 210]],
     stays: [[120, 120, 120, 120]],

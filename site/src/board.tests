@@ -1,7 +1,7 @@
 import test_tabs { BrowserTab, css, open_tab, wait }
-import ./helpers {
-  bars, drag, lines, open_drawing, open_drawn, open_straight_rib, point_at, read_point,
-}
+import ./helpers/lines { upright }
+import ./helpers/page { drag, open_drawn, open_lines, open_straight_rib, point_at }
+import ./helpers/reading { bars, dashed_paths, lines_in }
 import ./plane { point }
 
 with test_tabs
@@ -17,7 +17,7 @@ test "a stroke becomes a rib where it was drawn, and outlasts a reload" {
   tab = open_tab("/")
   tab.click("Clear")
   expect tab.is_visible("Draw a curve anywhere in the sky")
-  drag(tab, point(2000.0, 300.0), point(1400.0, 900.0))
+  drag(tab, [point(2000.0, 300.0), point(1400.0, 900.0)])
   tab.reload()
   wait(4s)
   root = bars(tab, ".board .front")[0].0.toward(bars(tab, ".board .back")[0].0, 0.5)
@@ -26,7 +26,7 @@ test "a stroke becomes a rib where it was drawn, and outlasts a reload" {
 
 test "a tap draws nothing, and says why" {
   tab = open_straight_rib()
-  drag(tab, point(2000.0, 300.0), point(2010.0, 300.0))
+  drag(tab, [point(2000.0, 300.0), point(2010.0, 300.0)])
   expect tab.count(css(".board .lattice")) == 1
   expect tab.is_visible("Press and drag to draw a rib. It has to be at least 15 cm long.")
 }
@@ -39,7 +39,7 @@ test "a line of over 5 m draws nothing, and says why" {
 
 test "a tenth line draws nothing, says why, and isn't a step to undo" {
   set_time_limit(120s)
-  tab = open_drawn(List.filled_by(10, i => [(200 * i - 800, 500), (200 * i - 800, 800)]))
+  tab = open_drawn(List.filled_by(10, i => upright(200 * i - 800, 500, 800)))
   expect tab.is_visible("A sail has at most nine ribs. Remove one to draw another.")
   expect tab.count(css(".board .lattice")) == 9
   tab.click("Undo")
@@ -91,12 +91,12 @@ test "a rib can be drawn with only the keyboard" {
   press_times(tab, "up", 16)
   tab.press("enter")
   expect tab.texts(css(".make-up")) == ["5 pairs of 200 mm", "5 pairs of 200 mm"]
-  expect lines(tab)[1].starts_with("M1200.00 1000.00L")
-    and lines(tab)[1].ends_with("L1200.00 200.00")
+  expect dashed_paths(tab)[1].starts_with("M1200.00 1000.00L")
+    and dashed_paths(tab)[1].ends_with("L1200.00 200.00")
 }
 
 test "the pen's line curves through its pins, and stays on the board" {
-  tab = open_drawing("[]")
+  tab = open_lines([])
   tab.press_in("Pen", "space")
   press_times(tab, "up", 8)
   press_times(tab, "space", 2)
@@ -107,7 +107,7 @@ test "the pen's line curves through its pins, and stays on the board" {
   tab.press("shift+left")
   tab.press("enter")
   expect tab.count(css(".ink")) == 0
-  line = lines(tab)[0][1..].split('L').list().map(read_point)
+  line = lines_in(tab, ".sketch")[0]
   expect line[0] == point(1200.0, 1000.0) and line[line.size - 1] == point(2390.0, 600.0)
   expect point(1200.0, 600.0).distance_from(line) < 2.0
   expect point(1150.0, 600.0).distance_from(line) > 30.0

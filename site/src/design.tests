@@ -1,35 +1,36 @@
 import random
 import test_tabs { css, open_tab, role }
-import ./helpers { drag, lines, open_drawing, open_lines, open_straight_rib, upright }
+import ./helpers/page { drag, open_lines, open_short_uprights, open_straight_rib }
+import ./helpers/reading { dashed_paths }
 import ./plane { point }
 
 with test_tabs
 
 test "a drawing that a sketch or Clear replaced can be had back after a reload" {
   tab = open_straight_rib()
-  own = lines(tab)
+  own = dashed_paths(tab)
   tab.click(each("Fern", "Clear"))
   tab.reload()
   tab.press("ctrl+z")
-  expect lines(tab) == own
+  expect dashed_paths(tab) == own
 }
 
 test "it can be had back after a change in another tab" {
   tab = open_straight_rib()
-  own = lines(tab)
+  own = dashed_paths(tab)
   tab.click("Fern")
   open_tab("/").click("Clear")
   for _ in 0..2 { tab.press("ctrl+z") }
-  expect lines(tab) == own
+  expect dashed_paths(tab) == own
 }
 
 test "Undo takes back a sketch, and leaves the suitcase that was chosen after it" {
   set_time_limit(120s)
   tab = open_lines([])
   tab.click("Lily")
-  lily = lines(tab)
+  lily = dashed_paths(tab)
   for label in ["Comet", "Trunk", "Undo"] { tab.click(label) }
-  expect lines(tab) == lily and tab.attribute("Trunk", "aria-pressed") == "true"
+  expect dashed_paths(tab) == lily and tab.attribute("Trunk", "aria-pressed") == "true"
   expect tab.texts(css(".panel .totals")) == ["76 strips · 10 stays · 124 fasteners · 15 sheets"]
 }
 
@@ -66,24 +67,24 @@ test "a drawing opens as it did, whichever version of the page saved it" {
 
 // The short rib is out of order, and has its root at the outer end.
 test "a saved drawing keeps its order and its roots, when it opens and after a new line" {
-  tab = open_lines([((0, 500), (0, 1400)), ((400, 560), (0, 500)), ((0, 500), (700, 1200))])
+  tab = open_lines([[(0, 500), (0, 1400)], [(400, 560), (0, 500)], [(0, 500), (700, 1200)]])
   saved: List<Text> = [
     "M1200.00 1060.00L1200.00 160.00",
     "M1600.00 1000.00L1200.00 1060.00",
     "M1200.00 1060.00L1900.00 360.00",
   ]
-  expect lines(tab) == saved
-  drag(tab, point(500.0, 700.0), point(1200.0, 1060.0))
-  expect lines(tab)[1..] == saved and lines(tab)[0].starts_with("M1200.00 1060.00L")
+  expect dashed_paths(tab) == saved
+  drag(tab, [point(500.0, 700.0), point(1200.0, 1060.0)])
+  expect dashed_paths(tab)[1..] == saved and dashed_paths(tab)[0].starts_with("M1200.00 1060.00L")
 }
 
 type Step = remove | clear | undo | redo | reload
 
 test "through reloads and in two tabs, Undo and Redo reach every drawing in a plain list" {
   set_time_limit(240s)
-  first = open_drawing("[{[400, 800, 1200, 1600].map(x => upright(x)).join(",")}]")
+  first = open_short_uprights([-800, -400, 0, 400])
   tabs = [first, open_tab("/")]
-  var chance = random.new(each(1, 2)), model: List<List<Text>> = [lines(first)], at = 0
+  var chance = random.new(each(1, 2)), model: List<List<Text>> = [dashed_paths(first)], at = 0
   for _ in 0..40 {
     (tab, now) = (tabs[chance.below(2)], copy model[at])
     step = Step.all[chance.below(Step.all.size)]
@@ -106,7 +107,7 @@ test "through reloads and in two tabs, Undo and Redo reach every drawing in a pl
     }
 
     for either in tabs {
-      expect lines(either) == model[at]
+      expect dashed_paths(either) == model[at]
       expect either.is_enabled("Undo") == (at > 0)
         and either.is_enabled("Redo") == (at < model.size - 1)
     }
@@ -114,12 +115,12 @@ test "through reloads and in two tabs, Undo and Redo reach every drawing in a pl
 }
 
 test "changes that can't be saved stay on the board, and the page says so" {
-  tab = open_drawing("[{[400, 800, 1200].map(x => upright(x)).join(",")}]")
-  own = lines(tab)
+  tab = open_short_uprights([-800, -400, 0])
+  own = dashed_paths(tab)
   tab.set_storage_full(true)
   for _ in 0..2 { tab.click("Remove rib 1") }
-  expect lines(tab) == own[2..]
+  expect dashed_paths(tab) == own[2..]
   expect tab.has_text(role(:alert), "couldn't be saved")
   tab.click("Undo")
-  expect lines(tab) == own[1..]
+  expect dashed_paths(tab) == own[1..]
 }

@@ -1,9 +1,8 @@
 import random
 import test_tabs { BrowserTab, css, open_tab, wait }
-import ./helpers {
-  Printed, bars, drag, fasteners, lattice, lines, open_drawing, open_sketch, open_straight_rib,
-  point_at, printed_strips, pulls, upright,
-}
+import ./helpers/page { drag, open_short_uprights, open_sketch, open_straight_rib, point_at }
+import ./helpers/printed { Printed, printed_strips }
+import ./helpers/reading { bars, dashed_paths, fasteners, lattice, pulls }
 import ./plane { point }
 
 with test_tabs
@@ -79,12 +78,12 @@ test "curved ribs match their printed strips on every frame, from one stop to th
 // Five pairs of 200 mm bars stop at 193.1 mm each.
 test "a handle that's dragged too far stops where a joint would flip" {
   tab = open_straight_rib()
-  drag(tab, point(500.0, 200.0), point(500.0, -60.0))
+  drag(tab, [point(500.0, 200.0), point(500.0, -60.0)])
   expect tab.attribute(css(".handle"), "transform") == "translate(500.0 34.5)"
   expect tab.texts(css(".stops")) == ["Stopped: joint 103 would flip."]
   expect tab.count(css(".board .lattice")) == 1
 
-  drag(tab, point(500.0, 35.0), point(503.0, 195.0))
+  drag(tab, [point(500.0, 35.0), point(503.0, 195.0)])
   expect tab.texts(css(".percent")) == ["100%"]
 }
 
@@ -118,7 +117,7 @@ test "on a phone, the folded moth's first handle pulls its first rib" {
   tab = open_sketch("Moth")
   tab.resize(390, 800)
   tab.type("Pull every handle", "0")
-  drag(tab, handle_of(tab, 1), point(280.0, 1420.0))
+  drag(tab, [handle_of(tab, 1), point(280.0, 1420.0)])
   expect pulls(tab) == [100.0, 0.0, 0.0, 0.0, 0.0, 0.0]
 }
 
@@ -134,15 +133,13 @@ test "on any screen, a press on a handle takes that rib and no other" {
   for rib in 1..=6 {
     tab.type("Pull every handle", "0")
     toward_next = (handle_of(tab, if rib < 6 { rib + 1 } else { 5 }) - handle_of(tab, rib)).unit()
-    drag(tab, handle_of(tab, rib) + toward_next * 22.0, open[rib - 1])
+    drag(tab, [handle_of(tab, rib) + toward_next * 22.0, open[rib - 1]])
     expect pulls(tab).map(pull => pull > 0.0) == List.filled_by(6, i => i + 1 == rib)
     expect tab.is_focused("Handle of rib {rib}")
   }
 }
 
-fn open_three_ribs() -> BrowserTab {
-  open_drawing("[{[600, 1200, 1800].map(x => upright(x)).join(",")}]")
-}
+fn open_three_ribs() -> BrowserTab { open_short_uprights([-600, 0, 600]) }
 
 test "Undo brings a rib back without folding or opening the others" {
   tab = open_three_ribs()
@@ -164,7 +161,7 @@ test "whatever changes the list of ribs, those that stay keep their pulls" {
       tab.press_in("Handle of rib {chance.below(tab.count(css(".handle"))) + 1}", "left")
     }
 
-    (lines_before, pulls_before) = (lines(tab), pulls(tab))
+    (lines_before, pulls_before) = (dashed_paths(tab), pulls(tab))
     match Edit.all[chance.below(Edit.all.size)] {
       :remove_first => if lines_before.size > 0 { tab.click("Remove rib 1") }
       :remove_last => if lines_before.size > 0 { tab.click("Remove rib {lines_before.size}") }
@@ -173,14 +170,14 @@ test "whatever changes the list of ribs, those that stay keep their pulls" {
       :undo_in_another_tab => other.press("ctrl+z")
     }
 
-    for index, line in lines(tab) {
+    for index, line in dashed_paths(tab) {
       if lines_before.find(line) is some(was) { expect pulls(tab)[index] == pulls_before[was] }
     }
   }
 }
 
 test "two ribs on the very same line move apart" {
-  tab = open_drawing("[{upright(600)},{upright(600)}]")
+  tab = open_short_uprights([-600, -600])
   tab.press_in("Handle of rib 2", "home")
   expect pulls(tab) == [100.0, 0.0]
 }

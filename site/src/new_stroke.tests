@@ -1,42 +1,40 @@
-import ./board_area { mark }
+import ./helpers/lines { from_mark, stroke_through, upright }
 import ./plane { point }
 
-fn upright(x: F64) -> List<Point> { [point(x, 200.0), point(x, 1000.0)] }
+fn downward(right: Int) -> List<Point> { upright(right, 1360, 560).map(from_mark) }
 
 test "strokes go from left to right, and start near the suitcase" {
   var strokes: Strokes = []
-  for (x, place) in [(1500.0, 0), (400.0, 0), (900.0, 1)] {
-    expect add(edit strokes, upright(x)) == place
+  for (right, place) in [(300, 0), (-800, 0), (-300, 1)] {
+    expect add(edit strokes, downward(right)) == place
   }
 
   expect strokes.map(s => (s.dots[0].x, s.dots[0].y)) == [(400, 1000), (900, 1000), (1500, 1000)]
 }
 
-// A place as (right, above) from the map's mark.
-fn at(place: (Int, Int)) -> Point { mark + point(F64(place.0), -F64(place.1)) }
-
 // Where a line's root goes, among ribs whose roots are at (0, 900) and (600, 300).
 fn root_of(from: (Int, Int), to: (Int, Int)) -> Point {
-  var strokes: Strokes = [(0, 900), (600, 300)].map(root => Stroke([at(root), at((root.0, 1500))]))
-  place = add(edit strokes, [at(from), at(to)])
+  var strokes: Strokes =
+    [(0, 900), (600, 300)].map(root => stroke_through(upright(root.0, root.1, 1500)))
+  place = add(edit strokes, [from_mark(from), from_mark(to)])
   strokes[place].root().point()
 }
 
 test "a line's one end that's within 50 mm of a root is its own root" {
-  expect root_of((30, 860), (30, 400)) == at((30, 860))
-  expect root_of((30, 400), (30, 860)) == at((30, 860))
-  expect root_of((30, 859), (30, 400)) == at((30, 400))
+  expect root_of((30, 860), (30, 400)) == from_mark((30, 860))
+  expect root_of((30, 400), (30, 860)) == from_mark((30, 860))
+  expect root_of((30, 859), (30, 400)) == from_mark((30, 400))
 
   // Another rib's tip doesn't count, and with both ends on roots it's the mark that decides.
-  expect root_of((0, 1500), (-400, 1000)) == at((-400, 1000))
-  expect root_of((0, 900), (600, 300)) == at((600, 300))
-  expect root_of((600, 300), (0, 900)) == at((600, 300))
+  expect root_of((0, 1500), (-400, 1000)) == from_mark((-400, 1000))
+  expect root_of((0, 900), (600, 300)) == from_mark((600, 300))
+  expect root_of((600, 300), (0, 900)) == from_mark((600, 300))
 }
 
 // The first line is 560 mm long, and its ends are 390 and 250 mm from the mark.
 test "any other line is only turned round if it nears the mark by over a quarter of its span" {
-  expect root_of((-360, 150), (200, 150)) == at((-360, 150))
-  expect root_of((-361, 150), (200, 150)) == at((200, 150))
+  expect root_of((-360, 150), (200, 150)) == from_mark((-360, 150))
+  expect root_of((-361, 150), (200, 150)) == from_mark((200, 150))
 }
 
 // The first rib points away from the mark. The others point anywhere, are drawn either way, and
@@ -72,9 +70,9 @@ test "a centimeter doesn't turn round a level line above the suitcase" (
 test "a tap, a scribble without end and a tenth stroke are refused" {
   var strokes: Strokes = []
   expect add(edit strokes, [point(5.0, 5.0)]) fails Refusal.too_short
-  expect add(edit strokes, upright(0.0) + upright(2000.0) + upright(0.0)) fails Refusal.too_long
-  for i in 0..9 { _ = add(edit strokes, upright(F64(i))) }
-  expect add(edit strokes, upright(50.0)) fails Refusal.too_many
+  expect add(edit strokes, downward(-1200) + downward(800) + downward(-1200)) fails Refusal.too_long
+  for i in 0..9 { _ = add(edit strokes, downward(i - 1200)) }
+  expect add(edit strokes, downward(-1150)) fails Refusal.too_many
 }
 
 test "a finger that trembles on one spot draws nothing" {

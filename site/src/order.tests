@@ -1,3 +1,4 @@
+import ./helpers/lines { Places, from_mark }
 import ./new_stroke
 import ./plane { Point, direction, point }
 import ./sketches { Sketch }
@@ -94,8 +95,8 @@ test "parallel ribs go from left to right, whatever their lengths and the order 
   expect numbered(lines, shuffle).is_sorted()
 }
 
-// Each is given as (right, above) from the map's mark, in its right order.
-const sails: List<List<[(Int, Int); 2]>> = [
+// Each has its lines in their right order.
+const sails: List<List<Places>> = [
   [[(0, 900), (0, 1500)], [(0, 900), (520, 1200)], [(0, 900), (520, 600)]],
   [[(0, 500), (0, 1400)], [(0, 500), (700, 1200)], [(0, 500), (400, 560)]],
   [[(600, 300), (600, 1500)], [(800, 1000), (800, 1500)], [(1000, 300), (1000, 1500)]],
@@ -114,7 +115,7 @@ const sails: List<List<[(Int, Int); 2]>> = [
 
 test "these sails are numbered alike in every order of drawing" {
   for sail in sails {
-    lines = sail.map(ends => ends.map(((right, above)) => mark + point(F64(right), -F64(above))))
+    lines = sail.map(ends => ends.map(from_mark))
     for shuffle in 0..24 { expect numbered(lines, u32(shuffle)) == in_order(lines.size) }
   }
 }

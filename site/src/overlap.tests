@@ -8,45 +8,45 @@ fn side(holes: [(Int, Int)]) -> List<GridPoint> {
 }
 
 // Six pairs, so its halfway hole is at (0, 30).
-const upright: List<(Int, Int)> = List.filled_by(7, i => (0, 10 * i))
+const first_side: List<(Int, Int)> = List.filled_by(7, i => (0, 10 * i))
 
-// A level side that starts `left` of the upright one.
+// A level side that starts `left` of the first one.
 fn level(left: Int, above: Int, pairs: Size) -> List<(Int, Int)> {
   List.filled_by(pairs + 1, i => (10 * i - left, above))
 }
 
 test "each side starts at its first hole beyond the crossing" {
-  expect start_of(upright, level(5, 5, 6)) == (1, 1)
-  expect start_of(upright, level(5, 25, 6)) == (3, 1)
-  expect start_of(upright, level(19, 9, 6)) == (1, 2)
+  expect start_of(first_side, level(5, 5, 6)) == (1, 1)
+  expect start_of(first_side, level(5, 25, 6)) == (3, 1)
+  expect start_of(first_side, level(19, 9, 6)) == (1, 2)
 }
 
 test "a hole that's right on the crossing is left out, even at a root" {
-  expect start_of(upright, level(10, 9, 6)) == (1, 2)
-  expect start_of(upright, level(10, 20, 6)) == (3, 2)
-  expect start_of(upright, level(0, 15, 6)) == (2, 1)
-  expect start_of(upright, level(-1, 15, 6)) is none
+  expect start_of(first_side, level(10, 9, 6)) == (1, 2)
+  expect start_of(first_side, level(10, 20, 6)) == (3, 2)
+  expect start_of(first_side, level(0, 15, 6)) == (2, 1)
+  expect start_of(first_side, level(-1, 15, 6)) is none
 }
 
 test "the crossing has to be less than halfway along both sides" {
-  expect start_of(upright, level(24, 29, 5)) == (3, 3)
-  expect start_of(upright, level(25, 29, 5)) is none
-  expect start_of(upright, level(24, 30, 5)) is none
+  expect start_of(first_side, level(24, 29, 5)) == (3, 3)
+  expect start_of(first_side, level(25, 29, 5)) is none
+  expect start_of(first_side, level(24, 30, 5)) is none
 }
 
 test "halfway is counted in pairs, and not by length" {
-  expect start_of(upright, [(-90, 5), (1, 5), (2, 5)]) == (1, 1)
-  expect start_of(upright, [(-2, 5), (-1, 5), (90, 5)]) is none
+  expect start_of(first_side, [(-90, 5), (1, 5), (2, 5)]) == (1, 1)
+  expect start_of(first_side, [(-2, 5), (-1, 5), (90, 5)]) is none
 }
 
 test "each side starts beyond its own last crossing, of those before halfway" {
-  expect start_of(upright, [(5, 25), (-5, 25), (-5, 5), (5, 5), (9, 5), (9, 45), (-5, 45)])
+  expect start_of(first_side, [(5, 25), (-5, 25), (-5, 5), (5, 5), (9, 5), (9, 45), (-5, 45)])
     == (3, 3)
 }
 
 test "sides that set out along each other start beyond where they part" {
-  expect start_of(upright, [(0, 5), (0, 15), (9, 25), (9, 35), (9, 45)]) == (2, 2)
-  expect start_of(upright, upright) is none
+  expect start_of(first_side, [(0, 5), (0, 15), (9, 25), (9, 35), (9, 45)]) == (2, 2)
+  expect start_of(first_side, first_side) is none
 }
 
 type Small = Int where 0 <= it <= 2

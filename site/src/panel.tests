@@ -1,8 +1,7 @@
 import test_tabs { BrowserTab, css, open_tab, wait }
-import ./helpers {
-  bars, furthest_apart, in_steps, lattice, point_at, open_drawing, open_drawn, open_lines,
-  open_sketch, open_straight_rib,
-}
+import ./helpers/lines { furthest_apart, in_steps, upright }
+import ./helpers/page { drag, open_drawn, open_lines, open_sketch, open_straight_rib }
+import ./helpers/reading { bars, lattice }
 import ./plane { Point, point }
 import ./sketches
 
@@ -51,12 +50,12 @@ test "a straight 16 cm gets two pairs, though one would span it" {
     == ["2 pairs of 100 mm", "±0 mm", "4 strips · 2 stays · 8 fasteners · 4 sheets"]
 }
 
-fn open_uprights(count: Size, length: Int) -> BrowserTab {
-  open_lines(List.filled_by(count, i => ((200 * i - 800, 500), (200 * i - 800, 500 + length))))
+fn open_row(count: Size, length: Int) -> BrowserTab {
+  open_lines(List.filled_by(count, i => upright(200 * i - 800, 500, 500 + length)))
 }
 
 test "four ribs of 39 cm fit the lunch box, by running a little past their lines" {
-  tab = open_uprights(4, 390)
+  tab = open_row(4, 390)
   tab.click("Lunch box")
   expect tab.has_text(css(".verdict"), "It fits")
   expect tab.texts(css(".make-up")) == List.filled(4, "10 pairs of 50 mm")
@@ -64,14 +63,14 @@ test "four ribs of 39 cm fit the lunch box, by running a little past their lines
 }
 
 test "four of 37 cm need no extra pair there" {
-  tab = open_uprights(4, 370)
+  tab = open_row(4, 370)
   tab.click("Lunch box")
   expect tab.has_text(css(".verdict"), "It fits")
   expect tab.texts(css(".make-up")) == List.filled(4, "9 pairs of 51 mm")
 }
 
 test "nine ribs of 23 cm fit the cabin bag" {
-  tab = open_uprights(9, 230)
+  tab = open_row(9, 230)
   expect tab.has_text(css(".verdict"), "It fits")
   expect tab.texts(css(".make-up")) == List.filled(9, "6 pairs of 50 mm")
 }
@@ -156,7 +155,7 @@ test "a rib that follows its line either way is turned if that takes fewer strip
 }
 
 test "a long rib is turned to fit a shallow suitcase" {
-  tab = open_drawing(`[{"dots":[{"x":200,"y":600},{"x":2200,"y":600}]}]`)
+  tab = open_lines([[(-1000, 960), (1000, 960)]])
   set_suitcase(tab, 300, 120)
   expect tab.texts(css(".verdict, .make-up"))
     == ["It fits, folded to 25 × 12 cm.", "23 pairs of 109 mm"]
@@ -188,14 +187,9 @@ test "the ± figure is true at a sharp corner, however fast it's drawn" {
   set_time_limit(240s)
   (luggage, end) = each(("Cabin bag", point(1400.0, 750.0)), ("Trunk", point(1700.0, 550.0)))
   corners = [point(1200.0, 1060.0), point(1200.0, 550.0), end]
-  tab = open_drawing("[]")
+  tab = open_lines([])
   tab.click(luggage)
-  for index, p in in_steps(corners, each(10.0, 999.0)) {
-    point_at(tab, p.x, p.y)
-    if index == 0 { tab.pointer_down() }
-  }
-
-  tab.pointer_up()
+  drag(tab, in_steps(corners, each(10.0, 999.0)))
   wait(3s)
   (fronts, backs) = (bars(tab, ".board .front"), bars(tab, ".board .back"))
   middle = [fronts[0].0.toward(backs[0].0, 0.5)]

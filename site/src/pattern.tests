@@ -1,12 +1,7 @@
-import ./board_area { mark }
+import ./helpers/lines { Places, sail_of, stroke_through, upright }
 import ./packing { Suitcase }
-import ./stroke { Stroke }
 
-// Each line is given by its corners, as (right, above) from the map's mark.
-fn ribs_on(lines: [List<(Int, Int)>]) -> List<Rib> {
-  strokes = lines.map(line => Stroke(line.map(((x, y)) => mark + point(F64(x), -F64(y)))))
-  rib.pack(strokes.map(rib.builds_for), Suitcase { width: 800, depth: 500 }).ribs
-}
+const roomy = Suitcase { width: 800, depth: 500 }
 
 // The piece's two holes that are nearest the roots.
 fn starts(ribs: [Rib]) -> (Int, Int)? {
@@ -14,12 +9,14 @@ fn starts(ribs: [Rib]) -> (Int, Int)? {
   (piece.out[0].number, piece.back[piece.back.size - 1].number)
 }
 
-// Its right side has a hole at (60, 500), and then one every 160 mm up to (60, 1300).
-const upright: List<(Int, Int)> = [(0, 500), (0, 1300)]
+// The first rib's right side has a hole at (60, 500), and then one every 160 mm up to (60, 1300).
+fn ribs_with_next(line: Places) -> List<Rib> {
+  sail_of([upright(0, 500, 1300), line].map(stroke_through), suitcase: roomy).ribs
+}
 
-// The upright rib, and one whose left side is the same but for where it starts and heads.
+// The next rib's left side is the same, but starts at this place and slants to the right.
 fn starts_with_slant(right: Int, above: Int) -> (Int, Int)? {
-  starts(ribs_on([upright, [(right + 48, above - 36), (right + 528, above + 604)]]))
+  starts(ribs_with_next([(right + 48, above - 36), (right + 528, above + 604)]))
 }
 
 test "a hole that's right on the crossing is left out, and one that's just beyond it isn't" {
@@ -44,7 +41,7 @@ test "a root hole on the other side is left out, unless the piece can be cut wit
 }
 
 test "ribs that overlap at the root and cross again near their tips get no piece" {
-  ribs = ribs_on([upright, [(0, 500), (300, 800), (300, 1000), (-100, 1200)]])
+  ribs = ribs_with_next([(0, 500), (300, 800), (300, 1000), (-100, 1200)])
   expect start_for(ribs[0], ribs[1]) is not none and starts(ribs) is none
 }
 
@@ -56,10 +53,11 @@ test "a straight fan's piece starts where the angle between its ribs says" {
   (left, lengths) = (each(0..5), [each(200, 500, 1000), each(300, 800)])
   for right in ways[left + 1..] {
     pair = [ways[left], right]
-    ribs = ribs_on(List.filled_by(2, i => [
+    strokes = List.filled_by(2, i => stroke_through([
       (0, 500),
       (pair[i].0 * lengths[i] / 5, 500 + pair[i].1 * lengths[i] / 5),
     ]))
+    ribs = sail_of(strokes, suitcase: roomy).ribs
     cosine = pair[0].0 * right.0 + pair[0].1 * right.1
     sine = pair[0].1 * right.0 - pair[0].0 * right.1
 

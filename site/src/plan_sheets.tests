@@ -1,8 +1,8 @@
 import test_tabs { BrowserTab, css, open_tab, wait }
-import ./helpers {
-  bars, boxes_on, draw, expect_apart, fasteners, is_inside, lattice, open_drawn, open_lines,
-  open_sketch, open_two_uprights, read_point,
-}
+import ./helpers/lines { Places, mark_on_board, upright }
+import ./helpers/page { draw, open_drawn, open_lines, open_sketch, open_two_uprights }
+import ./helpers/printed { boxes_on, expect_apart, is_inside }
+import ./helpers/reading { bars, dashed_paths, fasteners, lattice, lines_in, read_point }
 
 with test_tabs
 
@@ -19,17 +19,11 @@ fn scale_on(tab: BrowserTab, sheet: Str) -> F64 {
   F64(stated.cut(' ').0.to_int() else panic("the scale isn't whole"))
 }
 
-// The lines of the one path that has this selector.
-fn lines_of(tab: BrowserTab, selector: Str) -> List<List<Point>> {
-  path = tab.attribute(css(selector), "d") else panic("there's no such path")
-  path[1..].replace("h0", "").split('M').list().map(line => line.split('L').list().map(read_point))
-}
-
 // Where a figure's points are in the model, going by its mark and the scale that it states.
 fn measured(tab: BrowserTab, sheet: Str, selector: Str) -> List<Point> {
   moved = tab.attribute(css("{sheet} .mark"), "transform") else panic("there's no mark")
   (origin, scale) = (read_point(moved["translate(".size..moved.size - 1]), scale_on(tab, sheet))
-  lines_of(tab, "{sheet} {selector}").flat_map(line => line.map(p => (p - origin) * scale))
+  lines_in(tab, "{sheet} {selector}").flat_map(line => line.map(p => (p - origin) * scale))
 }
 
 fn expect_near(found: [Point], expected: [Point], within: F64) {
@@ -39,7 +33,7 @@ fn expect_near(found: [Point], expected: [Point], within: F64) {
 
 // Where the board has a hole, from the middle of the suitcase's bottom edge.
 fn on_board(tab: BrowserTab, hole: Int) -> Point {
-  fasteners(tab, hole / 100)[hole % 100 - 1] - point(1200.0, 1560.0)
+  fasteners(tab, hole / 100)[hole % 100 - 1] - mark_on_board
 }
 
 // The page and the map both say just these things of missing foil.
@@ -84,7 +78,7 @@ test "the map lists two upright ribs' free holes" {
 }
 
 test "holes that are left of the mark and below it are negative" {
-  tab = open_lines([((-400, -20), (-1200, -20))])
+  tab = open_lines([[(-400, -20), (-1200, -20)]])
   expect rows_on(tab, map)
     == [(101, -400, -80), (102, -400, 40), (116, -1200, -80), (117, -1200, 40)]
 }
@@ -118,7 +112,7 @@ test "the map draws and lists each rib where the board has it, and numbers its t
   for rib in 1..=ribs {
     backs = bars(tab, "{lattice(rib)} .back")
     for i, front in bars(tab, "{lattice(rib)} .front") {
-      ends.extend([front.0, front.1, backs[i].0, backs[i].1].map(p => p - point(1200.0, 1560.0)))
+      ends.extend([front.0, front.1, backs[i].0, backs[i].1].map(p => p - mark_on_board))
     }
 
     tip = ends[ends.size - 1].toward(ends[ends.size - 3], 0.5)
@@ -199,7 +193,7 @@ const no_foil: Text = "No foil pattern between ribs 1 and 2: its outline crosses
 fn holes_on(tab: BrowserTab, sheet: Str) -> List<Int> { rows_on(tab, sheet).map(row => row.0) }
 
 fn open_fan() -> BrowserTab {
-  open_lines([((0, 500), (-480, 1140)), ((0, 500), (480, 1140))])
+  open_lines([[(0, 500), (-480, 1140)], [(0, 500), (480, 1140)]])
 }
 
 fn rectangles(tab: BrowserTab) -> List<(Int, Int)> {
@@ -270,7 +264,7 @@ test "a fan's short outer rib comes last, so that foil joins neighbors" {
 
 test "a short upright stays between two long ones, from whichever end they're drawn" {
   set_time_limit(120s)
-  lines: List<List<(Int, Int)>> = [
+  lines: List<Places> = [
     [(1000, 300), (1000, 1500)],
     [(600, 300), (600, 1500)],
     [(800, 1000), (800, 1500)],
@@ -294,14 +288,14 @@ test "level ribs that run to the right are numbered from the top" {
 test "ribs that are 13° apart go by their sides, and ribs that are 15° apart by their middles" {
   set_time_limit(120s)
   (tip, upright_rib) = each(((895, 1400), 1), ((905, 1400), 2))
-  both: List<List<(Int, Int)>> = [[(600, 300), (600, 1100)], [(800, 1000), tip]]
+  both: List<Places> = [[(600, 300), (600, 1100)], [(800, 1000), tip]]
   tab = open_drawn(if each(true, false) { both } else { both.reversed() })
   expect tab.count(css(".lattice")) == 2
-  expect helpers.lines(tab)[upright_rib - 1].starts_with("M1800.00 1260.00L")
+  expect dashed_paths(tab)[upright_rib - 1].starts_with("M1800.00 1260.00L")
 }
 
 test "the two sides may lose different numbers of holes" {
-  tab = open_lines([((0, 500), (0, 1300)), ((0, 700), (480, 1340))])
+  tab = open_lines([[(0, 500), (0, 1300)], [(0, 700), (480, 1340)]])
   expect rectangle_on(tab, foil_after(1)) == (412, 436)
   expect holes_on(tab, foil_after(1)) == [111, 114, 117, 216, 213, 210, 207]
   rows = rows_on(tab, foil_after(1))
@@ -310,7 +304,7 @@ test "the two sides may lose different numbers of holes" {
 }
 
 test "ribs that cross past halfway along one of them get no foil" {
-  tab = open_lines([((0, 500), (0, 1300)), ((-60, 380), (240, 780))])
+  tab = open_lines([[(0, 500), (0, 1300)], [(-60, 380), (240, 780)]])
   expect tab.texts(css(".workshop .totals")) == ["16 strips · 4 stays · 28 fasteners · 5 sheets"]
   expect_notes(tab, [no_foil])
   expect tab.count(css(".piece, .blank")) == 0
@@ -318,7 +312,7 @@ test "ribs that cross past halfway along one of them get no foil" {
 
 test "a fan's ribs that arch apart get no foil" {
   set_time_limit(120s)
-  arch: List<(Int, Int)> = [(0, 500), (200, 900), (500, 1000), (800, 850)]
+  arch: Places = [(0, 500), (200, 900), (500, 1000), (800, 850)]
   tab = open_drawn([arch, arch.map(((right, above)) => (-right, above))])
   expect_notes(tab, [no_foil])
   expect tab.texts(css(".workshop .totals")) == ["40 strips · 4 stays · 64 fasteners · 7 sheets"]
@@ -354,7 +348,9 @@ test "ribs that cross before halfway get a shorter piece, and the other piece st
 
 test "ribs that cross near their tips get no foil between them, and the other piece still prints" {
   tab = open_lines([
-    ((100, 500), (-380, 1140)), ((-500, 500), (-20, 1140)), ((500, 500), (800, 1300)),
+    [(100, 500), (-380, 1140)],
+    [(-500, 500), (-20, 1140)],
+    [(500, 500), (800, 1300)],
   ])
   expect_notes(tab, [no_foil])
   expect tab.count(css(".blank")) == 1 and tab.count(css("{map} .piece")) == 1
@@ -362,7 +358,7 @@ test "ribs that cross near their tips get no foil between them, and the other pi
 }
 
 test "ribs whose sides lie along each other get no foil between them" {
-  tab = open_lines([((0, 500), (0, 1300)), ((120, 500), (120, 1300)), ((241, 500), (241, 1300))])
+  tab = open_lines([[(0, 500), (0, 1300)], [(120, 500), (120, 1300)], [(241, 500), (241, 1300)]])
   tab.click("Trunk")
   expect tab.texts(css(".stay .name")).all(name => name.ends_with("120.0 mm"))
   expect_notes(tab, [no_foil])
@@ -383,9 +379,9 @@ test "Clear leaves no sheet and no word about foil, and Undo brings the plan bac
 }
 
 test "where tips meet, each rib's number points to a part that's plainly its own" {
-  tab = open_lines([((-800, 500), (0, 1300)), ((0, 500), (0, 1300)), ((800, 500), (0, 1300))])
+  tab = open_lines([[(-800, 500), (0, 1300)], [(0, 500), (0, 1300)], [(800, 500), (0, 1300)]])
   for rib in 1..=3 {
-    pointed = measured(tab, map, "path:nth-child({rib} of .leader)")[0] + point(1200.0, 1560.0)
+    pointed = measured(tab, map, "path:nth-child({rib} of .leader)")[0] + mark_on_board
     for other in 1..=3 {
       nearest = fasteners(tab, other).map(p => p.distance_to(pointed)).min() else panic("no joints")
       expect if other == rib { nearest < 0.1 } else { nearest > 100.0 }
@@ -414,7 +410,7 @@ fn expect_plan_legible(tab: BrowserTab) {
         tab.count(css(drawn)),
         i => "{paper} .figure > :nth-child({i + 1} of path:not(.dots))",
       )
-      .flat_map(path => lines_of(tab, path))
+      .flat_map(path => lines_in(tab, path))
     for box in boxes_on(tab, sheet, ".label") {
       // The figure's corner is 1 mm in from the sheet's, and below its heading.
       middle = point(box.x + box.width / 2.0 - 1.0, box.y + box.height / 2.0 - 16.0)
@@ -425,7 +421,7 @@ fn expect_plan_legible(tab: BrowserTab) {
 
 test "the plan for nine ribs of 32 pairs is legible" {
   set_time_limit(240s)
-  tab = open_lines(List.filled_by(9, i => ((250 * i - 1000, 160), (250 * i - 1000, 1440))))
+  tab = open_lines(List.filled_by(9, i => upright(250 * i - 1000, 160, 1440)))
   tab.type("Width", "540")
   expect tab.texts(css(".workshop .totals"))
     == ["576 strips · 18 stays · 882 fasteners · 30 sheets"]
@@ -435,7 +431,7 @@ test "the plan for nine ribs of 32 pairs is legible" {
 
 test "the map is legible with nine ribs that meet, and eight pieces that can't be cut" {
   set_time_limit(240s)
-  tab = open_lines(List.filled_by(9, i => ((250 * i - 1000, 160), (0, 1440))))
+  tab = open_lines(List.filled_by(9, i => [(250 * i - 1000, 160), (0, 1440)]))
   expect tab.count(css(".no-foil")) == 8 and tab.count(css(".label")) == 9
   expect_plan_legible(tab)
 }
@@ -443,9 +439,10 @@ test "the map is legible with nine ribs that meet, and eight pieces that can't b
 test "the plan for a fan of nine ribs of 32 pairs is legible" {
   set_time_limit(240s)
   tips = List.filled_by(9, i => plane.direction(F64(17 * i - 158).to_radians()) * 1282.0)
-  tab = open_lines(
-    tips.map(tip => ((0, 160), (plane.nearest_whole(tip.x), 160 - plane.nearest_whole(tip.y))))
-  )
+  tab = open_lines(tips.map(tip => [
+    (0, 160),
+    (plane.nearest_whole(tip.x), 160 - plane.nearest_whole(tip.y)),
+  ]))
   tab.type("Width", "540")
   expect tab.texts(css(".workshop .totals"))
     == ["576 strips · 18 stays · 882 fasteners · 30 sheets"]
@@ -456,7 +453,7 @@ test "the plan for a fan of nine ribs of 32 pairs is legible" {
 // At 1:7, this piece would fill the room that a sheet has with just its legend.
 test "a tall piece is drawn smaller, to stay clear of the line about where it starts" {
   set_time_limit(120s)
-  tab = open_lines([((0, 100), (0, 1440)), ((0, 100), (480, 740))])
+  tab = open_lines([[(0, 100), (0, 1440)], [(0, 100), (480, 740)]])
   expect 1080 <= rectangle_on(tab, foil_after(1)).1 <= 1110 and scale_on(tab, foil_after(1)) == 8.0
   expect start_lines(tab) == [starts_at(108, 207)]
   expect_plan_legible(tab)

@@ -1,11 +1,6 @@
-import ./plane { Point, point }
+import ./helpers/lines { cabin_bag, sail_of }
+import ./plane { point }
 import ./stroke { Stroke }
-
-const cabin_bag = Suitcase { width: 550, depth: 350 }
-
-fn ribs_on(lines: [List<Point>]) -> List<Rib> {
-  rib.pack(lines.map(line => rib.builds_for(Stroke(line))), cabin_bag).ribs
-}
 
 test "rounding error doesn't add a millimeter to a rectangle, whichever way its ribs lie" {
   (lines, size) = each(
@@ -13,7 +8,10 @@ test "rounding error doesn't add a millimeter to a rectangle, whichever way its 
     ([(1000, 1000, 200, 1000), (1000, 400, 200, 400)], (840, 520)),
     ([(1400, 400, 2200, 400), (1400, 1000, 2200, 1000)], (840, 520)),
   )
-  ribs = ribs_on(lines.map(((x, y, u, v)) => [point(F64(x), F64(y)), point(F64(u), F64(v))]))
+  ribs = sail_of(lines.map(((x, y, u, v)) => Stroke([
+    point(F64(x), F64(y)),
+    point(F64(u), F64(v)),
+  ]))).ribs
   piece = pattern.patterns_for(ribs)[0] else panic("there's no pattern")
   expect (piece.width, piece.height) == size
 }
@@ -22,7 +20,8 @@ type Scribbles = List<[(u8, u8); 3]> where 1 <= it.size <= 3
 
 test "any sail gets exact stays, and a pattern or a note for each gap" (scribbles: Scribbles) {
   set_time_limit(120s)
-  ribs = ribs_on(scribbles.map(line => line.map(((x, y)) => point(F64(x), F64(y)) * 3.0)))
+  ribs =
+    sail_of(scribbles.map(line => Stroke(line.map(((x, y)) => point(F64(x), F64(y)) * 3.0)))).ribs
   sheets = sheets_for(ribs, cabin_bag)
 
   // At 100%, a bar and its rung are the 5 and the 3 of a right triangle. Bars are whole

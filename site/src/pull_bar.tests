@@ -1,8 +1,8 @@
 // The stops, as the page shows them: in words under the slider, and by a ring on the board.
 import test_tabs { BrowserTab, css, wait }
-import ./helpers {
-  Printed, fasteners, number_in, open_sketch, open_straight_rib, open_zigzag, printed_strips,
-}
+import ./helpers/page { open_sketch, open_straight_rib, open_zigzag }
+import ./helpers/printed { Printed, printed_strips }
+import ./helpers/reading { fasteners, number_in }
 import ./plane { Point, point }
 
 with test_tabs

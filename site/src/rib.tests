@@ -1,11 +1,7 @@
 import random
-import ./helpers { furthest_apart, in_steps }
+import ./helpers/lines { cabin_bag, furthest_apart, in_steps, sail_of, stroke_through, upright }
 import ./new_stroke
 import ./sketches { Sketch }
-
-const cabin_bag = Suitcase { width: 550, depth: 350 }
-
-fn ribs_of(sketch: Sketch) -> List<Rib> { pack(sketch.strokes().map(builds_for), cabin_bag).ribs }
 
 test "a straight rib takes more pairs as the suitcase narrows" {
   builds = [builds_for(Stroke([point(500.0, 1000.0), point(500.0, 200.0)]))]
@@ -16,17 +12,19 @@ test "a straight rib takes more pairs as the suitcase narrows" {
 }
 
 test "in the cabin bag, the sketches have 184, 124, 68 and 48 strips" {
-  sails = [Sketch.moth, Sketch.lily, Sketch.comet, Sketch.fern].map(ribs_of)
+  sails = [Sketch.moth, Sketch.lily, Sketch.comet, Sketch.fern].map(
+    sketch => sail_of(sketch.strokes()).ribs
+  )
   expect sails.map(ribs => ribs.sum(rib => 2 * rib.pairs())) == [184, 124, 68, 48]
 }
 
-fn upright_builds(length: Int) -> List<Build> {
-  builds_for(Stroke([point(1200.0, 1500.0), point(1200.0, F64(1500 - length))]))
+fn straight_builds(length: Int) -> List<Build> {
+  builds_for(stroke_through(upright(0, 60, 60 + length)))
 }
 
 test "four uprights of any length from 15 to 60 cm fit the lunch box" {
   lunch_box = Suitcase { width: 240, depth: 170 }
-  expect pack(List.filled(4, upright_builds(10 * each(15..=60))), lunch_box).row.fits_in(lunch_box)
+  expect pack(List.filled(4, straight_builds(10 * each(15..=60))), lunch_box).row.fits_in(lunch_box)
 }
 
 type Length = Int where 150 <= it <= 1400
@@ -35,8 +33,8 @@ type Length = Int where 150 <= it <= 1400
 // can be a little deeper, since shorter bars lock up to 0.2 mm sooner.
 test "a straight rib folds as small as a longer one does" (length: Length, extra: u8) {
   set_time_limit(120s)
-  shorter = upright_builds(length).map(one => one.bundle)
-  for longer in upright_builds(length + Int(extra) / 4) {
+  shorter = straight_builds(length).map(one => one.bundle)
+  for longer in straight_builds(length + Int(extra) / 4) {
     expect shorter.any(own => {
       own.width <= longer.bundle.width
         and (own.depth <= longer.bundle.depth or own.strips == longer.bundle.strips)
@@ -46,7 +44,7 @@ test "a straight rib folds as small as a longer one does" (length: Length, extra
 
 test "folded ribs lie inside the suitcase, and clear of each other" {
   var edge = 1200.0 - 275.0
-  for rib in ribs_of(each(Sketch.lily, Sketch.moth, Sketch.comet, Sketch.fern)) {
+  for rib in sail_of(each(Sketch.lily, Sketch.moth, Sketch.comet, Sketch.fern).strokes()).ribs {
     (low, high) = plane.bounds(pose.joints(rib.crossings(0.0)))
     expect low.x - 5.0 >= edge - 1e-6 and low.y - 5.0 >= 1210.0 - 1e-6 and high.y + 5.0 <= 1560.0
     edge = high.x + 5.0
@@ -58,7 +56,7 @@ test "folded ribs lie inside the suitcase, and clear of each other" {
 test "an open rib is as near its line as it says" {
   // The fern's row is turned, and the lily's isn't.
   sketch = each(Sketch.lily, Sketch.fern)
-  for index, rib in ribs_of(sketch) {
+  for index, rib in sail_of(sketch.strokes()).ribs {
     spine = pose.spine(rib.crossings(1.0))
     expect sketch.strokes()[index].line().all(p => p.distance_from(spine) <= F64(rib.bundle.stray))
     expect rib.bundle.stray <= 12
@@ -167,8 +165,8 @@ test "every build strays just as far as it says, and none is missing" {
 
 test "a handle stays on the board as its rib swings out of a turned row" {
   tip = point(each(100.0, 2300.0), each(100.0, 1500.0))
-  builds = [builds_for(Stroke([point(1200.0, 1300.0), tip]))]
-  sail = pack(builds, Suitcase { width: 150, depth: 350 })
+  sail =
+    sail_of([Stroke([point(1200.0, 1300.0), tip])], suitcase: Suitcase { width: 150, depth: 350 })
   expect sail.row.is_turned
   for step in 0..=20 {
     handle = pose.spine(sail.ribs[0].crossings(F64(step) / 20.0))[sail.ribs[0].pairs()]
@@ -213,7 +211,7 @@ test "scribbles that are said to fit lie inside the suitcase, and clear of each 
 ) {
   strokes = scribbles.map(corners => Stroke(corners.map(((x, y)) => point(F64(x), F64(y)) * 2.0)))
   suitcase = Suitcase { width, depth }
-  sail = pack(strokes.map(builds_for), suitcase)
+  sail = sail_of(strokes, suitcase: suitcase)
   expect sail.row.bundles.map(bundle => Int(bundle.strips)) == sail.ribs.map(rib => 2 * rib.pairs())
   if sail.row.fits_in(suitcase) { expect_stowed(sail.ribs, suitcase) }
 }
@@ -229,7 +227,7 @@ test "a wave keeps to its line in a briefcase, if its straight neighbors can mak
     List.filled_by(101, i => point(200.0 + 12.0 * F64(i), 400.0 + 250.0 * (F64(i) / 10.0).sin()))
   straight = [point(1800.0, 1500.0), point(1800.0, 700.0)]
   briefcase = Suitcase { width: 440, depth: 320 }
-  sail = pack([Stroke(wave), Stroke(straight), Stroke(straight)].map(builds_for), briefcase)
+  sail = sail_of([Stroke(wave), Stroke(straight), Stroke(straight)], suitcase: briefcase)
   expect sail.row.fits_in(briefcase)
   for rib in sail.ribs { expect rib.bundle.stray <= 12 }
 }
@@ -242,7 +240,7 @@ test "any line that's accepted, up to the board's size, gets a rib that opens an
   var strokes: stroke.Strokes = []
   drawn = corners.map(((x, y)) => point(F64(x) * 2400.0, F64(y) * 1600.0) / 255.0)
   _ = new_stroke.add(edit strokes, drawn) catch _ { return }
-  rib = pack(strokes.map(builds_for), cabin_bag).ribs[0]
+  rib = sail_of(strokes).ribs[0]
   travel = rib.travel
 
   // A rung's width shows how far a chain is open.

@@ -1,17 +1,14 @@
-import ./packing { Suitcase }
+import ./helpers/lines { sail_of }
 import ./plane { direction, point }
 import ./stroke { Stroke }
 
-fn rib_on_arc(radius: F64, start: F64, sweep: F64) -> Rib {
-  line = List.filled_by(
-    100,
-    i => point(1200.0, 800.0) + direction(start + sweep * F64(i) / 99.0) * radius,
-  )
-  rib.pack([rib.builds_for(Stroke(line))], Suitcase { width: 550, depth: 350 }).ribs[0]
+fn arc_of(radius: F64, start: F64, sweep: F64) -> Stroke {
+  center = point(1200.0, 800.0)
+  Stroke(List.filled_by(100, i => center + direction(start + sweep * F64(i) / 99.0) * radius))
 }
 
 test "a wide arc that's pulled to its far stop can be led back into the suitcase" {
-  arc = rib_on_arc(500.0, 0.0, 4.0)
+  arc = sail_of([arc_of(500.0, 0.0, 4.0)]).ribs[0]
   track = Track(arc)
   var pull = arc.travel.most_pull()
   for place in track.points.reversed() { pull = track.pull_toward(place, pull) }
@@ -26,7 +23,7 @@ test "any handle stays under a pointer that follows its track, from stop to stop
   sweep: i8,
 ) {
   set_time_limit(120s)
-  arc = rib_on_arc(F64(radius), F64(start) / 40.0, F64(sweep) / 18.0)
+  arc = sail_of([arc_of(F64(radius), F64(start) / 40.0, F64(sweep) / 18.0)]).ribs[0]
   track = Track(arc)
   var pull = 0.0
   for (places, stop) in [

@@ -1,5 +1,5 @@
 import ./board_area { Dot, keep_on_board }
-import ./helpers { furthest_apart, in_steps }
+import ./helpers/lines { furthest_apart, in_steps }
 
 test "a trail stays within a millimeter of the pointer, anywhere on the board" (
   corners: [Dot; 5],

@@ -1,8 +1,8 @@
 import test_tabs { BoundingBox, BrowserTab, css, open_tab, wait }
-import ./helpers {
-  bars, boxes_on, expect_apart, fasteners, is_inside, number_in, open_drawing, open_sketch,
-  open_straight_rib, open_two_uprights, open_zigzag, printed_strips,
-}
+import ./helpers/lines { upright }
+import ./helpers/page { open_lines, open_sketch, open_straight_rib, open_two_uprights, open_zigzag }
+import ./helpers/printed { boxes_on, expect_apart, is_inside, printed_strips }
+import ./helpers/reading { bars, fasteners, number_in }
 import ./plane { Point, direction, point }
 
 with test_tabs
@@ -110,17 +110,17 @@ fn expect_legible(
   }
 }
 
+fn open_longest_bars() -> BrowserTab { open_lines([[(-1000, 960), (536, 960)]]) }
+
 test "the longest strips are printed whole and apart, under a true ruler" {
-  tab = open_drawing(`[{"dots":[{"x":200,"y":600},{"x":1736,"y":600}]}]`)
+  tab = open_longest_bars()
   expect tab.texts(css(".make-up")) == ["8 pairs of 240 mm"]
   expect_fit_to_cut(tab, [14, 2])
 }
 
 test "the shortest strips are printed whole and apart, in four columns" {
   set_time_limit(120s)
-  tab = open_drawing(
-    `[{"dots":[{"x":500,"y":1400},{"x":500,"y":120}]},{"dots":[{"x":1900,"y":1400},{"x":1900,"y":120}]}]`
-  )
+  tab = open_lines([upright(-700, 160, 1440), upright(700, 160, 1440)])
   tab.type("Width", "100")
   expect tab.texts(css(".make-up")) == ["32 pairs of 50 mm", "32 pairs of 50 mm"]
   expect_fit_to_cut(tab, [56, 8, 56, 8])
@@ -229,12 +229,7 @@ test "strips that are held by their stays take the shape that's on the board" {
 test "the shortest and the longest stays are printed whole and apart, with room for their words" {
   set_time_limit(120s)
   is_short = each(true, false)
-  tab = if is_short {
-    open_zigzag()
-  } else {
-    open_drawing(`[{"dots":[{"x":200,"y":600},{"x":1736,"y":600}]}]`)
-  }
-
+  tab = if is_short { open_zigzag() } else { open_longest_bars() }
   tab.set_printing(true)
   (sheet, span) = if is_short { (2, 30.0) } else { (3, 144.0) }
   (outlines, holes) = (boxes_on(tab, sheet, "rect"), boxes_on(tab, sheet, "circle"))
