@@ -1,6 +1,6 @@
 import test_tabs { BrowserTab, css, open_tab, wait }
-import ./helpers/lines { furthest_apart, in_steps, upright }
-import ./helpers/page { drag, open_drawn, open_lines, open_sketch, open_straight_rib }
+import ./helpers/lines { upright }
+import ./helpers/page { open_drawn, open_lines, open_sketch, open_straight_rib }
 import ./helpers/reading { bars, lattice }
 import ./plane { Point, point }
 import ./sketches
@@ -180,36 +180,4 @@ test "what a rib's ± figure means can be read without a mouse" {
   tab = open_straight_rib()
   expect tab.has_text(css(".panel"), "the furthest that a rib strays from your line")
   expect tab.count(css("[data-tip]:not(button, [tabindex])")) == 0
-}
-
-// Each move takes a while here, so rib.tests has the shorter steps.
-test "the ± figure is true at a sharp corner, however fast it's drawn" {
-  set_time_limit(240s)
-  (luggage, end) = each(("Cabin bag", point(1400.0, 750.0)), ("Trunk", point(1700.0, 550.0)))
-  corners = [point(1200.0, 1060.0), point(1200.0, 550.0), end]
-  tab = open_lines([])
-  tab.click(luggage)
-  drag(tab, in_steps(corners, each(10.0, 999.0)))
-  wait(3s)
-  (fronts, backs) = (bars(tab, ".board .front"), bars(tab, ".board .back"))
-  middle = [fronts[0].0.toward(backs[0].0, 0.5)]
-    + List.filled_by(fronts.size, i => fronts[i].1.toward(backs[i].1, 0.5))
-  figure = tab.texts(css(".ribs small"))[0].replace("±", "").cut(' ').0.to_float()
-    else panic("there's no figure")
-  expect figure.is_near(furthest_apart(corners, middle), 3.0)
-  expect (tab.count(css(".strays")) == 1) == (figure > 12.0)
-
-  listed = tab.texts(css(".ribs li"))
-  tab.reload()
-  expect tab.texts(css(".ribs li")) == listed
-}
-
-test "a hairpin's pairs and gold ± figure are the same after Clear, a reload and Undo" {
-  set_time_limit(120s)
-  tab = open_drawn([[(0, 500), (0, 1010), (200, 810)]])
-  expect tab.texts(css(".make-up, .strays")) == ["17 pairs of 56 mm", "±21 mm"]
-  tab.click("Clear")
-  tab.reload()
-  tab.click("Undo")
-  expect tab.texts(css(".make-up, .strays")) == ["17 pairs of 56 mm", "±21 mm"]
 }

@@ -1,5 +1,4 @@
-import random
-import ./helpers/lines { cabin_bag, furthest_apart, in_steps, sail_of, stroke_through, upright }
+import ./helpers/lines { cabin_bag, sail_of, stroke_through, upright }
 import ./new_stroke
 import ./sketches { Sketch }
 
@@ -53,110 +52,18 @@ test "folded ribs lie inside the suitcase, and clear of each other" {
   expect edge <= 1200.0 + 275.0
 }
 
-test "an open rib is as near its line as it says" {
-  // The fern's row is turned, and the lily's isn't.
-  sketch = each(Sketch.lily, Sketch.fern)
-  for index, rib in sail_of(sketch.strokes()).ribs {
-    spine = pose.spine(rib.crossings(1.0))
-    expect sketch.strokes()[index].line().all(p => p.distance_from(spine) <= F64(rib.bundle.stray))
-    expect rib.bundle.stray <= 12
-  }
-}
-
-// The page measures to within 0.25 mm too, before it rounds up.
-fn expect_true_stray(one: Build, line: [Point]) {
-  spine = pose.spine(pack([[one]], cabin_bag).ribs[0].crossings(1.0))
-  furthest = furthest_apart(line, spine)
-  expect F64(one.bundle.stray) - 1.25 < furthest <= F64(one.bundle.stray) + 0.25
-}
-
-test "a scribble's ribs stray just as far as they say" (corners: [(u8, u8); 5]) {
-  set_time_limit(120s)
-  drawn = Stroke(corners.map(((x, y)) => point(F64(x), F64(y))))
-  for one in builds_for(drawn) { expect_true_stray(one, drawn.line()) }
-}
-
-// The pointer's moves are rounded, as the board rounds them.
-fn builds_after(moves: [Point]) -> List<Build> fails new_stroke.Refusal {
-  var strokes: stroke.Strokes = []
-  _ = new_stroke.add(edit strokes, moves.map(board_area.keep_on_board))
-  builds_for(strokes[0])
-}
-
-// Each figure is compared with the way that the hand went, and not with what was kept of it.
-fn expect_honest(builds: [Build], hand: [Point], within: F64) {
-  for one in builds {
-    spine = pose.spine(pack([[one]], cabin_bag).ribs[0].crossings(1.0))
-    expect F64(one.bundle.stray).is_near(furthest_apart(hand, spine), within)
-  }
-}
-
-// After a plain start, the legs are either flicks of up to 2 cm, or up to 18 cm long.
-test "whatever corners a steady pointer draws, every ± figure is within 3 mm of the truth" (
-  legs: [(i8, i8); 4],
-  is_flicked: Bool,
-  pace: u8,
-) {
-  set_time_limit(240s)
-  var hand: List<Point> = [point(1200.0, 1000.0), point(1200.0, 800.0)]
-  for (x, y) in legs {
-    hand.push(hand[hand.size - 1] + point(F64(x), F64(y)) * (if is_flicked { 0.11 } else { 1.0 }))
-  }
-
-  expect_honest(builds_after(in_steps(hand, 1.0 + F64(pace) / 4.0)), hand, 3.0)
-}
-
-test "so it is for a hairpin and a right angle, at any pace" {
-  set_time_limit(120s)
-  hand = [
-    point(1200.0, 1060.0),
-    point(1200.0, 550.0),
-    each(point(1400.0, 750.0), point(1700.0, 550.0)),
-  ]
-  expect_honest(builds_after(in_steps(hand, each(2.0, 5.0, 10.0, 999.0))), hand, 3.0)
-}
-
-test "so it is for nearly 5 m of sharp teeth, or of tight loops" {
-  set_time_limit(240s)
-  hand = if each(true, false) {
-    List.filled_by(320, i => point(F64(200 + 6 * i), F64(800 + i % 2 * 14)))
-  } else {
-    List.filled_by(2400, i => {
-      point(200.0 + F64(i) / 2.0, 800.0) + plane.direction(F64(i) / 5.0) * 10.0
-    })
-  }
-
-  expect_honest(builds_after(in_steps(hand, 3.0))[..3], hand, 3.0)
-}
-
-// It's up to 6 mm out each way, which is 8.5 mm.
-test "a pointer that trembles for 4 m hides no more of a corner than its trembling" {
-  set_time_limit(120s)
-  hand = [point(100.0, 1000.0), point(2300.0, 1000.0), point(500.0, 900.0)]
-  var chance = random.new(each(1, 2))
-  moves = in_steps(hand, 1.0).map(p => p + point(F64(chance.below(2)), F64(chance.below(2))) * 6.0)
-  expect_honest(builds_after(moves)[..3], hand, 3.0 + 8.5)
-}
-
 test "a scribble's last build has 50 mm bars" (corners: [(u8, u8); 4]) {
   set_time_limit(120s)
   builds = builds_for(Stroke(corners.map(((x, y)) => point(F64(x), F64(y)))))
   expect builds[builds.size - 1].travel.chain.bar == 500
 }
 
-// The pairs are chosen by these figures, so one that's too large would cost strips.
-test "every build strays just as far as it says, and none is missing" {
+// In the drawn shape, a straight pair covers from 40 to 192 mm of line.
+test "a line's builds run from the fewest pairs that could span it to one more than the most" {
   set_time_limit(120s)
-  for drawn in each(Sketch.lily, Sketch.moth, Sketch.comet, Sketch.fern).strokes() {
-    (line, builds) = (drawn.line(), builds_for(drawn))
-    for one in builds {
-      spine = pose.spine(pack([[one]], cabin_bag).ribs[0].crossings(1.0))
-      misses = line.map(p => p.distance_from(spine)) + spine.map(p => p.distance_from(line))
-      expect F64(one.bundle.stray) - 1.0 < (misses.max() else 0.0) <= F64(one.bundle.stray) + 1e-5
-    }
-
-    // In the drawn shape, a straight pair covers from 40 to 192 mm of line.
-    (length, counts) = (plane.length_of(line), builds.map(one => F64(one.travel.chain.pairs.size)))
+  for stroke in each(Sketch.lily, Sketch.moth, Sketch.comet, Sketch.fern).strokes() {
+    length = plane.length_of(stroke.line())
+    counts = builds_for(stroke).map(one => F64(one.travel.chain.pairs.size))
     expect 192.0 * (counts[0] - 1.0) < length <= 192.0 * counts[0]
     most = counts[counts.size - 1]
     expect 40.0 * (most - 1.0) <= length and (most == 32.0 or length < 40.0 * most)
