@@ -1,4 +1,8 @@
+import test_tabs { css }
 import ./helpers/lines { Places, from_mark }
+import ./helpers/page { open_drawn }
+import ./helpers/plan { foil_after, holes_on, rectangles, rows_on, the_map }
+import ./helpers/reading { dashed_paths }
 import ./new_stroke
 import ./plane { Point, direction, point }
 import ./sketches { Sketch }
@@ -123,4 +127,49 @@ test "these sails are numbered alike in every order of drawing" {
 test "a sketch that's traced in any order keeps its order and its roots" {
   lines = each(Sketch.lily, Sketch.moth, Sketch.comet, Sketch.fern).strokes().map(one => one.line())
   for shuffle in 0..720 { expect numbered(lines, u32(shuffle)) == in_order(lines.size) }
+}
+
+// On the page, where the order decides which ribs each piece of foil joins
+
+test "a fan's short outer rib comes last, so that foil joins neighbors" with test_tabs {
+  set_time_limit(120s)
+  tab = open_drawn([(400, 560), (0, 1400), (700, 1200)].map(tip => [(0, 500), tip]))
+  expect tab.texts(css(".make-up")).map(text => text[..7]) == ["7 pairs", "7 pairs", "3 pairs"]
+  expect rectangles(tab) == [(656, 813), (541, 614)]
+  expect holes_on(tab, foil_after(2)) == [208, 211, 214, 217, 220, 223, 310, 307]
+}
+
+test "a short upright stays between two long ones, from whichever end they're drawn"
+    with test_tabs {
+  set_time_limit(120s)
+  lines: List<Places> = [
+    [(1000, 300), (1000, 1500)],
+    [(600, 300), (600, 1500)],
+    [(800, 1000), (800, 1500)],
+  ]
+  tab = open_drawn(if each(true, false) { lines } else { lines.map(line => line.reversed()) })
+  expect rows_on(tab, the_map).has((101, 550, 300)) and rows_on(tab, the_map).has((201, 753, 1000))
+  expect rectangles(tab) == [(144, 1243), (144, 1243)]
+}
+
+test "level ribs that run to the right are numbered from the top" with test_tabs {
+  set_time_limit(120s)
+  tab = open_drawn([
+    [(-600, 600), (610, 600)],
+    [(-610, 1000), (600, 1000)],
+    [(-600, 1400), (610, 1400)],
+  ])
+  expect rows_on(tab, the_map).has((101, -600, 1450))
+    and rows_on(tab, the_map).has((201, -610, 1050))
+  expect rectangles(tab) == [(1260, 340), (1260, 340)] and tab.count(css(".paper")) == 11
+}
+
+test "ribs that are 13° apart go by their sides, and ribs that are 15° apart by their middles"
+    with test_tabs {
+  set_time_limit(120s)
+  (tip, upright_rib) = each(((895, 1400), 1), ((905, 1400), 2))
+  both: List<Places> = [[(600, 300), (600, 1100)], [(800, 1000), tip]]
+  tab = open_drawn(if each(true, false) { both } else { both.reversed() })
+  expect tab.count(css(".lattice")) == 2
+  expect dashed_paths(tab)[upright_rib - 1].starts_with("M1800.00 1260.00L")
 }

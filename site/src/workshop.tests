@@ -1,6 +1,7 @@
-import test_tabs { BoundingBox, BrowserTab, css, open_tab, wait }
+import test_tabs { BoundingBox, BrowserTab, css, open_tab }
 import ./helpers/lines { upright }
 import ./helpers/page { open_lines, open_sketch, open_straight_rib, open_two_uprights, open_zigzag }
+import ./helpers/plan { whole_plan }
 import ./helpers/printed { boxes_on, expect_apart, is_inside, printed_strips }
 import ./helpers/reading { bars, fasteners, number_in }
 import ./plane { Point, direction, point }
@@ -268,4 +269,17 @@ test "the steps go on to rigging and folding away, and are printed as they're sh
   tab.set_printing(true)
   expect tab.texts(css(".step text")).join(" ")
     == List.filled_by(9, i => "{i + 1}. {shown[i]}").join(" ")
+}
+
+test "Clear leaves no sheet and no word about foil, and Undo brings the plan back" {
+  set_time_limit(120s)
+  tab = open_sketch(each("Moth", "Fern"))
+  plan = whole_plan(tab)
+  expect tab.has_text(css("main"), "foil") and tab.is_enabled(css(".workshop button"))
+  tab.click("Clear")
+  expect tab.count(css(".paper")) == 0 and not tab.screen().lower_ascii().contains("foil")
+  expect tab.is_disabled(css(".workshop button")) and tab.is_disabled(css(".panel .row button"))
+  expect tab.texts(css(".workshop .totals")) == ["0 strips · 0 stays · 0 fasteners · 0 sheets"]
+  tab.click("Undo")
+  expect whole_plan(tab) == plan
 }
