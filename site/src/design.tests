@@ -15,7 +15,7 @@ test "a drawing that a sketch or Clear replaced can be had back after a reload" 
   expect dashed_paths(tab) == own
 }
 
-test "it can be had back after a change in another tab" {
+test "a drawing that was replaced can be had back after a change in another tab" {
   tab = open_straight_rib()
   own = dashed_paths(tab)
   tab.click("Fern")

@@ -60,7 +60,7 @@ fn dot(a: [F64], b: [F64]) -> F64 {
   sum
 }
 
-test "it finds where a circle meets a line" {
+test "minimizing finds where a circle meets a line" {
   found = minimize([5.0, 5.0], v => [v[0] * v[0] + v[1] * v[1] - 25.0, v[1] - v[0] - 1.0])
   expect found[0].is_near(3.0, 1e-6) and found[1].is_near(4.0, 1e-6)
 }

@@ -3,7 +3,7 @@ import ./plane { point }
 
 fn downward(right: Int) -> List<Point> { upright(right, 1360, 560).map(from_mark) }
 
-test "strokes go from left to right, and start near the suitcase" {
+test "uprights that are drawn toward the mark are turned round, and placed from left to right" {
   var strokes: Strokes = []
   for (right, place) in [(300, 0), (-800, 0), (-300, 1)] {
     expect add(edit strokes, downward(right)) == place

@@ -54,7 +54,7 @@ test "a fan goes clockwise from straight down, whatever its lengths and the orde
   expect numbered(lines, shuffle, among: [first_rib(spot)]) == in_order(lines.size)
 }
 
-test "so does one whose roots miss their spot by up to 49 mm, if its ribs are 12° apart" (
+test "a fan goes clockwise if its roots miss their spot by up to 49 mm, and its ribs are 12° apart" (
   ribs: [(u16, (u8, i8, i8)); 8],
   shuffle: u32,
 ) {
@@ -117,7 +117,7 @@ const sails: List<List<Places>> = [
   [[(0, 400), (0, 700)], [(0, 400), (0, 900)], [(0, 1000), (0, 1400)]],
 ]
 
-test "these sails are numbered alike in every order of drawing" {
+test "sails of uneven fans, rows and ribs in line are numbered alike in any order of drawing" {
   for sail in sails {
     lines = sail.map(ends => ends.map(from_mark))
     for shuffle in 0..24 { expect numbered(lines, u32(shuffle)) == in_order(lines.size) }

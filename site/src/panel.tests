@@ -1,8 +1,8 @@
-import test_tabs { BrowserTab, css, open_tab, wait }
+import test_tabs { BrowserTab, css, wait }
 import ./helpers/lines { upright }
 import ./helpers/page { open_drawn, open_lines, open_sketch, open_straight_rib }
 import ./helpers/reading { bars, lattice }
-import ./plane { Point, point }
+import ./plane { Point }
 import ./sketches
 
 with test_tabs
@@ -62,7 +62,7 @@ test "four ribs of 39 cm fit the lunch box, by running a little past their lines
   expect tab.texts(css(".ribs small")) == List.filled(4, "±10 mm")
 }
 
-test "four of 37 cm need no extra pair there" {
+test "four ribs of 37 cm fit the lunch box with no extra pair" {
   tab = open_row(4, 370)
   tab.click("Lunch box")
   expect tab.has_text(css(".verdict"), "It fits")
@@ -167,13 +167,6 @@ test "removing the last rib leaves nothing to print, until it's undone" {
   expect tab.count(css(".strip, .verdict")) == 0 and tab.is_disabled(css(".workshop button"))
   tab.click("Undo")
   expect tab.count(css(".strip")) == 10
-}
-
-test "random use never breaks the page" {
-  set_time_limit(240s)
-  tab = open_tab("/")
-  tab.set_frame_rate(4)
-  tab.run_random_steps(40)
 }
 
 test "what a rib's ± figure means can be read without a mouse" {

@@ -26,7 +26,7 @@ test "a line's one end that's within 50 mm of a root is its own root" {
 }
 
 // The first line is 560 mm long, and its ends are 390 and 250 mm from the mark.
-test "any other line is only turned round if it nears the mark by over a quarter of its span" {
+test "a line off any root is only turned round if it nears the mark by over a quarter of its span" {
   expect root_of((-360, 150), (200, 150)) == from_mark((-360, 150))
   expect root_of((-361, 150), (200, 150)) == from_mark((200, 150))
 }

@@ -57,6 +57,9 @@ pub fn open_zigzag() -> BrowserTab {
   open_lines([List.filled_by(7, i => (i % 2 * 120 - 300, 360 + i * 60))])
 }
 
+// One straight rib, of eight pairs of 240 mm bars.
+pub fn open_longest_bars() -> BrowserTab { open_lines([[(-1000, 960), (536, 960)]]) }
+
 pub fn open_sketch(label: Str) -> BrowserTab {
   tab = open_straight_rib()
   tab.click(label)

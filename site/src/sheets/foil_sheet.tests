@@ -1,10 +1,7 @@
 import test_tabs { BrowserTab, css, wait }
 import ../helpers/lines { Places }
 import ../helpers/page { draw, open_drawn, open_lines, open_sketch, open_two_uprights }
-import ../helpers/plan {
-  as_point, expect_near, expect_notes, foil_after, holes_on, measured, on_board, rectangle_on,
-  rows_on, start_lines, starts_at, the_map, whole_plan,
-}
+import ../helpers/plan { as_point, expect_near, expect_notes, foil_after, holes_on, measured, on_board, rectangle_on, rows_on, start_lines, starts_at, the_map, whole_plan }
 import ../helpers/reading { fasteners }
 import ../plane { point }
 
@@ -115,7 +112,7 @@ test "a fan of three has two pieces, even when it's folded away" {
   expect whole_plan(tab) == plan
 }
 
-test "the two sides may lose different numbers of holes" {
+test "a shortened piece's two sides may lose different numbers of holes" {
   tab = open_lines([[(0, 500), (0, 1300)], [(0, 700), (480, 1340)]])
   expect rectangle_on(tab, foil_after(1)) == (412, 436)
   expect holes_on(tab, foil_after(1)) == [111, 114, 117, 216, 213, 210, 207]
