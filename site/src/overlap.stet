@@ -1,7 +1,8 @@
 // Where two ribs that overlap at the root part. A *side* is a line through a rib's holes from root
 // to tip, with an edge for each pair.
-import ./edge { Edge, GridPoint }
-import ./outline
+import ./edge { Edge, GridPoint, share_a_point }
+
+part proofs/overlap
 
 // The hole that a piece starts at on each side, counted from 0 at its root.
 pub data Start { first: Size, next: Size }
@@ -36,14 +37,23 @@ pub fn start_beyond(first: [GridPoint], next: [GridPoint]) -> Start? {
 // Tries the edge that leads to the first side's hole `i` against the one to the next's hole `j`.
 fn cross_before_halfway(first: [GridPoint], next: [GridPoint], i: Size, j: Size) -> Bool {
   (a, b) = (Edge { from: first[i - 1], to: first[i] }, Edge { from: next[j - 1], to: next[j] })
-  at = outline.meeting_of(a, b) else return false
+  at = meeting_of(a, b) else return false
   2 * ((i - 1) * at.whole + at.s) < (first.size - 1) * at.whole
     and 2 * ((j - 1) * at.whole + at.t) < (next.size - 1) * at.whole
 }
 
-spec fn is_just_beyond(start: Start, first: [GridPoint], next: [GridPoint]) -> Bool {
-  1 <= start.first <= first.size / 2
-    and 1 <= start.next <= next.size / 2
-    and (any j in 1..next.size { cross_before_halfway(first, next, start.first, j) })
-    and any i in 1..first.size { cross_before_halfway(first, next, i, start.next) }
+// A point that's `s` parts in `whole` of the way along one edge, and `t` along another.
+data Meeting { s: Int, t: Int, whole: Int }
+
+// Where two edges cross or touch, unless they're parallel. An edge's far end doesn't count, since
+// it belongs to the edge that follows.
+fn meeting_of(a: Edge, b: Edge) -> Meeting? {
+  claim if result is some(found) {
+    share_a_point(a, b, found.s, found.t, found.whole) and max(found.s, found.t) < found.whole
+  }
+
+  (s, t) = (b.side_of(a.from), -a.side_of(b.from))
+  whole = s - b.side_of(a.to)
+  at = if whole < 0 { Meeting { s: -s, t: -t, whole: -whole } } else { Meeting { s, t, whole } }
+  if 0 <= at.s < at.whole and 0 <= at.t < at.whole { at } else { none }
 }
