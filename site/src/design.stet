@@ -5,6 +5,7 @@ import ./new_stroke
 import ./packing { Suitcase }
 import ./plane { Point }
 import ./rib
+import ./sail { pack }
 import ./sketches { Sketch }
 import ./stroke { Strokes }
 
@@ -22,7 +23,7 @@ pub live can_redo = @saved_drawing.value.can_redo()
 
 // Fitting is the slow part, and doesn't depend on the suitcase.
 live builds = @strokes.map(rib.builds_for)
-live sail = rib.pack(@builds, @suitcase)
+live sail = pack(@builds, @suitcase)
 pub live ribs = @sail.ribs
 pub live folded_size = @sail.row.size()
 pub live fits = @sail.row.fits_in(@suitcase)

@@ -1,8 +1,7 @@
 // The ways to build a stroke as a chain, and the rib that one of them becomes on the board.
-import ./board_area { mark }
 import ./chain { millimeters }
 import ./fit { Bars }
-import ./packing { Bundle, Choices, Row, Suitcase }
+import ./packing { Bundle }
 import ./plane { Point, point, round_up }
 import ./pose { Crossing }
 import ./stroke { Stroke }
@@ -24,8 +23,6 @@ pub data Rib {
   stowed: Placement,
   swing: F64,
 }
-
-pub data Sail { ribs: List<Rib>, row: Row }
 
 // One build for each number of pairs, leaving out those whose bars would be too long or too short.
 pub fn builds_for(stroke: Stroke) -> List<Build> {
@@ -73,66 +70,6 @@ fn build(stroke: Stroke, pairs: Size, bars: Bars) -> Build {
       strips: u16(2 * pairs),
     },
   }
-}
-
-// Chooses a build for each stroke, and spreads them along one side of the suitcase. If they don't
-// fit, they're folded as tightly as they can be, and stick out.
-pub fn pack(strokes: [List<Build>], suitcase: Suitcase) -> Sail {
-  // All that's proved of a row is about this suitcase, and every build of these strokes.
-  claim result.row == packing.arrange(choices_of(strokes), suitcase)
-
-  // Each stroke has a rib, numbered as its sheets are, and built as the row was measured.
-  claim result.ribs.size == strokes.size
-  claim every i, one in result.ribs {
-    one.number == i + 1
-      and one.bundle == result.row.bundles[i]
-      and one.bundle == strokes[i][result.row.picks[i]].bundle
-      and one.travel == strokes[i][result.row.picks[i]].travel
-  }
-
-  row = packing.arrange(choices_of(strokes), suitcase)
-  chosen = List.filled_by(strokes.size, i => strokes[i][row.picks[i]])
-
-  // The row is laid out around the middle of the suitcase, and turned about it as one piece.
-  room = suitcase.room(row.is_turned)
-  middle = mark - point(0.0, F64(suitcase.depth) / 2.0)
-  turn = if row.is_turned { 90.0.to_radians() } else { 0.0 }
-  filled = F64(packing.total_width(row.bundles))
-  spare = max(F64(room.width) - filled, 0.0)
-  var ribs = List<Rib>(), left = -(filled + spare) / 2.0
-  for index, one in chosen {
-    left += spare / F64(chosen.size + 1)
-    depth = F64(one.bundle.depth)
-    top = min(F64(room.depth) / 2.0 - depth, -depth / 2.0)
-    stowed = Placement {
-      root: middle + (point(left, top) + one.folded.root).turned(plane.direction(turn)),
-      heading: one.folded.heading + turn,
-    }
-
-    // The short way round from upright is through the sky. From a turned row it may not be.
-    swing = plane.direction(one.open.heading - one.folded.heading).angle() - turn
-    ribs.push(Rib {
-      number: index + 1,
-      travel: one.travel,
-      bundle: one.bundle,
-      open: one.open,
-      stowed,
-      swing,
-    })
-
-    left += F64(one.bundle.width)
-  }
-
-  Sail { ribs, row }
-}
-
-fn choices_of(strokes: [List<Build>]) -> List<Choices> {
-  claim result.size == strokes.size
-  claim every i, builds in strokes { result[i] == builds.map(one => one.bundle) }
-
-  var choices = List<Choices>()
-  for builds in strokes { choices.push(builds.map(one => one.bundle)) }
-  choices
 }
 
 // As a rib opens, it's also lifted out of the suitcase and over to its line.

@@ -14,12 +14,13 @@ import ./new_stroke { Refusal }
 import ./plane { Point, point }
 import ./pose
 import ./rib { Build, builds_for }
+import ./sail
 import ./sketches { Sketch }
 import ./stroke { Stroke, Strokes }
 
 // A build's figure, and the line down its middle when it's open on the board.
 fn figure_and_middle(one: Build) -> (F64, List<Point>) {
-  (F64(one.bundle.stray), pose.spine(rib.pack([[one]], cabin_bag).ribs[0].crossings(1.0)))
+  (F64(one.bundle.stray), pose.spine(sail.pack([[one]], cabin_bag).ribs[0].crossings(1.0)))
 }
 
 // 1. Against the stroke

@@ -1,7 +1,8 @@
 // Lines to test with, and the ribs that they become.
 import ../packing { Suitcase }
 import ../plane { Point, point }
-import ../rib { Sail }
+import ../rib
+import ../sail { Sail }
 import ../stroke { Stroke }
 
 // A line's corners, each as (right, above) in millimeters from the mark, as the plan gives places.
@@ -20,7 +21,7 @@ pub fn upright(right: Int, from: Int, to: Int) -> Places { [(right, from), (righ
 pub fn stroke_through(places: Places) -> Stroke { Stroke(places.map(from_mark)) }
 
 pub fn sail_of(strokes: [Stroke], suitcase: Suitcase = cabin_bag) -> Sail {
-  rib.pack(strokes.map(rib.builds_for), suitcase)
+  sail.pack(strokes.map(rib.builds_for), suitcase)
 }
 
 // Where a steady pointer is seen on its way through some corners, in steps of at most `step`.
