@@ -3,11 +3,12 @@ import icons { Icon }
 import ./chain { millimeters, strip_width }
 import ./design
 import ./numbering
-import ./paper { Paper, heading_height }
-import ./plan_sheets { FoilSheet, MapSheet }
-import ./printout
+import ./sheets/paper { Paper, heading_height }
+import ./sheets/plan_sheets { FoilSheet, MapSheet }
+import ./sheets/printout
+import ./sheets/steps { StepList, StepSheet }
+import ./sheets/strip_layout { StripLayout, row_height }
 import ./stays { Stay }
-import ./steps { StepList, StepSheet }
 import ./strips { Strip }
 
 live sheets = printout.sheets_for(design.ribs, design.suitcase)
@@ -53,7 +54,7 @@ pub view Workshop() {
   </section>
 }
 
-view StripSheet(sheet: strips.Sheet, place: Str) {
+view StripSheet(sheet: StripLayout, place: Str) {
   length = millimeters(sheet.cutouts[0].strip.length)
 
   <Paper
@@ -77,7 +78,7 @@ view StaySheet(held: [Stay], place: Str) {
     role="img"
   >
     for row, stay in held key row {
-      y = millimeters(row * strips.row_height) + heading_height
+      y = millimeters(row * row_height) + heading_height
       <g transform="translate(0 {y})"><StayOutline stay={stay}/></g>
     }
   </Paper>

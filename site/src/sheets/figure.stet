@@ -1,5 +1,5 @@
 // Fits a drawing of the model onto a sheet, and finds a clear place for each of its labels.
-import ./plane { Point, direction, point }
+import ../plane { Point, direction, point }
 
 // These are in millimeters on the paper. A label has up to three digits.
 pub const mark_radius = 2.0

@@ -1,13 +1,13 @@
 // What the map shows of the open sail.
-import ./board_area { mark }
+import ../board_area { mark }
+import ../numbering { free_joints }
+import ../packing { Suitcase }
+import ../pattern { Pattern }
+import ../plane { Point, point }
+import ../pose { Crossing }
+import ../rib { Rib }
+import ../survey { Hole }
 import ./figure { Target }
-import ./numbering { free_joints }
-import ./packing { Suitcase }
-import ./pattern { Pattern }
-import ./plane { Point, point }
-import ./pose { Crossing }
-import ./rib { Rib }
-import ./survey { Hole }
 
 // A point that's this far from the middle of every other rib can't be taken for one of theirs.
 const well_apart = 150.0

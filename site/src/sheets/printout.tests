@@ -1,6 +1,6 @@
-import ./helpers/lines { cabin_bag, sail_of }
-import ./plane { point }
-import ./stroke { Stroke }
+import ../helpers/lines { cabin_bag, sail_of }
+import ../plane { point }
+import ../stroke { Stroke }
 
 test "rounding error doesn't add a millimeter to a rectangle, whichever way its ribs lie" {
   (lines, size) = each(

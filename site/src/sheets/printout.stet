@@ -1,18 +1,18 @@
 // Everything that's printed for a sail, sheet by sheet.
-import ./packing { Suitcase }
-import ./pattern { Pattern }
-import ./rib { Rib }
+import ../packing { Suitcase }
+import ../pattern { Pattern }
+import ../rib { Rib }
+import ../stays { Stay }
 import ./sail_map { SailMap }
-import ./stays { Stay }
-import ./strips
+import ./strip_layout { StripLayout }
 
-pub type Sheet = strips(strips.Sheet) | stays(List<Stay>) | map(SailMap) | foil(Pattern) | steps
+pub type Sheet = strips(StripLayout) | stays(List<Stay>) | map(SailMap) | foil(Pattern) | steps
 
 pub fn sheets_for(ribs: [Rib], suitcase: Suitcase) -> List<Sheet> {
   claim result.is_empty() == ribs.is_empty()
 
   // The strips' sheets come first, unchanged, and no later sheet has a strip.
-  spec first = strips.sheets_for(ribs.map(one => one.travel.chain))
+  spec first = strip_layout.sheets_for(ribs.map(one => one.travel.chain))
   claim if not ribs.is_empty() {
     first.size < result.size and every i, sheet in result {
       if i < first.size {
@@ -25,7 +25,7 @@ pub fn sheets_for(ribs: [Rib], suitcase: Suitcase) -> List<Sheet> {
 
   if ribs.is_empty() { return [] }
 
-  cut = strips.sheets_for(ribs.map(one => one.travel.chain))
+  cut = strip_layout.sheets_for(ribs.map(one => one.travel.chain))
   cut.map(sheet => Sheet.strips(sheet)) + plan_for(ribs, suitcase)
 }
 
@@ -34,7 +34,7 @@ fn plan_for(ribs: [Rib], suitcase: Suitcase) -> List<Sheet> {
 
   // The longest stays are too long to go side by side, so a sheet has one column.
   var sheets = List<Sheet>()
-  for held in ribs.flat_map(stays.stays_for).chunks(strips.rows) { sheets.push(:stays(held)) }
+  for held in ribs.flat_map(stays.stays_for).chunks(strip_layout.rows) { sheets.push(:stays(held)) }
 
   patterns = pattern.patterns_for(ribs)
   sheets.push(:map(SailMap(ribs, suitcase, patterns)))

@@ -1,13 +1,13 @@
 // What every printed sheet has: a title, a caption and a ruler. A unit here is a millimeter.
-import ./chain { millimeters }
-import ./strips
+import ../chain { millimeters }
+import ./paper_size { room_height, room_width }
 
 pub const heading_height = 16.0
 
 // `place` is as in "sheet 3 of 18".
 pub view Paper(subject: Str, place: Str, caption: Str, children: view(), ...svg) {
-  width = millimeters(strips.room_width)
-  height = millimeters(strips.room_height) + heading_height
+  width = millimeters(room_width)
+  height = millimeters(room_height) + heading_height
   title = "{subject} · {place}"
 
   <div class="paper">

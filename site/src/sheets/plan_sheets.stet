@@ -1,16 +1,16 @@
 // The rigging plan's drawings and tables. A unit here is a millimeter of paper.
-import ./board_area { mark }
-import ./chain { millimeters }
+import ../board_area { mark }
+import ../chain { millimeters }
+import ../paths
+import ../pattern { Pattern }
+import ../plane { Point, point }
+import ../survey { Hole }
 import ./figure { Figure, Target, mark_radius }
 import ./paper { Paper, heading_height }
-import ./paths
-import ./pattern { Pattern }
-import ./plane { Point, point }
+import ./paper_size { room_height, room_width }
 import ./sail_map { SailMap }
-import ./strips
-import ./survey { Hole }
 
-const room = point(millimeters(strips.room_width), millimeters(strips.room_height))
+const room = point(millimeters(room_width), millimeters(room_height))
 
 // The room has 38 lines, and nine ribs' free holes take 37 with their heading.
 const line_height = 4.4
