@@ -1,247 +1,230 @@
 # Lines That Fold Away
 
-Draw a curve, and it becomes a chain of scissor joints that collapses into a suitcase and spreads
-back into your shape, with foil stretched behind it. Then print its strips, and build it.
+This web page helps you build a folding model of a solar sail from cardboard, paper fasteners and
+foil. Each line that you draw becomes a *rib*: a chain of *pairs* of crossed bars, which folds into a
+suitcase and spreads back into your shape, from its *root* to its *tip*. The page prints the parts.
 
-- **Draw** up to nine ribs in the sky, each from 15 cm to 5 m long. The board is 2.4 m wide.
-  Without a mouse, tab to the pen: arrows move it, finely with Shift, and the line curves through
-  the points that Space pins. Enter makes the rib, and Escape drops the line.
-- **Pull** a rib by its numbered handle, or with the arrow keys. The slider moves them all.
-- **Choose a suitcase.** The folded ribs lie side by side in it, in one row and one layer. Each gets
-  the fewest pairs that keep it within 12 mm of its line, or more or fewer if that's what makes them
-  fit. The row may be turned as a whole, but ribs are never turned one by one, or stacked.
-- **Print** at 100%, and join holes that share a number. Hole 214 is the 14th joint of rib 2.
-- **Rig** the ribs and their foil by the plan that's printed after the strips.
+## Run it
 
-The drawing and the suitcase are kept in your browser, and so are the last 100 changes to the
-drawing. Undo takes those back even after a reload, or from another tab.
+It's written in Stet, and needs Node 22.15 or later. The tests need Chromium too.
 
-In a high-contrast theme, the sheets keep their white paper, and the board its night sky.
-
-It's written in Stet, whose pages are experimental. It has only been tried in Chromium.
-
-    stet run --watch                  # serves the page, and needs Node 22.15 or later
+    stet run --watch                  # serves the page at http://127.0.0.1:8080
     stet prove --thorough
-    stet test --thorough --scripts    # needs Chromium
+    stet test --thorough --scripts
 
-## Limits
+## From a line to printed sheets
 
-- **A rib doesn't stop where it runs into itself.** Only a joint's own neighbors stop it. Pulled past
-  100%, a strongly curved rib can curl through itself. A line that crosses itself overlaps when
-  open, and a tight coil of four turns overlaps even when folded, yet is said to fit.
-- **"It fits" is only about the suitcase.** It's said however far the ribs have to stray, and only
-  the ± figure turns gold.
-- **The browser keeps about 5 MB.** Nine of the longest lines, all drawn with a trembling pointer,
-  can fill that before Undo has its 100 changes. The page then says that it couldn't save.
-- **A refused line is dropped with its message.** That's one under 15 cm or over 5 m, or a tenth.
+1. **Draw** in the sky, which is 2.4 m wide, or choose a sketch. Without a mouse, tab to the pen.
+   Arrows move it, finely with Shift, and its line curves through the points that Space pins. Enter
+   makes the rib, and Escape drops the line.
+2. **Pull** a rib by its numbered handle, or with the arrow keys. The slider moves them all, from
+   folded at 0% to your shape at 100%.
+3. **Choose a suitcase.** The page says whether the ribs fit, and how far each strays from its line.
+4. **Print everything** at 100%, and follow the steps on the last sheet. Holes that share a number
+   join, and hole 214 is the 14th joint of rib 2.
 
-## Roots and order
+### An example
 
-A line gets its root and its place in the order when it's drawn. No later line moves that root or
-reorders the others, and a saved drawing keeps both. To change one, remove the rib and draw it again.
+Leave the Cabin bag chosen, click Clear, and press Tab to reach the pen. Then draw two ribs of 50 cm:
 
-- **If just one end is within 50 mm of another rib's root,** that end is the root.
-- **Otherwise the root is where the line was begun,** unless the other end is nearer the mark by more
-  than a quarter of the distance between the ends.
+1. Press Space, Up ten times, and Enter.
+2. Press Right ten times, Space, Down ten times, and Enter.
 
-So a fan's first rib is built backward if it heads for the mark. Begin with one that doesn't. Parallel
-lines may get their roots at opposite ends too, if only some of them head for the mark, or end by
-another's root.
-
-Any two ribs are put in order by the first of these that applies. A curved rib counts as the straight
-line from its root to its tip.
-
-- **Ribs from one spot** go clockwise, starting from straight down. Their roots may be up to 100 mm
-  apart, if the ribs spread by at least that gap in 60 cm.
-- **Parallel ribs that run the same way,** to within 14°, go from left to right, looking from root to
-  tip. Those that lie along one line go by where their ends are.
-- **Any others** go from left to right by where their middles are, as seen from the mark.
-
-That last rule is a guess, and so is the order of curved ribs. In a sail of mixed kinds the three can
-disagree. The earlier rule then wins, and the order of drawing may matter. So look at the map before
-you cut.
-
-No piece joins a fan's last rib to its first, and a rib that leans a little to the right of straight
-down comes last. A piece closes straight from tip to tip, so it can't fill a gap of over 180°.
-
-## The ± figure
-
-It's the furthest that a rib's middle, at 100%, and the line that you drew get from each other. With
-a steady pointer it's within 3 mm of the truth, corners included, at any pace. It's gold above 12 mm.
-
-- **The rib is fitted to the dashed line,** which passes over moves of less than 20 mm, so that
-  trembling adds no length. That cuts a sharp corner, which a rib can't follow closely anyway.
-- **The figure is measured from where the pointer went,** which is saved with the line, to a
-  millimeter. So trembling counts toward it. If that would take over 1,000 points, it's kept only as
-  finely as they allow, and the figure may leave out the trembling.
-- **A browser only reports every move to a page from https or localhost.** Elsewhere it gives one
-  for each frame, so a corner that's drawn between two frames is lost.
-- **A line that an earlier version saved** has only its dashed line to measure from, so its figure
-  is as it was. Draw it again if it has a sharp corner.
-
-## The rigging plan
-
-After the strips come the stays, a map, the foil patterns, and last a sheet of the building steps.
-They always describe the sail at 100%, however it's pulled and whether or not it fits its suitcase.
-With no ribs there's no plan, and no step about rigging.
-
-- **A stay** is a card link, 10 mm wide, that holds a rib open. Each rib has one for the two free
-  holes at its root, and one for those at its tip. They're printed full size, never with strips, and
-  need no more fasteners.
-- **The map** shows the numbered ribs, the foil pieces, the suitcase, and a mark at the middle of
-  the suitcase's bottom edge. It's at the largest scale of 1 to a whole number at which it fits
-  beside its table, with its numbers clear of its lines. A rib's number points to its tip, or to a
-  pivot if other ribs crowd that. The table has each rib's four free holes, in whole millimeters
-  right of and above the mark.
-- **A piece of foil** joins each rib to the next. Its outline runs out through the holes on the
-  first rib's right side, and back through those on the next one's left. Its sheet has the rectangle
-  to start from, with 20 mm to spare on every side, a drawing, and each hole's place in that
-  rectangle. It's cut outside its outline, so that the holes stay whole, and comes off for folding.
-  A lone rib has no pattern.
-- **Ribs overlap at the root,** as in a fan, if those two sides cross at a place that's less than
-  halfway from root to tip on both, counted in pairs. Each side is taken as a line through its holes
-  at 100%, to 0.01 mm, and touching counts as crossing. The piece then leaves out each side's holes
-  up to its last such place, and any that's right on it, and closes straight across. Its rectangle,
-  drawing and tables are those of the shorter piece, and its sheet says which two holes it starts
-  at. A piece that can be cut whole stays whole, as when two root holes share a place.
-- **An outline that crosses itself** can't be cut, so it has no sheet and isn't drawn, and the page
-  and the map say so. That goes for a shortened one too, as when ribs cross again near their tips,
-  or arch apart so far that the edge from tip to tip cuts through them. A fan that's so narrow that
-  its sides still cross at halfway gets the same note. An outline is judged by the whole millimeters
-  that would be printed. One that touches itself or doubles back counts as crossing, but two holes
-  in a row may share a place.
+Each rib gets "3 pairs of 208 mm" and "±1 mm". The page says "It fits, folded to 44 × 5 cm." and
+"12 strips · 4 stays · 22 fasteners · 6 sheets". The sheets are the strips of each rib, the stays,
+the map, a pattern that starts from 416 × 540 mm of foil, and the steps.
 
 ## The rules
 
-Each rule says which part of it is proved. These gaps are shared by all of them:
-- **The proofs stop at the figures.** That the page draws, prints and saves those figures is only
-  tested. So are the totals, the scales, the messages, and that the print is legible.
-- **That a rib follows your line is only tested,** and so is its ± figure.
-- **A proof doesn't rule out a panic,** which is the page stopping with an error, unless it says so.
+What's *proved* holds for every input, though it doesn't rule out the page stopping with an error,
+unless it says so. The proofs stop at the figures. Drawing, printing and saving those is only tested,
+and so are the totals, scales, messages and legibility.
 
-**No bar changes length while the model moves** (pose.stet, rib.stet).
-- Proved: however a rib is pulled, each bar keeps its length and its pivot's place, to 0.00001 mm.
-  Each pair starts exactly where the one before it ends. Laying out a rib's joints between its stops
-  never panics.
-- Checked on every call: that a rib's root stays within 100 m of the board, so rounding is small.
-- Only tested: that no pair is turned inside out. A straight rib, the comet and the fern are measured
-  on every frame as they fold and unfold.
+### Bars keep their length, and stop before a joint would lock or flip
 
-**Motion stops at the first joint that would lock or flip** (chain.stet, travel.stet). A pair *locks*
-when the end of one bar comes within 10 mm, a strip's width, of the other bar's line. It could *flip*
-when its bars open to within 30° of lying in line.
-- Proved: a rib has two stops, and no pull goes past them. No pair locks or flips at any 0.1 mm step
-  between them. One step beyond either, a pair would, and the stop names the first such pair from
+A pair *locks* when one bar's end comes within 10 mm, a strip's width, of the other bar's line. It
+could *flip* when its bars open to within 30° of lying in line. A press takes the nearest handle,
+which stays under a pointer that follows its track.
+
+- **It's proved** that bars keep their lengths and their pivots' places to 0.00001 mm, that each pair
+  starts exactly where the last one ends, and that laying them out gives no error. Every call checks
+  that the root is within 100 m of the board, so that rounding is small.
+- **It's proved** that no pull passes a rib's two stops, and that no pair locks or flips at any
+  0.1 mm step between them. One step beyond either, a pair would, and the stop names the first from
   the root. A stop is reported just when the rib rests against it. A pull of 0% reaches the folded
-  stop, and 100% the opening that the rib was designed for.
-- Only tested: that those 10 mm keep each strip clear of the next, that the board opens a rib as far
-  as it's pulled, and that it can be pulled to its far stop.
+  stop, and 100% the designed opening.
+- **It's only tested** that no pair turns inside out, that strips clear each other, and that the board
+  follows the pointer and the pull, out to the far stop.
 
-**The sheets hold exactly one strip for every bar, with matching numbers on holes that join**
-(strips.stet).
-- Proved: the sheets list each bar of each rib once, with its length and its pivot's place. Two holes
-  have the same number just when they join. However a rib is pulled, a strip's holes are as far apart
-  as the joints with their numbers. No sheet of strips is blank, and each strip is placed whole, and
-  clear of the others.
-- Only tested: the size on paper. test/print.mjs prints straight ribs, a fan and the moth to PDF on
-  A4, Letter and A2, and measures the page breaks, the margins, the strips, the stays and the ruler.
+### A rib follows its line
 
-**A stay is never counted as a strip** (printout.stet).
-- Proved: the sheets of strips come first, and no later sheet has a strip. There's nothing to print
-  just when there are no ribs.
-- Only tested: that the later sheets have every stay, the map, each pattern and the steps.
+A rib is fitted to the dashed line, which passes over moves of less than 20 mm, so trembling adds no
+length. The *± figure* is the furthest that the rib's middle, at 100%, and the pointer's own path get
+from each other, trembling included. That path is saved to a millimeter. With a steady pointer, the
+figure is within 3 mm at any corner and pace. It's gold above 12 mm. **All this is only tested.**
 
-**Ribs that are held by their stays have the shape that the board shows at 100%** (stays.stet).
-- Proved: a rib has two stays, numbered for its four free holes. A stay's holes are as far apart as
-  the board has those joints at 100%, to the nearest 0.1 mm.
-- Only tested: that this gives the rest of the rib its shape. The moth, the comet and the fern are
-  rebuilt from their printed strips and stays, and land within 0.05 mm of the board.
+### Roots and order are settled when a line is drawn
 
-**Every hole on the plan has its number from the strips, and is within a millimeter of its place at
-100%** (survey.stet, sail_map.stet, pattern.stet).
-- Proved: the map's table has each rib's four free holes. A pattern has every hole on its two sides,
-  in order, from where the piece starts to the tips. Each hole has the strips' number, and its place
-  to the nearest millimeter, from the mark or from the pattern's corner.
-- Only tested: the size of a pattern's rectangle, and where its corner is.
+No later line moves a root or reorders the other ribs, and a saved drawing keeps both. To change one,
+remove the rib and draw it again. The *mark* is the middle of the suitcase's bottom edge.
 
-**In a straight fan, or a row of parallel ribs, each piece of foil joins two neighbors** (stroke.stet,
-order.stet).
-- Proved: a new line keeps ribs clockwise if they all have the very same root, and left to right if
-  they're all exactly parallel and run the same way. If just one of its ends is found to be near a
-  root, that end isn't its tip.
-- Only tested: that near means within 50 mm, and which end is the root otherwise. So is the order of
-  ribs that miss their spot or are nearly parallel, and of a fan among other ribs. Nothing proves that
-  a piece fills the gap between its ribs.
+If just one end is within 50 mm of another rib's root, that end is the root. Otherwise the root is
+where the line was begun, unless the other end is nearer the mark by over a quarter of the distance
+between the ends.
 
-**A piece leaves out only the holes where its ribs overlap at the root, and an outline that crosses
-itself gets no sheet** (pattern.stet, overlap.stet, outline.stet).
-- Only tested: finding the crossings, both of an outline and of two sides before halfway. So it isn't
-  proved that a fan gets its foil, or that every printed piece can be cut. Only the step that compares
-  two straight edges is proved to miss no crossing.
-- Proved, from the crossings that are found: a piece that can be cut whole stays whole. Otherwise,
-  each side starts at the hole after its last crossing before halfway, and so loses no more than half
-  of its pairs, rounded up. There's no pattern just when that finds nowhere to start, or the shorter
-  outline crosses itself too.
+Two ribs are ordered by the first of these that applies, taking each as straight from root to tip:
 
-**Each rib gets the fewest pairs that keep it within 12 mm of its line, if there's room**
-(packing.stet). If there isn't, the ribs stray as little as they must for their row to fit. Within
-that, they're all held to one limit on folded width, the largest with which the row fits. So the
-widest rib gives way first, and a symmetrical sail stays symmetrical.
-- Only tested: which ways to build a rib are tried, and measuring each one's folded size. One way is
-  tried for each count of 2 to 32 pairs with which straight pairs of 50 to 240 mm bars would span the
-  line. One more pair is tried too, up to 32, with 50 mm bars. That rib runs past its line, and its ±
-  figure counts that. "Fewest" and "won't fit" mean among those, so a straight 16 cm gets two pairs
-  where one would do.
-- Proved, from those ways and their measurements: if the ribs would fit with their fewest pairs, they
-  get just those. No other choice that fits has a worst rib that strays less, counting anything within
-  12 mm as 12. No larger limit on width would fit. A rib that can keep to both limits has the fewest
-  pairs that keep it within 12 mm there, or else the fewest that bring it nearest. The way that's
-  chosen is the one that's built.
+1. Ribs from one spot make a *fan*, and go clockwise from straight down. Their roots may be 100 mm
+   apart, if they spread by at least that gap in 60 cm.
+2. Ribs that run the same way, to within 14°, go from left to right, looking from root to tip. If
+   they lie along one line, they go by their ends.
+3. Any others go from left to right by their middles, as seen from the mark.
 
-**The row of folded ribs runs along the suitcase's width, or is turned a quarter turn to run along
-its depth** (packing.stet). Turned, the ribs get the pairs that they'd get unturned in a suitcase
-with its sides swapped.
-- If only one way fits, that's used.
-- If both fit, it's the one whose worst rib strays less, counting anything within 12 mm as 12. If
-  that ties, it's the one with fewer strips. If that ties too, the row isn't turned.
-- If neither fits, the row isn't turned, and the ribs are folded as tightly as they can be.
+- **It's proved** that a new line keeps the others in their order. It keeps them clockwise if all have
+  the very same root, and left to right if all run exactly the same way. If just one of its ends is
+  found to be near a root, that end isn't its tip.
+- **The rest is only tested,** including what's near, and the order of inexact fans and parallels.
 
-The page gives the folded size as the ribs lie: first along the suitcase's width, then its depth.
-- Proved, from the same ways and measurements: the ribs are said to fit just when some choice of ways
-  would go side by side along either side, each rib in a rectangle of its own. That verdict agrees
-  with the size that's given. Swapping the suitcase's width and depth never changes whether they fit,
-  or how many strips a sail that fits has. The row is turned just when the rules above say so.
-- Only tested: that ribs which fit are stowed inside the suitcase, and clear of each other.
+### A rib gets the fewest pairs that keep it within 12 mm of its line, if there's room
 
-**A drawing that's replaced can be had back** (stroke.stet, drawing.stet).
-- Proved: a new line keeps the others, in their order. What a change replaces is one Undo away, and
-  the 99 drawings before that are kept. Undo and Redo each move one step, and forget nothing. As
-  usual, a new change forgets what could have been redone.
-- Only tested: reading all that in another tab, or after a reload. That it outlasts a killed browser
-  was tried by hand. The suitcase isn't covered: Undo doesn't change it, and a crash can lose a choice
-  that was made in the last few seconds.
+Otherwise the ribs stray as little as they must to fit. Within that, they share the largest limit on
+folded width that fits, so the widest gives way first, and a symmetrical sail stays so.
 
-Following the pointer is only tested. A press takes the nearest handle, which then stays under a
-pointer that follows its track.
+The page tries each count of 2 to 32 pairs at which straight pairs of 50 to 240 mm bars would span
+the line. It also tries one more pair, up to 32, with 50 mm bars. That rib runs past its line, which
+its ± figure counts. Each of these is a *build*.
 
-Nobody has built one from cardboard yet. The model leaves out thickness and sag, ribs or distant
-parts of a rib pass over each other, and the board's foil and its cords are only a picture. The
-patterns have straight free edges where that foil sags, and pieces may overlap each other or a rib.
+Folded ribs lie in one row along the suitcase's width, or are all turned to run along its depth, with
+the pairs that they'd get if its sides were swapped. If both ways fit, the one whose worst rib strays
+less wins, counting anything within 12 mm as 12. Ties go to fewer strips, and then to the unturned
+row. If neither fits, the row is unturned, and folded as tightly as it can be. The folded size is
+given along the suitcase's width first.
+
+- **It's only tested** which builds are tried, how they're measured, and that ribs which fit are
+  stowed inside the suitcase and clear of each other.
+- **It's proved,** from those measurements, that ribs are said to fit just when some choice would go
+  along either side, each rib in its own rectangle, and that the size given agrees. Ribs get their
+  fewest pairs if those fit. No choice that fits has a worst rib that strays less, counted as above,
+  and no larger limit on width fits. A rib that can keep to both limits has the fewest pairs that
+  bring it within 12 mm, or else nearest. The chosen build is the one on the board, and the row is
+  turned by the rule above. Swapping the suitcase's sides changes neither the verdict nor, if it
+  fits, the count of strips.
+
+### The sheets have one strip for every bar, and a plan for rigging
+
+After the strips come the stays, a map, the foil patterns and the steps. They describe the sail at
+100%, however it's pulled and whether or not it fits. With no ribs there are no sheets, and no steps
+about rigging. In a high-contrast theme, the sheets keep their white paper and the board its sky.
+
+A *stay* is a card link, 10 mm wide, that holds a rib open by the two *free holes* at its root or its
+tip. Stays are printed full size, apart from the strips, and need no more fasteners.
+
+The *map* shows the numbered ribs, the foil, the suitcase and the mark, at the largest scale of 1 to
+a whole number that leaves room for its numbers and its table. A rib's number points to its tip, or
+to a pivot if that's crowded. The table has the free holes, in millimeters right of and above the
+mark.
+
+- **It's proved** that each bar is listed once, with its length and its pivot's place, and that two
+  holes share a number just when they join. At any pull, a strip's holes are as far apart as their
+  joints. Strips are placed whole and apart, on sheets that come first and aren't blank. No later
+  sheet has a strip, and there's nothing to print just when there are no ribs.
+- **It's proved** that each rib has two stays, which span its free holes to the nearest 0.1 mm, and
+  that the map's table has those four holes. Each hole in a table has its number from the strips,
+  and its place to the nearest millimeter.
+- **It's only tested** that the later sheets are all there, that stays give three of the sketches
+  their shapes to 0.05 mm, and that PDFs on A4, Letter and A2 have true sizes, margins and page breaks.
+
+### A piece of foil joins each rib to the next
+
+Its outline runs out through the holes on one rib's right, and back through those on the next one's
+left. Its sheet has a drawing, the rectangle to start from, with 20 mm to spare all round, and each
+hole's place in that. It's cut outside its outline, and comes off for folding. A lone rib has none.
+
+An outline that crosses itself can't be cut. That's judged by the printed millimeters, and includes
+touching and doubling back, though two holes in a row may share a place. Such a piece is shortened if
+its two sides, taken to 0.01 mm, cross or touch less than halfway along both, counted in pairs. Each
+side then starts at the first hole beyond its last such place, the piece closes straight across, and
+its sheet names those two holes. If that doesn't make a piece that can be cut, there's no sheet and
+none on the map, and both the page and the map say so.
+
+- **It's proved,** from the crossings that are found, that a piece stays whole if it can be cut, and
+  is otherwise shortened or left out by that rule. A side loses at most half of its pairs, rounded
+  up, and its table has all of its holes from there to the tip, in order.
+- **It's only tested** that the crossings are found, so it isn't proved that a fan gets its foil, or
+  that every printed piece can be cut. Only comparing two straight edges is proved to miss none. The
+  rectangle's size and corner are only tested, and nothing proves that a piece fills its gap.
+
+### A drawing that's replaced can be had back
+
+Your browser keeps the suitcase, the drawing, and the drawing's last 100 changes. Undo takes those
+back even after a reload or from another tab, and leaves the suitcase alone.
+
+- **It's proved** that what a change replaces is one Undo away, with the 99 drawings before it. Undo
+  and Redo move one step and forget nothing, but a new change forgets what could have been redone.
+- **It's only tested** that this outlasts a reload and reaches other tabs, and that what earlier
+  versions saved still opens. Killing the browser was tried by hand.
+
+## Limits
+
+**Drawing**
+- A sail has at most nine ribs, each from 15 cm to 5 m long. Any other line is refused with a message,
+  and dropped unless it's the pen's. With nine of the longest, each change takes a second or two.
+- A rib can't follow a sharp corner closely. On a line with hairpins, it may stray twice as far or
+  more, depending on which end is its root.
+- The ± figure can miss a corner on a line that an earlier version saved, until it's redrawn. It can
+  also miss one that's drawn between two frames, unless the page is on https or localhost. A path of
+  over 1,000 points is kept more coarsely, so its figure may leave out trembling.
+- A fan's first rib is built backward if it heads for the mark, so begin with one that doesn't.
+  Parallel lines may get roots at opposite ends, if only some head for the mark or end by a root.
+- The order of curved or unrelated ribs is a guess. In a mixed sail the earlier rule wins, and the
+  order of drawing may matter, so look at the map before you cut.
+
+**Folding**
+- Only a joint's own neighbors stop a rib. It can curl through itself past 100%, a line that crosses
+  itself overlaps when open, and a tight coil of four turns overlaps even when folded.
+- "It fits" is only about the suitcase. It's said even of such a coil, and however far the ribs stray.
+- Ribs are never stacked, or turned one by one. "Fewest" and "won't fit" mean among the builds that
+  are tried, so a straight 16 cm gets two pairs where one would do. A slanted straight rib can fold
+  up to 2 cm deeper than an upright one.
+
+**Foil**
+- No piece joins a fan's last rib to its first, and a rib that leans just right of straight down
+  comes last. A piece closes straight from tip to tip, so it can't fill a gap of over 180°.
+- Ribs get no piece if they cross near their tips, or arch apart so far that the edge from tip to tip
+  cuts them. Nor does a fan whose sides still cross at halfway, such as two 40 cm ribs 25° apart.
+- Pieces may overlap each other or a rib, and have straight edges where the board's foil sags.
+
+**Saving and printing**
+- The browser keeps about 5 MB, which nine long, trembling lines can fill before Undo has its 100
+  changes. The page then says "Your changes couldn't be saved". While that shows, printing adds a
+  blank last page, so dismiss it first.
+- A crash can lose a suitcase that was chosen in the last few seconds, though not the drawing. The
+  strips may then differ from any that you've printed.
+
+**The model and the page**
+- Nobody has built one from cardboard yet. The model leaves out thickness and sag, ribs pass over
+  each other, and the board's foil and cords are only a picture.
+- Stet's pages are experimental, and this one has only been tried in Chromium.
 
 ## The code
 
-It's all in site/src, with pose's lemmas in proofs/pose.stet there. From the bottom up:
+It's in site/src, and is listed here from the bottom up.
 
-| | |
+| Job | Files |
 |-|-|
-| The linkage | chain, travel, pose, numbering, strips |
-| From a line to a rib | plane, stroke, trail, order, least_squares, fit, packing, rib, track, foil, sketches |
-| The rigging plan | stays, survey, outline, overlap, pattern, sail_map, figure, printout |
+| The linkage | plane, chain, travel, pose, numbering, strips |
+| From the pointer to a stroke | board_area, trail, stroke, roots, order, new_stroke, sketches |
+| From strokes to a sail | least_squares, fit, packing, rib, sail, track, foil |
+| Stays and foil patterns | stays, survey, edge, outline, overlap, pattern |
+| What's printed | sheets/, starting from printout |
 | State | drawing, design, motion |
-| Views | app, board, pen, scenery, paths, pull_bar, panel, workshop, paper, plan_sheets, steps |
+| Views | app, board, pen, scenery, paths, pull_bar, panel, workshop |
 
-It uses Stet's look, icons, toasts, tooltips, shortcuts and storage. It leaves out extra/undo, whose
-history can't be saved, extra/zoomable, since a drag on the board has to draw, and extra/data_table,
-since the ribs are a short key to the handles with nothing to sort, and the plan's tables are drawn
-in a fixed order inside its SVG sheets. It has no tabs, so that the sheets are always there to
-print, and no dialog, since Undo takes back Clear.
+A claim stands with its function, and the longer specs and lemmas are in site/src/proofs. Tests lie
+beside what they test and share helpers/, and the scripts in test/ run the built page. A claim or a
+test's model may look like a copy of the code. Keep them apart, so that one slip can't change both.
+
+The page uses Stet's look, icons, toasts, tooltips, shortcuts and storage. It leaves out extra/undo,
+whose history can't be saved, extra/zoomable, since a drag has to draw, and extra/data_table, since
+the list of ribs has nothing to sort and the plan's tables are SVG. It has no tabs, so that the
+sheets are always there to print, and no dialog, since Undo takes back Clear.
