@@ -43,18 +43,18 @@ test "a line is judged by where the hand went, however the pointer trembles" (
   hand = (steps[..length / 2] + List.filled(Int(rest), length / 2) + steps[length / 2..]).map(
     step => point(1200.0, 800.0) + plane.direction(F64(step) / 750.0) * 750.0
   )
-  drawn = List.filled_by(hand.size, i => {
+  moves = List.filled_by(hand.size, i => {
     (x, y) = tremors[i % 7]
     hand[i] + point(if x { 6.0 } else { 0.0 }, if y { 6.0 } else { 0.0 })
   })
 
   var strokes: Strokes = []
   if length < 150 {
-    expect add(edit strokes, drawn) fails Refusal.too_short
+    expect add(edit strokes, moves) fails Refusal.too_short
   } else if length > 5000 {
-    expect add(edit strokes, drawn) fails Refusal.too_long
+    expect add(edit strokes, moves) fails Refusal.too_long
   } else {
-    expect add(edit strokes, drawn) == 0
+    expect add(edit strokes, moves) == 0
     line = strokes[0].line()
     expect plane.length_of(line).is_near(F64(length), 10.0 + 0.04 * F64(length))
     expect hand.all(p => p.distance_from(line) < 10.0)

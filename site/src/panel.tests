@@ -19,8 +19,8 @@ fn fold_away(tab: BrowserTab) {
 
 // The corners of the box round a rib's 10 mm strips.
 fn box_of_rib(tab: BrowserTab, number: Int) -> (Point, Point) {
-  drawn = bars(tab, "{lattice(number)} .front") + bars(tab, "{lattice(number)} .back")
-  (low, high) = plane.bounds(drawn.flat_map(((a, b)) => [a, b]))
+  all_bars = bars(tab, "{lattice(number)} .front") + bars(tab, "{lattice(number)} .back")
+  (low, high) = plane.bounds(all_bars.flat_map(((a, b)) => [a, b]))
   (low - 5.0, high + 5.0)
 }
 

@@ -1,9 +1,9 @@
 // The stops, as the page shows them: in words under the slider, and by a ring on the board.
-import test_tabs { BrowserTab, css, wait }
+import test_tabs { BrowserTab, css }
 import ./helpers/page { open_sketch, open_straight_rib, open_zigzag }
 import ./helpers/printed { Printed, printed_strips }
 import ./helpers/reading { fasteners, number_in }
-import ./plane { Point, point }
+import ./plane { point }
 
 with test_tabs
 

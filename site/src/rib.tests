@@ -45,8 +45,8 @@ test "any line that's accepted, up to the board's size, gets a rib that opens an
 ) {
   set_time_limit(120s)
   var strokes: stroke.Strokes = []
-  drawn = corners.map(((x, y)) => point(F64(x) * 2400.0, F64(y) * 1600.0) / 255.0)
-  _ = new_stroke.add(edit strokes, drawn) catch _ { return }
+  moves = corners.map(((x, y)) => point(F64(x) * 2400.0, F64(y) * 1600.0) / 255.0)
+  _ = new_stroke.add(edit strokes, moves) catch _ { return }
   rib = sail_of(strokes).ribs[0]
   travel = rib.travel
 

@@ -1,5 +1,4 @@
 // A stay is a card link across the two free holes at one end of a rib. It keeps the rib open.
-import ./chain { millimeters }
 import ./numbering { End }
 import ./plane { Point }
 import ./rib { Rib }

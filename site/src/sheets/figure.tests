@@ -19,8 +19,8 @@ test scale_of {
 
 fn expect_legible(lines: [List<Point>], mark: Point, targets: [Target]) -> Figure {
   figure = Figure(lines, mark, targets, room)
-  drawn = lines.map(line => line.map(p => figure.on_paper(p)))
-  (low, high) = plane.bounds(drawn.flat_map(line => line) + [figure.on_paper(mark)])
+  on_paper = lines.map(line => line.map(p => figure.on_paper(p)))
+  (low, high) = plane.bounds(on_paper.flat_map(line => line) + [figure.on_paper(mark)])
   expect low.x >= 2.0 and low.y >= 2.0 and high.x <= 203.0 and high.y <= 153.0
   expect figure.labels.map(label => (label.number, label.target))
     == targets.map(target => (target.number, figure.on_paper(target.at)))
@@ -29,7 +29,7 @@ fn expect_legible(lines: [List<Point>], mark: Point, targets: [Target]) -> Figur
     expect 4.0 <= label.at.x <= 201.0 and 4.0 <= label.at.y <= 151.0
     expect label.at.distance_to(figure.on_paper(mark)) >= 6.0
     expect others.all(other => other.at.distance_to(label.at) >= 8.0)
-    expect (drawn + others.map(other => other.leader())).all(
+    expect (on_paper + others.map(other => other.leader())).all(
       line => label.at.distance_from(line) >= 4.0
     )
   }

@@ -25,10 +25,10 @@ fn expect_plan_legible(tab: BrowserTab) {
     expect_apart(
       boxes_on(tab, sheet, ".title, .caption, .ruler-label, .note, .figure, .hole-table")
     )
-    drawn = "{paper} .figure > path:not(.dots)"
+    paths = "{paper} .figure > path:not(.dots)"
     lines = List
       .filled_by(
-        tab.count(css(drawn)),
+        tab.count(css(paths)),
         i => "{paper} .figure > :nth-child({i + 1} of path:not(.dots))",
       )
       .flat_map(path => lines_in(tab, path))
