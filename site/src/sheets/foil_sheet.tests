@@ -1,7 +1,10 @@
 import test_tabs { BrowserTab, css, wait }
 import ../helpers/lines { Places }
 import ../helpers/page { draw, open_drawn, open_lines, open_sketch, open_two_uprights }
-import ../helpers/plan { as_point, expect_near, expect_notes, foil_after, holes_on, measured, on_board, rectangle_on, rows_on, start_lines, starts_at, the_map, whole_plan }
+import ../helpers/plan {
+  as_point, expect_near, expect_notes, foil_after, holes_on, measured, on_board, rectangle_on,
+  rows_on, start_lines, starts_at, the_map, whole_plan,
+}
 import ../helpers/reading { fasteners }
 import ../plane { point }
 

@@ -3,7 +3,9 @@
 import test_tabs { BrowserTab, css }
 import ../helpers/lines { upright }
 import ../helpers/page { open_lines, open_sketch }
-import ../helpers/plan { foil_after, rectangle_on, rows_on, scale_on, start_lines, starts_at, the_map }
+import ../helpers/plan {
+  foil_after, rectangle_on, rows_on, scale_on, start_lines, starts_at, the_map,
+}
 import ../helpers/printed { boxes_on, expect_apart, is_inside }
 import ../helpers/reading { lines_in }
 import ../plane { point }

@@ -1,7 +1,9 @@
 import test_tabs { css }
 import ../helpers/lines { mark_on_board }
 import ../helpers/page { open_lines, open_sketch, open_two_uprights }
-import ../helpers/plan { as_point, expect_near, expect_notes, measured, on_board, rows_on, scale_on, the_map }
+import ../helpers/plan {
+  as_point, expect_near, expect_notes, measured, on_board, rows_on, scale_on, the_map,
+}
 import ../helpers/reading { bars, fasteners, lattice }
 import ../plane { Point, point }
 

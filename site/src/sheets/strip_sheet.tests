@@ -1,6 +1,8 @@
 import test_tabs { BoundingBox, BrowserTab, css, open_tab }
 import ../helpers/lines { upright }
-import ../helpers/page { open_lines, open_longest_bars, open_sketch, open_straight_rib, open_zigzag }
+import ../helpers/page {
+  open_lines, open_longest_bars, open_sketch, open_straight_rib, open_zigzag,
+}
 import ../helpers/printed { boxes_on, expect_apart, is_inside, printed_strips }
 import ../helpers/reading { bars }
 
